@@ -1,13 +1,27 @@
 // Supervisors add accounts, and hand out their tokens.
 import json { Json }
 import sql { Row }
-import server/db { Tx }
-import server/http { Created }
+import server/auth
+import server/db { Page, Tx }
+import server/http { Created, Staff }
+import server/owned
 import server/row
 import server/verbs { Verbs }
 import ./access { Role, Supervisor }
 
-pub fn add_routes(edit router: http.Router<Text>) { router.change("POST /accounts", add_account) }
+pub fn add_routes(edit router: http.Router<Text>) {
+  router.read("GET /accounts", list_accounts)
+  router.change("POST /accounts", add_account)
+
+  // A token is never stored, so a retry can't be sent the same one. It gets a new one.
+  router.change("POST /accounts/:id/token", replace_token, key: :ignored)
+}
+
+data Account is Json, Row { id: Int, name: Text, role: Role }
+
+fn list_accounts(staff: Staff<Text>, paging: owned.Wanted<100>) -> Page<Account> {
+  db.page<Account>(access.accounts_to_look_up(staff), "id", paging.page())
+}
 
 type Name = Text where 1 <= it.char_count() <= 100
 
@@ -19,4 +33,12 @@ fn add_account(supervisor: Supervisor, edit tx: Tx, new: NewAccount) -> Created<
     insert into {access.accounts_to_manage(supervisor)} (name, role)
     values ({new.name}, {new.role}) returning id
     """)))
+}
+
+// The account's last token stops working.
+fn replace_token(supervisor: Supervisor, edit tx: Tx, id: Int) -> http.Response {
+  token = auth.new_token()
+  accounts = access.accounts_to_manage(supervisor)
+  tx.must_change("update {accounts} set token_hash = {token.hash} where id = {id}")
+  http.json_with_token(201, "token", token)
 }
