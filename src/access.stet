@@ -1,11 +1,14 @@
 // Who is calling, and which rows they may reach. A statement takes each table from one of these
 // functions, so a handler can't forget the rule.
 
+import error
 import json { Json }
 import keys
 import sql { Row }
 import server/auth
-import server/http { Staff }
+import server/db { Tx }
+import server/http { MaybeStaff, SignedIn, Staff }
+import server/row
 import server/tables
 import server/verbs
 
@@ -20,6 +23,24 @@ const supervisor_rank = 2  // A type can only take a number that's written out.
 expect supervisor_rank == Int(Role.supervisor)
 
 pub type Supervisor = verbs.HasRole<Text, supervisor_rank>
+
+pub check Customer { pub readonly id: Int }
+
+pub Customer is verbs.Caller<Text> {
+  checks = ["customer"]
+
+  fn admit(take by: SignedIn<Text>, _given: (), edit _tx: verbs.NoDatabase) -> Customer {
+    if by.role != Int(Role.customer) { fail error.forbidden() }
+    Customer { id: account_id(by.id) }
+  }
+}
+
+fn account_id(id: Str) -> Int { id.to_int() else panic("sign_in only gives numbers as ids") }
+
+// Returns none for staff.
+pub fn customer_id(user: MaybeStaff<Text>) -> Int? {
+  if user.staff is none { account_id(user.caller.id) } else { none }
+}
 
 // The first migration adds this account, which is a supervisor.
 const admin_id: Str = "1"
@@ -54,3 +75,41 @@ Accounts is tables.Shared {
 pub fn accounts_to_manage(_: Supervisor) -> sql.Writable<Accounts, sql.Everyone> { Accounts.rows() }
 
 pub fn accounts_to_look_up(_: Staff<Text>) -> sql.Rows<Accounts> { Accounts.rows().read_only() }
+
+pub fn are_customers(edit tx: Tx, ids: [Int]) -> Bool {
+  if ids.is_empty() { return true }
+  found =
+    tx.all<Int>("select id from {Accounts.rows()} where id = any({ids}) and role = 'customer'")
+  ids.all(id => found.has(id))
+}
+
+// ## Tickets and messages
+
+// A ticket is only a number. All that's shown of it comes from the messages that the caller may
+// read.
+type Tickets {}
+Tickets is tables.Shared { name = "ticket" }
+
+pub fn new_ticket(edit tx: Tx) -> Int {
+  row.required(
+    tx.execute_one<Int>("insert into {Tickets.rows()} (id) values (default) returning id")
+  )
+}
+
+pub type Messages {}
+
+Messages is tables.Shared {
+  name = "message"
+  fixed = ["kind", "author_id", "readers", "body", "sent_at"]
+}
+
+// Staff read everything. What a customer reads depends on each message's readers alone, and not on
+// the ticket that it's in.
+pub fn visible_messages(user: MaybeStaff<Text>) -> sql.Rows<Messages> {
+  customer = customer_id(user) else return Messages.rows().read_only()
+  Messages.rows().where("readers @> array[{customer}::bigint]").read_only()
+}
+
+pub fn own_questions(customer: Customer) -> sql.Writable<Messages, sql.Everyone> {
+  Messages.rows().restrict_to("kind = 'question' and author_id = {customer.id}")
+}

@@ -1,5 +1,6 @@
 // The tables, and the rules that the database keeps whichever program writes to it.
 import server/db
+import server/db_rules
 import server/idempotency_sql
 
 pub type Migrations {}
@@ -21,5 +22,33 @@ pub Migrations is db.Schema {
         insert into account (name, role) values ('admin', 'supervisor')
         """,
     ),
+    // `readers` has the customers who may read a message.
+    db.step(
+      "create_message",
+      """
+        create table ticket (id bigserial primary key);
+        create table message (
+          id bigserial primary key,
+          ticket_id bigint not null references ticket,
+          kind text not null check (kind in ('question', 'reply', 'note')),
+          author_id bigint not null references account,
+          readers bigint[] not null,
+          body text not null,
+          sent_at timestamptz not null default now(),
+          constraint only_notes_lack_readers check ((kind = 'note') = (cardinality(readers) = 0)),
+          constraint author_reads_question check (kind <> 'question' or author_id = any(readers)));
+        create index message_by_ticket on message (ticket_id, id);
+        create index message_by_reader on message using gin (readers)
+        """,
+    ),
+    db_rules.on_update(
+      "message_is_final",
+      "message",
+      """
+        new.id = old.id and new.kind = old.kind and new.author_id = old.author_id
+          and new.readers = old.readers and new.body = old.body and new.sent_at = old.sent_at
+        """,
+    ),
+    db_rules.on_delete("message_is_kept", "message", "false"),
   ]
 }

@@ -1,6 +1,7 @@
 // These tests run the real server beside an empty database, on a simulated network and clock.
-import json
+import json { Json }
 import keys { FakeKeys }
+import sql
 import server/db { Schema }
 import server/scenarios { Reply, TestClient, anonymous, as_user }
 import server/test_db
@@ -36,6 +37,37 @@ fn agent(name: Str) -> Person { add_person(name, "agent") }
 fn Person.get(self, path: Str) -> Reply { @client.get(path) }
 fn Person.post(self, path: Str, body: Str) -> Reply { @client.post(path, body) }
 
+fn saying(body: Str, field: Str = "cc", people: [Person] = []) -> Text {
+  if people.is_empty() { return json.object().put("body", body).finish() }
+  json.object().put("body", body).put(field, people.map(person => person.id)).finish()
+}
+
+data Sent is Json { id: Int, ticket_id: Int }
+
+fn sent(reply: Reply) -> Sent {
+  expect reply.status() == 201
+  json.decode<Sent>(reply.body)
+}
+
+fn Person.open(self, body: Str, cc: [Person] = []) -> Sent {
+  sent(@post("/tickets", saying(body, "cc", cc)))
+}
+
+// The bodies of the messages that they see in a ticket.
+fn Person.reads(self, ticket: Int) -> List<Text> {
+  page = @get("/tickets/{ticket}/messages")
+  List.filled_by(page.int_at("items.size"), i => page.text_at("items.{i}.body"))
+}
+
+// Sends a statement straight to the database, as another program might.
+fn database_refuses(statement: sql.Statement) -> Bool {
+  with db.Pool = db.new_pool(), db.Db = test_db.of_scene() {
+    db.transaction(tx => tx.execute(statement)) catch _ { return true }
+  }
+
+  false
+}
+
 // ## Accounts
 
 test "the admin adds accounts, and a stranger can't" {
@@ -61,5 +93,54 @@ test "staff look accounts up, and only supervisors manage them" {
     expect sue.post("/accounts/99/token", "").status() == 404
     expect sue.post("/accounts/{gil.id}/token", "").status() == 201
     expect gil.get("/accounts").status() == 401  // A new token ends the last one.
+  })
+}
+
+// ## Messages
+
+test "a question is read by its author, those copied in and staff" {
+  with_server(() => {
+    (ann, bo, cy, gil) = (customer("ann"), customer("bo"), customer("cy"), agent("gil"))
+    ticket = ann.open("No power", cc: [bo, bo]).ticket_id
+    for person in [ann, bo, gil] { expect person.reads(ticket) == ["No power"] }
+    expect bo.get("/tickets/{ticket}/messages").json_at("items.0.readers") == "[2,3]"
+    expect cy.get("/tickets/{ticket}/messages").status() == 404
+    expect anonymous().get("/tickets/{ticket}/messages").status() == 401
+  })
+}
+
+test "a question needs a customer, some words and a cc of customers" {
+  with_server(() => {
+    (ann, gil) = (customer("ann"), agent("gil"))
+    expect gil.post("/tickets", saying("Hello")).status() == 403
+    for body in ["", " \n", "a\0b", "a".repeat(65_537)] {
+      expect ann.post("/tickets", saying(body)).status() == 400
+    }
+
+    expect ann.post("/tickets", saying("Hello", "cc", [gil])).status() == 400
+    expect ann.post("/tickets", `{"body":"Hello","cc":[99]}`).status() == 400
+    expect test_db.rows("select id from ticket").is_empty()
+  })
+}
+
+test "a retry doesn't open a second ticket, even if a reply is lost" {
+  with_server(() => {
+    ann = customer("ann").client.with_header("idempotency-key", "k")
+    _ = simulate(only: [:lost_reply], () => ann.post("/tickets", saying("No power")))
+    expect ann.post("/tickets", saying("No power")).status() == 201
+    expect test_db.rows("select id from message").size == 1
+  })
+}
+
+test "the database refuses to change a message's readers, or to lose it" {
+  with_server(() => {
+    _ = customer("ann").open("No power")
+    expect not database_refuses("update message set readers = readers")
+    expect database_refuses("update message set readers = readers || 9::bigint")
+    expect database_refuses("update message set body = 'All is well'")
+    expect database_refuses("update message set sent_at = sent_at + interval '1 hour'")
+    expect database_refuses("update message set ticket_id = null")
+    expect database_refuses("update message set ticket_id = 99")
+    expect database_refuses("delete from message")
   })
 }

@@ -1,0 +1,86 @@
+// The routes that write and read messages. A message's readers come from the request that writes
+// it, and never from its ticket, so no merge can widen them.
+import error
+import json { Json }
+import sql { Row }
+import unicode
+import server/db { Page, Tx }
+import server/http { Created, MaybeStaff }
+import server/owned
+import server/row
+import server/verbs { Verbs }
+import ./access { Customer, Messages }
+import ./threads { Kind }
+
+pub fn add_routes(edit router: http.Router<Text>) {
+  router.query("GET /tickets/:id/messages", list_messages)
+  router.with(http.Options { max_body: 1 << 20 }, group => {
+    group.change("POST /tickets", open_ticket)
+  })
+}
+
+// ## Writing
+
+type Body = Text where it.size <= 65_536 and not unicode.trim(it).is_empty()
+type CustomerIds = List<Int> where it.size <= 100
+
+data Draft is Row { ticket_id: Int, kind: Kind, author_id: Int, readers: List<Int>, body: Text }
+data Sent is Json, Row { id: Int, ticket_id: Int }
+
+fn send(edit tx: Tx, messages: sql.Writable<Messages, sql.Everyone>, draft: Draft) -> Sent {
+  row.required(tx.execute_one<Sent>("""
+    insert into {messages} (ticket_id, kind, author_id, readers, body)
+    values ({draft.ticket_id}, {draft.kind}, {draft.author_id}, {draft.readers}::int8[],
+      {draft.body})
+    returning id, ticket_id
+    """))
+}
+
+fn sorted_once_each(ids: [Int]) -> List<Int> { Set.of(ids).keys().sorted() }
+
+data NewQuestion is Json { body: Body, cc: CustomerIds = [] }
+
+fn open_ticket(customer: Customer, edit tx: Tx, new: NewQuestion) -> Created<Sent> {
+  ask(edit tx, customer, access.new_ticket(edit tx), new)
+}
+
+fn ask(edit tx: Tx, customer: Customer, ticket_id: Int, new: NewQuestion) -> Created<Sent> {
+  if not access.are_customers(edit tx, new.cc) {
+    fail error.bad_request("cc can only name customers", code: "not_a_customer")
+  }
+
+  readers = sorted_once_each(new.cc + [customer.id])
+  draft = Draft { ticket_id, kind: :question, author_id: customer.id, readers, body: new.body }
+  Created(send(edit tx, access.own_questions(customer), draft))
+}
+
+// ## Reading
+
+data ShownMessage is Json, Row {
+  id: Int,
+  ticket_id: Int,
+  kind: Kind,
+  author_id: Int,
+  readers: List<Int>,
+  sent_at: Moment,
+  body: Text,
+}
+
+fn list_messages(
+  user: MaybeStaff<Text>,
+  edit tx: Tx,
+  id: Int,
+  paging: owned.Wanted<100>,
+) -> Page<ShownMessage> {
+  thread = access.visible_messages(user).where("ticket_id = {id}")
+  _ = error.found(tx.one<Int>("select id from {thread} limit 1"))
+
+  var page = tx.page<ShownMessage>(thread, "id", paging.page())
+  if access.customer_id(user) is some(customer) {
+    for edit message in page.items {
+      message.readers = threads.readers_shown_to(customer, message.kind, message.readers)
+    }
+  }
+
+  page
+}
