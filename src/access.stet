@@ -37,6 +37,8 @@ pub Customer is verbs.Caller<Text> {
 
 fn account_id(id: Str) -> Int { id.to_int() else panic("sign_in only gives numbers as ids") }
 
+pub fn staff_id(staff: Staff<Text>) -> Int { account_id(staff.id) }
+
 // Returns none for staff.
 pub fn customer_id(user: MaybeStaff<Text>) -> Int? {
   if user.staff is none { account_id(user.caller.id) } else { none }
@@ -103,10 +105,18 @@ Messages is tables.Shared {
   fixed = ["kind", "author_id", "readers", "body", "sent_at"]
 }
 
-// Staff read everything. What a customer reads depends on each message's readers alone, and not on
-// the ticket that it's in.
 pub fn visible_messages(user: MaybeStaff<Text>) -> sql.Rows<Messages> {
   customer = customer_id(user) else return Messages.rows().read_only()
+  readable_by(customer)
+}
+
+pub fn all_messages(_: Staff<Text>) -> sql.Writable<Messages, sql.Everyone> { Messages.rows() }
+
+pub fn messages_of(customer: Customer) -> sql.Rows<Messages> { readable_by(customer.id) }
+
+// What a customer reads depends on each message's readers alone, and not on the ticket that it's
+// in.
+fn readable_by(customer: Int) -> sql.Rows<Messages> {
   Messages.rows().where("readers @> array[{customer}::bigint]").read_only()
 }
 

@@ -50,5 +50,12 @@ pub Migrations is db.Schema {
         """,
     ),
     db_rules.on_delete("message_is_kept", "message", "false"),
+    db.step(
+      "add_subject",
+      """
+        alter table message add subject text not null
+          generated always as (coalesce(left(substring(body from '\\S[^\\r\\n]*'), 80), '')) stored
+        """,
+    ),
   ]
 }

@@ -53,6 +53,16 @@ fn Person.open(self, body: Str, cc: [Person] = []) -> Sent {
   sent(@post("/tickets", saying(body, "cc", cc)))
 }
 
+fn Person.ask(self, ticket: Int, body: Str, cc: [Person] = []) -> Sent {
+  sent(@post("/tickets/{ticket}/messages", saying(body, "cc", cc)))
+}
+
+fn Person.note(self, ticket: Int, body: Str) -> Sent {
+  sent(@post("/tickets/{ticket}/notes", saying(body)))
+}
+
+fn Person.sees(self, ticket: Int, field: Str) -> Text { @get("/tickets/{ticket}").json_at(field) }
+
 // The bodies of the messages that they see in a ticket.
 fn Person.reads(self, ticket: Int) -> List<Text> {
   page = @get("/tickets/{ticket}/messages")
@@ -142,5 +152,44 @@ test "the database refuses to change a message's readers, or to lose it" {
     expect database_refuses("update message set ticket_id = null")
     expect database_refuses("update message set ticket_id = 99")
     expect database_refuses("delete from message")
+  })
+}
+
+test "only staff write and read notes" {
+  with_server(() => {
+    (ann, gil) = (customer("ann"), agent("gil"))
+    ticket = ann.open("No power").ticket_id
+    _ = gil.note(ticket, "Is it plugged in?")
+    expect ann.reads(ticket) == ["No power"]
+    expect gil.reads(ticket) == ["No power", "Is it plugged in?"]
+    expect ann.post("/tickets/{ticket}/notes", saying("Hello")).status() == 403
+    expect gil.post("/tickets/99/notes", saying("Hello")).status() == 404
+  })
+}
+
+test "someone who is copied in later sees the ticket only from there on" {
+  with_server(() => {
+    (ann, bo, gil) = (customer("ann"), customer("bo"), agent("gil"))
+    ticket = ann.open("\n My salary is wrong\r\nIt should be more.").ticket_id
+    expect bo.get("/tickets/{ticket}").status() == 404
+    expect bo.post("/tickets/{ticket}/messages", saying("Let me in")).status() == 404
+
+    _ = ann.ask(ticket, "Bo has the form", cc: [bo])
+    _ = bo.ask(ticket, "I lost it")
+    expect bo.reads(ticket) == ["Bo has the form", "I lost it"]
+    expect ann.reads(ticket).size == 2
+    expect bo.sees(ticket, "subject") == `"Bo has the form"`
+    expect gil.sees(ticket, "subject") == `"My salary is wrong"`
+    expect gil.sees(ticket, "participants") == "[2,3]"
+  })
+}
+
+test "a thread is read a page at a time" {
+  with_server(() => {
+    ann = customer("ann")
+    ticket = ann.open("One").ticket_id
+    _ = ann.ask(ticket, "Two")
+    next = ann.get("/tickets/{ticket}/messages?limit=1").text_at("next")
+    expect ann.get("/tickets/{ticket}/messages?after={next}").text_at("items.0.body") == "Two"
   })
 }

@@ -5,17 +5,20 @@ import json { Json }
 import sql { Row }
 import unicode
 import server/db { Page, Tx }
-import server/http { Created, MaybeStaff }
+import server/http { Created, MaybeStaff, Staff }
 import server/owned
 import server/row
 import server/verbs { Verbs }
 import ./access { Customer, Messages }
+import ./storage
 import ./threads { Kind }
 
 pub fn add_routes(edit router: http.Router<Text>) {
   router.query("GET /tickets/:id/messages", list_messages)
   router.with(http.Options { max_body: 1 << 20 }, group => {
     group.change("POST /tickets", open_ticket)
+    group.change("POST /tickets/:id/messages", follow_up)
+    group.change("POST /tickets/:id/notes", add_note)
   })
 }
 
@@ -44,6 +47,10 @@ fn open_ticket(customer: Customer, edit tx: Tx, new: NewQuestion) -> Created<Sen
   ask(edit tx, customer, access.new_ticket(edit tx), new)
 }
 
+fn follow_up(customer: Customer, edit tx: Tx, id: Int, new: NewQuestion) -> Created<Sent> {
+  ask(edit tx, customer, storage.find_ticket(edit tx, access.messages_of(customer), id), new)
+}
+
 fn ask(edit tx: Tx, customer: Customer, ticket_id: Int, new: NewQuestion) -> Created<Sent> {
   if not access.are_customers(edit tx, new.cc) {
     fail error.bad_request("cc can only name customers", code: "not_a_customer")
@@ -52,6 +59,16 @@ fn ask(edit tx: Tx, customer: Customer, ticket_id: Int, new: NewQuestion) -> Cre
   readers = sorted_once_each(new.cc + [customer.id])
   draft = Draft { ticket_id, kind: :question, author_id: customer.id, readers, body: new.body }
   Created(send(edit tx, access.own_questions(customer), draft))
+}
+
+data NewNote is Json { body: Body }
+
+fn add_note(staff: Staff<Text>, edit tx: Tx, id: Int, new: NewNote) -> Created<Sent> {
+  messages = access.all_messages(staff)
+  ticket_id = storage.find_ticket(edit tx, messages.read_only(), id)
+  author_id = access.staff_id(staff)
+  draft = Draft { ticket_id, kind: :note, author_id, readers: [], body: new.body }
+  Created(send(edit tx, messages, draft))
 }
 
 // ## Reading
@@ -72,10 +89,9 @@ fn list_messages(
   id: Int,
   paging: owned.Wanted<100>,
 ) -> Page<ShownMessage> {
-  thread = access.visible_messages(user).where("ticket_id = {id}")
-  _ = error.found(tx.one<Int>("select id from {thread} limit 1"))
-
-  var page = tx.page<ShownMessage>(thread, "id", paging.page())
+  visible = access.visible_messages(user)
+  ticket_id = storage.find_ticket(edit tx, visible, id)
+  var page = tx.page<ShownMessage>(visible.where("ticket_id = {ticket_id}"), "id", paging.page())
   if access.customer_id(user) is some(customer) {
     for edit message in page.items {
       message.readers = threads.readers_shown_to(customer, message.kind, message.readers)
