@@ -57,5 +57,17 @@ pub Migrations is db.Schema {
           generated always as (coalesce(left(substring(body from '\\S[^\\r\\n]*'), 80), '')) stored
         """,
     ),
+    db.step("add_answered_by", "alter table message add answered_by bigint references message"),
+    db_rules.on_update(
+      "only_a_readable_reply_answers",
+      "message",
+      """
+        new.answered_by is not distinct from old.answered_by
+          or (old.answered_by is null and new.kind = 'question' and exists (
+            select 1 from message reply
+            where reply.id = new.answered_by and reply.kind = 'reply'
+              and new.author_id = any(reply.readers)))
+        """,
+    ),
   ]
 }

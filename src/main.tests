@@ -3,7 +3,8 @@ import json { Json }
 import keys { FakeKeys }
 import sql
 import server/db { Schema }
-import server/scenarios { Reply, TestClient, anonymous, as_user }
+import server/row
+import server/scenarios { Reply, TestClient, anonymous, as_user, move_clock }
 import server/test_db
 
 with scenarios
@@ -57,11 +58,24 @@ fn Person.ask(self, ticket: Int, body: Str, cc: [Person] = []) -> Sent {
   sent(@post("/tickets/{ticket}/messages", saying(body, "cc", cc)))
 }
 
+fn Person.reply(self, ticket: Int, body: Str, to: [Person]) -> Sent {
+  sent(@post("/tickets/{ticket}/replies", saying(body, "to", to)))
+}
+
 fn Person.note(self, ticket: Int, body: Str) -> Sent {
   sent(@post("/tickets/{ticket}/notes", saying(body)))
 }
 
 fn Person.sees(self, ticket: Int, field: Str) -> Text { @get("/tickets/{ticket}").json_at(field) }
+
+fn Person.deadline(self, ticket: Int) -> Moment? { json.decode<Moment?>(@sees(ticket, "deadline")) }
+
+// A day after the database says that the message was sent.
+fn day_after(message: Sent) -> Moment {
+  with db.Pool = db.new_pool(), db.Db = test_db.of_scene() {
+    row.required(db.one<Moment>("select sent_at from message where id = {message.id}")) + 24h
+  }
+}
 
 // The bodies of the messages that they see in a ticket.
 fn Person.reads(self, ticket: Int) -> List<Text> {
@@ -191,5 +205,82 @@ test "a thread is read a page at a time" {
     _ = ann.ask(ticket, "Two")
     next = ann.get("/tickets/{ticket}/messages?limit=1").text_at("next")
     expect ann.get("/tickets/{ticket}/messages?after={next}").text_at("items.0.body") == "Two"
+  })
+}
+
+// ## Replies and deadlines
+
+test "only a reply that the author can read stops the clock" {
+  with_server(() => {
+    (ann, bo, gil) = (customer("ann"), customer("bo"), agent("gil"))
+    first = ann.open("No power", cc: [bo])
+    ticket = first.ticket_id
+    move_clock(1h)
+    _ = ann.ask(ticket, "Hello?")
+    _ = gil.note(ticket, "Looking")
+    _ = gil.reply(ticket, "Is Ann in today?", to: [bo])
+    expect gil.deadline(ticket) == day_after(first)
+    expect ann.reads(ticket) == ["No power", "Hello?"]
+
+    _ = gil.reply(ticket, "Plug it in", to: [ann, bo])
+    expect gil.deadline(ticket) is none
+    expect ann.get("/tickets/{ticket}/messages").json_at("items.2.readers") == "[2]"
+    expect gil.get("/tickets/{ticket}/messages").json_at("items.4.readers") == "[2,3]"
+
+    move_clock(1h)
+    again = ann.ask(ticket, "Still none")
+    expect ann.deadline(ticket) == day_after(again)
+    expect bo.deadline(ticket) is none  // He can't read that one.
+  })
+}
+
+fn answering(to: Person, questions: [Sent]) -> Text {
+  ids = questions.map(question => question.id)
+  json.object().put("body", "Here you are").put("to", [to.id]).put("answers", ids).finish()
+}
+
+test "a reply can answer some questions and leave the rest waiting" {
+  with_server(() => {
+    (ann, gil) = (customer("ann"), agent("gil"))
+    first = ann.open("No power")
+    ticket = first.ticket_id
+    move_clock(1h)
+    second = ann.ask(ticket, "And no sound")
+    _ = sent(gil.post("/tickets/{ticket}/replies", answering(ann, [])))
+    expect gil.deadline(ticket) == day_after(first)
+    _ = sent(gil.post("/tickets/{ticket}/replies", answering(ann, [first])))
+    expect gil.deadline(ticket) == day_after(second)
+  })
+}
+
+test "a reply has to name participants, and their own questions in this ticket" {
+  with_server(() => {
+    (ann, bo, cy, gil) = (customer("ann"), customer("bo"), customer("cy"), agent("gil"))
+    (first, other) = (ann.open("No power", cc: [bo]), ann.open("No sound"))
+    replies = "/tickets/{first.ticket_id}/replies"
+    expect ann.post(replies, saying("Fixed", "to", [ann])).status() == 403
+    expect gil.post(replies, saying("Fixed")).status() == 400
+    expect gil.post(replies, `{"body":"Fixed","to":[]}`).status() == 400
+    expect gil.post(replies, saying("Fixed", "to", [ann, cy])).status() == 409
+    expect gil.post(replies, answering(bo, [first])).status() == 409
+    expect gil.post(replies, answering(ann, [other])).status() == 409
+    expect gil.reads(first.ticket_id) == ["No power"]
+  })
+}
+
+test "the database refuses an answer that the author can't read" {
+  with_server(() => {
+    (ann, bo, gil) = (customer("ann"), customer("bo"), agent("gil"))
+    question = ann.open("No power", cc: [bo])
+    note = gil.note(question.ticket_id, "Looking")
+    to_bo = gil.reply(question.ticket_id, "Is Ann in today?", to: [bo])
+    for wrong in [question, note, to_bo] {
+      expect database_refuses(
+        "update message set answered_by = {wrong.id} where id = {question.id}"
+      )
+    }
+
+    _ = gil.reply(question.ticket_id, "Plug it in", to: [ann])
+    expect database_refuses("update message set answered_by = null")
   })
 }

@@ -18,6 +18,7 @@ pub fn add_routes(edit router: http.Router<Text>) {
   router.with(http.Options { max_body: 1 << 20 }, group => {
     group.change("POST /tickets", open_ticket)
     group.change("POST /tickets/:id/messages", follow_up)
+    group.change("POST /tickets/:id/replies", reply)
     group.change("POST /tickets/:id/notes", add_note)
   })
 }
@@ -59,6 +60,37 @@ fn ask(edit tx: Tx, customer: Customer, ticket_id: Int, new: NewQuestion) -> Cre
   readers = sorted_once_each(new.cc + [customer.id])
   draft = Draft { ticket_id, kind: :question, author_id: customer.id, readers, body: new.body }
   Created(send(edit tx, access.own_questions(customer), draft))
+}
+
+type Recipients = List<Int> where 1 <= it.size <= 100
+
+// `to` has no default, since a merge or a split may have changed who's in the ticket while the
+// agent was writing. Without `answers`, it answers all that those customers have asked there.
+data NewReply is Json { body: Body, to: Recipients, answers: List<Int>? = none }
+
+fn reply(staff: Staff<Text>, edit tx: Tx, id: Int, new: NewReply) -> Created<Sent> {
+  messages = access.all_messages(staff)
+  ticket_id = storage.find_ticket(edit tx, messages.read_only(), id)
+  thread = storage.load(edit tx, messages.read_only(), [ticket_id])
+  readers = sorted_once_each(new.to)
+  if not threads.participants(thread).has_all(Set.of(readers)) {
+    fail error.conflict("to can only name this ticket's participants", code: "not_a_participant")
+  }
+
+  answerable = threads.answerable(thread, readers)
+  questions = new.answers else answerable
+  if not Set.of(answerable).has_all(Set.of(questions)) {
+    fail error.conflict(
+      "answers can only name questions in this ticket, from the customers in to",
+      code: "not_answerable",
+    )
+  }
+
+  author_id = access.staff_id(staff)
+  draft = Draft { ticket_id, kind: :reply, author_id, readers, body: new.body }
+  sent = send(edit tx, messages, draft)
+  storage.save(edit tx, messages, thread, threads.answer(thread, sent.id, readers, questions))
+  Created(sent)
 }
 
 data NewNote is Json { body: Body }

@@ -17,9 +17,24 @@ pub data Message {
   readers: List<Int>,  // The customers who may read it. Staff read everything.
   sent_at: Moment,
   subject: Text,  // The start of its first line.
+  // The reply that answered a question. It's recorded and not worked out from the order of the
+  // thread, where a merge could put an unrelated reply after the question.
+  answered_by: Int? = none,
 }
 
 pub Message is Row
+
+// Whether `after` has the same messages as `before`, each with its words, its time and its readers.
+pub spec fn are_same_messages(before: [Message], after: [Message]) -> Bool {
+  after.size == before.size and every i in 0..before.size {
+    after[i].id == before[i].id
+      and after[i].kind == before[i].kind
+      and after[i].author_id == before[i].author_id
+      and after[i].readers == before[i].readers
+      and after[i].sent_at == before[i].sent_at
+      and after[i].subject == before[i].subject
+  }
+}
 
 // ## Who takes part
 
@@ -61,4 +76,64 @@ pub fn participants_shown_to(customer: Int, thread: [Message]) -> Set<Int> {
   }
 
   found
+}
+
+// ## Deadlines
+
+const time_to_reply = 24h
+
+spec fn is_unanswered(message: Message) -> Bool {
+  message.kind == :question and message.answered_by is none
+}
+
+fn Message.is_waiting(self) -> Bool { @kind == :question and @answered_by is none }
+
+pub fn reply_due(sent_at: Moment) -> Moment { sent_at + time_to_reply }
+
+pub fn deadline(thread: [Message]) -> Moment? {
+  // No unanswered question has to wait more than a day.
+  claim every message in thread {
+    if is_unanswered(message) { result is some(due) and due <= message.sent_at + 24h }
+  }
+
+  // And there's no other source of a deadline.
+  claim if result is some(due) {
+    any message in thread { is_unanswered(message) and due == message.sent_at + 24h }
+  }
+
+  oldest = try thread.filter(message => message.is_waiting()).min_by(message => message.sent_at)
+  reply_due(oldest.sent_at)
+}
+
+// ## Replies
+
+// The ids of the questions that a reply to `readers` can answer.
+pub fn answerable(thread: [Message], readers: [Int]) -> List<Int> {
+  thread.filter(message => message.is_asked_by_one_of(readers)).map(message => message.id)
+}
+
+fn Message.is_asked_by_one_of(self, customers: [Int]) -> Bool {
+  @kind == :question and customers.has(@author_id)
+}
+
+// Returns the thread once the reply with this id and these readers has answered `questions`.
+pub fn answer(thread: [Message], reply: Int, readers: [Int], questions: [Int]) -> List<Message> {
+  claim are_same_messages(thread, result)
+
+  // A wait ends exactly when the reply is to that question, and its author can read the reply.
+  claim every i, message in thread {
+    if is_unanswered(message) and questions.has(message.id) and readers.has(message.author_id) {
+      result[i] == Message { ..message, answered_by: reply }
+    } else {
+      result[i] == message
+    }
+  }
+
+  thread.map(message => {
+    if message.is_waiting() and questions.has(message.id) and message.is_asked_by_one_of(readers) {
+      Message { ..message, answered_by: reply }
+    } else {
+      message
+    }
+  })
 }

@@ -17,3 +17,11 @@ test "a reply to two strangers doesn't introduce them" {
   expect participants_shown_to(ann, thread) == Set.of([ann])
   expect participants_shown_to(bo, [message(1, :question, ann, [ann, bo])]) == Set.of([ann, bo])
 }
+
+test "the deadline comes from the oldest unanswered question, in any order" {
+  answered = Message { ..question(1, ann), answered_by: 7 }
+  expect deadline([question(5, ann), answered, question(3, bo), question(3, ann)]) == at(27)
+  expect deadline([answered, message(2, :note, gil, [])]) is none
+  expect deadline([]) is none
+  expect deadline([question(80_000_000, ann)]) == at(80_000_024)
+}

@@ -11,7 +11,8 @@ import ./threads { Message }
 
 pub fn add_routes(edit router: http.Router<Text>) { router.query("GET /tickets/:id", show_ticket) }
 
-data Ticket is Json { id: Int, subject: Text, participants: List<Int> }
+data Ticket { id: Int, subject: Text, deadline: Moment?, participants: List<Int> }
+Ticket is Json { writes_null = true }
 
 fn show_ticket(user: MaybeStaff<Text>, edit tx: Tx, id: Int) -> Ticket {
   thread = storage.load(edit tx, access.visible_messages(user), [id])
@@ -19,6 +20,7 @@ fn show_ticket(user: MaybeStaff<Text>, edit tx: Tx, id: Int) -> Ticket {
   Ticket {
     id,
     subject: first.subject,
+    deadline: threads.deadline(thread),
     participants: participants_shown(thread, access.customer_id(user)),
   }
 }
