@@ -69,5 +69,17 @@ pub Migrations is db.Schema {
               and new.author_id = any(reply.readers)))
         """,
     ),
+    db.step(
+      "add_is_solved",
+      """
+        alter table message
+          add is_solved boolean not null default false,
+          add constraint solved_after_answer
+            check (not (is_solved and kind = 'question' and answered_by is null));
+        create index message_unsolved on message (ticket_id) where not is_solved;
+        create index message_waiting on message (ticket_id, author_id, sent_at)
+          where kind = 'question' and answered_by is null
+        """,
+    ),
   ]
 }

@@ -66,6 +66,16 @@ fn Person.note(self, ticket: Int, body: Str) -> Sent {
   sent(@post("/tickets/{ticket}/notes", saying(body)))
 }
 
+fn Person.solve(self, ticket: Int) -> Int { @post("/tickets/{ticket}/solve", "").status() }
+
+fn Person.status(self, ticket: Int) -> Text { @get("/tickets/{ticket}").text_at("status") }
+
+// The ids of the tickets on a page of their list.
+fn Person.lists(self, query: Str = "") -> List<Int> {
+  page = @get("/tickets{query}")
+  List.filled_by(page.int_at("items.size"), i => page.int_at("items.{i}.id"))
+}
+
 fn Person.sees(self, ticket: Int, field: Str) -> Text { @get("/tickets/{ticket}").json_at(field) }
 
 fn Person.deadline(self, ticket: Int) -> Moment? { json.decode<Moment?>(@sees(ticket, "deadline")) }
@@ -282,5 +292,41 @@ test "the database refuses an answer that the author can't read" {
 
     _ = gil.reply(question.ticket_id, "Plug it in", to: [ann])
     expect database_refuses("update message set answered_by = null")
+  })
+}
+
+// ## Status and lists
+
+test "a ticket is solved only once it's answered, and a question opens it again" {
+  with_server(() => {
+    (ann, gil) = (customer("ann"), agent("gil"))
+    ticket = ann.open("No power").ticket_id
+    expect gil.solve(ticket) == 409 and gil.status(ticket) == "open"
+    expect database_refuses("update message set is_solved = true")
+
+    _ = gil.reply(ticket, "Plug it in", to: [ann])
+    expect ann.solve(ticket) == 403 and ann.status(ticket) == "pending"
+    expect gil.solve(ticket) == 204 and ann.status(ticket) == "solved"
+    _ = gil.note(ticket, "An easy one")
+    expect gil.status(ticket) == "solved"
+    _ = ann.ask(ticket, "Still none")
+    expect gil.status(ticket) == "open"
+  })
+}
+
+test "a list has the caller's tickets, newest first, by status and a page at a time" {
+  with_server(() => {
+    (ann, bo, gil) = (customer("ann"), customer("bo"), agent("gil"))
+    [solved, pending, open] =
+      ["One", "Two", "Three"].map(body => ann.open(body).ticket_id) else panic("three")
+    bos = bo.open("Four").ticket_id
+    for ticket in [solved, pending] { _ = gil.reply(ticket, "Done", to: [ann]) }
+    expect gil.solve(solved) == 204
+
+    expect ann.lists() == [open, pending, solved] and bo.lists() == [bos]
+    expect gil.lists("?status=open") == [bos, open] and ann.lists("?status=open") == [open]
+    expect gil.lists("?status=pending") == [pending] and gil.lists("?status=solved") == [solved]
+    expect gil.lists("?after={gil.get("/tickets?limit=3").text_at("next")}") == [solved]
+    expect gil.get("/tickets?status=lost").status() == 400
   })
 }

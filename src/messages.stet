@@ -28,14 +28,22 @@ pub fn add_routes(edit router: http.Router<Text>) {
 type Body = Text where it.size <= 65_536 and not unicode.trim(it).is_empty()
 type CustomerIds = List<Int> where it.size <= 100
 
-data Draft is Row { ticket_id: Int, kind: Kind, author_id: Int, readers: List<Int>, body: Text }
+data Draft is Row {
+  ticket_id: Int,
+  kind: Kind,
+  author_id: Int,
+  readers: List<Int>,
+  body: Text,
+  is_solved: Bool = false,
+}
+
 data Sent is Json, Row { id: Int, ticket_id: Int }
 
 fn send(edit tx: Tx, messages: sql.Writable<Messages, sql.Everyone>, draft: Draft) -> Sent {
   row.required(tx.execute_one<Sent>("""
-    insert into {messages} (ticket_id, kind, author_id, readers, body)
+    insert into {messages} (ticket_id, kind, author_id, readers, body, is_solved)
     values ({draft.ticket_id}, {draft.kind}, {draft.author_id}, {draft.readers}::int8[],
-      {draft.body})
+      {draft.body}, {draft.is_solved})
     returning id, ticket_id
     """))
 }
@@ -99,7 +107,10 @@ fn add_note(staff: Staff<Text>, edit tx: Tx, id: Int, new: NewNote) -> Created<S
   messages = access.all_messages(staff)
   ticket_id = storage.find_ticket(edit tx, messages.read_only(), id)
   author_id = access.staff_id(staff)
-  draft = Draft { ticket_id, kind: :note, author_id, readers: [], body: new.body }
+
+  // A note leaves the ticket's status as it was.
+  is_solved = threads.status(storage.load(edit tx, messages.read_only(), [ticket_id])) == :solved
+  draft = Draft { ticket_id, kind: :note, author_id, readers: [], body: new.body, is_solved }
   Created(send(edit tx, messages, draft))
 }
 

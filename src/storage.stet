@@ -8,7 +8,7 @@ import ./threads { Message }
 // Returns those of `messages` that are in these tickets, oldest first.
 pub fn load(edit tx: Tx, messages: sql.Rows<Messages>, tickets: [Int]) -> List<Message> {
   tx.all<Message>("""
-    select id, ticket_id, kind, author_id, readers, sent_at, subject, answered_by
+    select id, ticket_id, kind, author_id, readers, sent_at, subject, answered_by, is_solved
     from {messages} where ticket_id = any({tickets}) order by id
     """)
 }

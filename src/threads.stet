@@ -20,6 +20,7 @@ pub data Message {
   // The reply that answered a question. It's recorded and not worked out from the order of the
   // thread, where a merge could put an unrelated reply after the question.
   answered_by: Int? = none,
+  is_solved: Bool = false,
 }
 
 pub Message is Row
@@ -103,6 +104,33 @@ pub fn deadline(thread: [Message]) -> Moment? {
 
   oldest = try thread.filter(message => message.is_waiting()).min_by(message => message.sent_at)
   reply_due(oldest.sent_at)
+}
+
+// ## Status
+
+// An open ticket waits for the desk, and a pending one for its customers.
+pub type Status = open | pending | solved
+pub Status is Json
+
+pub fn status(thread: [Message]) -> Status {
+  claim (result == :open) == any message in thread { is_unanswered(message) }
+  claim (result == :solved)
+    == every message in thread { message.is_solved and not is_unanswered(message) }
+
+  if thread.any(message => message.is_waiting()) { return :open }
+  if thread.all(message => message.is_solved) { :solved } else { :pending }
+}
+
+// Returns none while someone is waiting, since solving would hide their question. The mark is on
+// each message, so that it follows them through merges and splits.
+pub fn solve(thread: [Message]) -> List<Message>? {
+  claim (result is none) == any message in thread { is_unanswered(message) }
+  claim if result is some(after) {
+    are_same_messages(thread, after) and status(after) == :solved
+  }
+
+  if status(thread) == :open { return none }
+  thread.map(message => Message { ..message, is_solved: true })
 }
 
 // ## Replies

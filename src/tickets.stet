@@ -1,33 +1,93 @@
-// The routes that show a ticket. Nothing about a ticket is stored, so it's rebuilt for each caller
-// from the messages that they may read.
+// The routes that show and change whole tickets. Nothing about a ticket is stored, so it's rebuilt
+// for each caller from the messages that they may read.
 import error
+import format { Flat }
 import json { Json }
-import server/db { Tx }
-import server/http { MaybeStaff }
+import sql { Row }
+import server/db { Page, Tx }
+import server/http { MaybeStaff, Staff }
+import server/owned
 import server/verbs { Verbs }
-import ./access
+import ./access { Messages }
 import ./storage
-import ./threads { Message }
+import ./threads { Message, Status }
 
-pub fn add_routes(edit router: http.Router<Text>) { router.query("GET /tickets/:id", show_ticket) }
+pub fn add_routes(edit router: http.Router<Text>) {
+  router.query("GET /tickets", list_tickets)
+  router.query("GET /tickets/:id", show_ticket)
+  router.change("POST /tickets/:id/solve", solve)
+}
 
-data Ticket { id: Int, subject: Text, deadline: Moment?, participants: List<Int> }
-Ticket is Json { writes_null = true }
+// ## Showing
 
-fn show_ticket(user: MaybeStaff<Text>, edit tx: Tx, id: Int) -> Ticket {
-  thread = storage.load(edit tx, access.visible_messages(user), [id])
-  first = error.found(thread.first())
-  Ticket {
-    id,
-    subject: first.subject,
+data Heading { id: Int, subject: Text, status: Status, deadline: Moment? }
+Heading is Json { writes_null = true }
+
+fn heading(thread: [Message]) -> Heading {
+  require not thread.is_empty()
+
+  Heading {
+    id: thread[0].ticket_id,
+    subject: thread[0].subject,
+    status: threads.status(thread),
     deadline: threads.deadline(thread),
-    participants: participants_shown(thread, access.customer_id(user)),
   }
 }
 
-fn participants_shown(thread: [Message], customer: Int?) -> List<Int> {
-  match customer {
-    some(id) => threads.participants_shown_to(id, thread).keys().sorted()
-    none => threads.participants(thread).keys().sorted()
+data Ticket is Json { heading: Flat<Heading>, participants: List<Int> }
+
+fn show_ticket(user: MaybeStaff<Text>, edit tx: Tx, id: Int) -> Ticket {
+  visible = access.visible_messages(user)
+  thread = storage.load(edit tx, visible, [storage.find_ticket(edit tx, visible, id)])
+  participants = match access.customer_id(user) {
+    some(customer) => threads.participants_shown_to(customer, thread)
+    none => threads.participants(thread)
   }
+
+  Ticket { heading: Flat(heading(thread)), participants: participants.keys().sorted() }
+}
+
+data Filter is http.Query { status: Status? = none }
+data TicketId is Row { id: Int }
+
+fn list_tickets(
+  user: MaybeStaff<Text>,
+  edit tx: Tx,
+  filter: Filter,
+  paging: owned.Wanted<50>,
+) -> Page<Heading> {
+  visible = access.visible_messages(user)
+  page = tx.page<TicketId>(tickets_with(filter.status, visible), "id desc", paging.page())
+
+  // They're loaded one at a time, since a page of full tickets is too much to hold at once.
+  items = page.items.map(ticket => heading(storage.load(edit tx, visible, [ticket.id])))
+  Page { items, next: page.next }
+}
+
+// These have to agree with `threads.status`.
+fn tickets_with(status: Status?, messages: sql.Rows<Messages>) -> sql.Rows<TicketId> {
+  match status {
+    none => "select distinct ticket_id as id from {messages}"
+    some(:open) => """
+      select distinct ticket_id as id from {messages} where kind = 'question' and answered_by is null
+      """
+    some(:pending) => """
+      select ticket_id as id from {messages} where not is_solved
+      group by ticket_id having not bool_or(kind = 'question' and answered_by is null)
+      """
+    some(:solved) =>
+      "select ticket_id as id from {messages} group by ticket_id having bool_and(is_solved)"
+  }
+}
+
+// ## Changing
+
+fn solve(staff: Staff<Text>, edit tx: Tx, id: Int) {
+  messages = access.all_messages(staff)
+  ticket_id = storage.find_ticket(edit tx, messages.read_only(), id)
+  thread = storage.load(edit tx, messages.read_only(), [ticket_id])
+  solved = threads.solve(thread)
+    else fail error.conflict("a customer is still waiting for a reply", code: "still_waiting")
+
+  storage.save(edit tx, messages, thread, solved)
 }
