@@ -2,6 +2,7 @@
 import json { Json }
 import keys { FakeKeys }
 import sql
+import tasks
 import server/db { Schema }
 import server/row
 import server/scenarios { Reply, TestClient, anonymous, as_user, move_clock }
@@ -67,6 +68,10 @@ fn Person.note(self, ticket: Int, body: Str) -> Sent {
 }
 
 fn Person.solve(self, ticket: Int) -> Int { @post("/tickets/{ticket}/solve", "").status() }
+
+fn Person.merge(self, ticket: Int, into: Int) -> Int {
+  @post("/tickets/{ticket}/merge", json.object().put("into", into).finish()).status()
+}
 
 fn Person.status(self, ticket: Int) -> Text { @get("/tickets/{ticket}").text_at("status") }
 
@@ -328,5 +333,64 @@ test "a list has the caller's tickets, newest first, by status and a page at a t
     expect gil.lists("?status=pending") == [pending] and gil.lists("?status=solved") == [solved]
     expect gil.lists("?after={gil.get("/tickets?limit=3").text_at("next")}") == [solved]
     expect gil.get("/tickets?status=lost").status() == 400
+  })
+}
+
+// ## Merging
+
+test "after a merge, staff see one thread and each customer only their own" {
+  with_server(() => {
+    (ann, bo, gil) = (customer("ann"), customer("bo"), agent("gil"))
+    (anns, bos) = (ann.open("No power").ticket_id, bo.open("It's dark").ticket_id)
+    _ = gil.reply(anns, "Plug it in", to: [ann])
+    anns_view = ann.get("/tickets/{anns}").body
+    expect ann.merge(bos, into: anns) == 403
+    expect gil.merge(bos, into: anns) == 200
+
+    expect gil.reads(anns) == ["No power", "It's dark", "Plug it in"]
+    expect gil.sees(anns, "participants") == "[2,3]" and gil.lists() == [anns]
+    expect ann.get("/tickets/{anns}").body == anns_view
+    expect bo.sees(anns, "subject") == `"It's dark"` and bo.sees(anns, "participants") == "[3]"
+
+    _ = ann.ask(anns, "My door code is 1234")
+    _ = gil.reply(anns, "The power is back", to: [ann, bo])
+    expect bo.reads(anns) == ["It's dark", "The power is back"]
+    expect bo.sees(anns, "participants") == "[3]"
+  })
+}
+
+test "a merge keeps the older deadline, though the other ticket has a later reply" {
+  with_server(() => {
+    (ann, gil) = (customer("ann"), agent("gil"))
+    old_question = ann.open("No power")
+    move_clock(5h)
+    newer = ann.open("No sound").ticket_id
+    _ = gil.reply(newer, "Turn it up", to: [ann])
+    if each(false, true) { _ = ann.ask(newer, "Still none") } else { _ = gil.solve(newer) }
+
+    (source, target) = each((old_question.ticket_id, newer), (newer, old_question.ticket_id))
+    expect gil.merge(source, into: target) == 200
+    expect gil.deadline(target) == day_after(old_question) and gil.status(target) == "open"
+  })
+}
+
+test "a merge needs two tickets" {
+  with_server(() => {
+    (ticket, gil) = (customer("ann").open("No power").ticket_id, agent("gil"))
+    expect gil.merge(ticket, into: ticket) == 400
+    expect gil.merge(ticket, into: 99) == 404 and gil.merge(99, into: ticket) == 404
+    expect gil.reads(ticket) == ["No power"]
+  })
+}
+
+test "when two agents merge two tickets into each other at once, only one does" {
+  with_server(() => {
+    (ann, agents) = (customer("ann"), [agent("gil"), agent("hal")])
+    pair = [ann.open("One").ticket_id, ann.open("Two").ticket_id]
+    statuses =
+      simulate(only: [], () => tasks.map_index(2, i => agents[i].merge(pair[i], into: pair[1 - i])))
+    expect statuses.sorted() == [200, 404]
+    survivor = if statuses[0] == 200 { pair[1] } else { pair[0] }
+    expect ann.lists() == [survivor] and ann.reads(survivor) == ["One", "Two"]
   })
 }

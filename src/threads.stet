@@ -165,3 +165,44 @@ pub fn answer(thread: [Message], reply: Int, readers: [Int], questions: [Int]) -
     }
   })
 }
+
+// ## Merging and splitting
+
+spec fn can_read(customer: Int, id: Int, messages: [Message]) -> Bool {
+  any message in messages { message.id == id and message.readers.has(customer) }
+}
+
+spec fn thread_of(ticket: Int, messages: [Message]) -> [Message] {
+  messages.filter(message => message.ticket_id == ticket)
+}
+
+// Returns `messages` once those in the ticket `source` have moved to `target`.
+pub fn merge(messages: [Message], source: Int, target: Int) -> List<Message> {
+  claim are_same_messages(messages, result)
+  claim every i, message in messages {
+    result[i]
+      == if message.ticket_id == source {
+        Message { ..message, ticket_id: target }
+      } else {
+        message
+      }
+  }
+
+  // Nobody gains or loses a message.
+  claim every customer: Int {
+    every id: Int {
+      can_read(customer, id, result) == can_read(customer, id, messages)
+    }
+  }
+
+  // The merged ticket is due no later than either of the two was.
+  claim every ticket in [source, target] {
+    if deadline(thread_of(ticket, messages)) is some(before) {
+      deadline(thread_of(target, result)) is some(after) and after <= before
+    }
+  }
+
+  messages.map(message => {
+    if message.ticket_id == source { Message { ..message, ticket_id: target } } else { message }
+  })
+}

@@ -16,6 +16,7 @@ pub fn add_routes(edit router: http.Router<Text>) {
   router.query("GET /tickets", list_tickets)
   router.query("GET /tickets/:id", show_ticket)
   router.change("POST /tickets/:id/solve", solve)
+  router.change("POST /tickets/:id/merge", merge)
 }
 
 // ## Showing
@@ -48,7 +49,7 @@ fn show_ticket(user: MaybeStaff<Text>, edit tx: Tx, id: Int) -> Ticket {
 }
 
 data Filter is http.Query { status: Status? = none }
-data TicketId is Row { id: Int }
+data TicketId is Json, Row { id: Int }
 
 fn list_tickets(
   user: MaybeStaff<Text>,
@@ -90,4 +91,20 @@ fn solve(staff: Staff<Text>, edit tx: Tx, id: Int) {
     else fail error.conflict("a customer is still waiting for a reply", code: "still_waiting")
 
   storage.save(edit tx, messages, thread, solved)
+}
+
+data Merge is Json { into: Int }
+
+// Replies with the ticket that now holds the messages of both.
+fn merge(staff: Staff<Text>, edit tx: Tx, id: Int, wanted: Merge) -> TicketId {
+  if wanted.into == id {
+    fail error.bad_request("a ticket can't be merged into itself", code: "same_ticket")
+  }
+
+  messages = access.all_messages(staff)
+  source = storage.find_ticket(edit tx, messages.read_only(), id)
+  target = storage.find_ticket(edit tx, messages.read_only(), wanted.into)
+  both = storage.load(edit tx, messages.read_only(), [source, target])
+  storage.save(edit tx, messages, both, threads.merge(both, source, target))
+  TicketId { id: target }
 }
