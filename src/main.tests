@@ -5,7 +5,7 @@ import sql
 import tasks
 import server/db { Schema }
 import server/row
-import server/scenarios { Reply, TestClient, anonymous, as_user, move_clock }
+import server/scenarios { Reply, TestClient, anonymous, as_user, becomes_true, move_clock }
 import server/test_db
 
 with scenarios
@@ -71,6 +71,15 @@ fn Person.solve(self, ticket: Int) -> Int { @post("/tickets/{ticket}/solve", "")
 
 fn Person.merge(self, ticket: Int, into: Int) -> Int {
   @post("/tickets/{ticket}/merge", json.object().put("into", into).finish()).status()
+}
+
+fn Person.try_split(self, ticket: Int, chosen: [Sent]) -> Reply {
+  ids = chosen.map(message => message.id)
+  @post("/tickets/{ticket}/split", json.object().put("messages", ids).finish())
+}
+
+fn Person.split(self, ticket: Int, chosen: [Sent]) -> Int {
+  @try_split(ticket, chosen).int_at("id")
 }
 
 fn Person.status(self, ticket: Int) -> Text { @get("/tickets/{ticket}").text_at("status") }
@@ -392,5 +401,88 @@ test "when two agents merge two tickets into each other at once, only one does" 
     expect statuses.sorted() == [200, 404]
     survivor = if statuses[0] == 200 { pair[1] } else { pair[0] }
     expect ann.lists() == [survivor] and ann.reads(survivor) == ["One", "Two"]
+  })
+}
+
+// ## Splitting
+
+test "each part of a split has its own participants, status and deadline" {
+  with_server(() => {
+    (ann, bo, gil) = (customer("ann"), customer("bo"), agent("gil"))
+    ticket = ann.open("No power").ticket_id
+    _ = gil.reply(ticket, "Plug it in", to: [ann])
+    question = ann.ask(ticket, "Our bill is wrong", cc: [bo])
+    note = gil.note(ticket, "They're right")
+    move_clock(5h)
+    expect ann.try_split(ticket, [question]).status() == 403
+
+    billing = gil.split(ticket, [note, question, question])
+    expect gil.reads(billing) == ["Our bill is wrong", "They're right"]
+    expect gil.sees(billing, "subject") == `"Our bill is wrong"`
+    expect gil.sees(billing, "participants") == "[2,3]" and gil.status(billing) == "open"
+    expect gil.deadline(billing) == day_after(question)
+    expect bo.reads(billing) == ["Our bill is wrong"] and bo.lists() == [billing]
+
+    expect gil.reads(ticket) == ["No power", "Plug it in"]
+    expect gil.sees(ticket, "participants") == "[2]" and gil.status(ticket) == "pending"
+    expect gil.deadline(ticket) is none
+  })
+}
+
+test "a question stays answered when it's parted from its reply" {
+  with_server(() => {
+    (ann, gil) = (customer("ann"), agent("gil"))
+    question = ann.open("No power")
+    _ = gil.reply(question.ticket_id, "Plug it in", to: [ann])
+    expect gil.status(gil.split(question.ticket_id, [question])) == "pending"
+  })
+}
+
+test "a ticket that has only notes is hidden from customers" {
+  with_server(() => {
+    (ann, gil) = (customer("ann"), agent("gil"))
+    ticket = ann.open("No power").ticket_id
+    notes = gil.split(ticket, [gil.note(ticket, "Order more fuses")])
+    expect ann.get("/tickets/{notes}").status() == 404 and ann.lists() == [ticket]
+    expect gil.status(notes) == "pending" and gil.sees(notes, "participants") == "[]"
+  })
+}
+
+test "a split takes some of the ticket's own messages, and leaves some" {
+  with_server(() => {
+    (ann, gil) = (customer("ann"), agent("gil"))
+    (first, elsewhere) = (ann.open("One"), ann.open("Other"))
+    ticket = first.ticket_id
+    second = ann.ask(ticket, "Two")
+    expect gil.try_split(ticket, []).status() == 400
+    expect gil.try_split(ticket, [second, elsewhere]).contains("not_in_ticket")
+    expect gil.try_split(ticket, [first, second]).contains("nothing_left")
+    expect gil.reads(ticket) == ["One", "Two"] and test_db.rows("select id from ticket").size == 2
+  })
+}
+
+test "when two agents split off different halves at once, the ticket isn't left empty" {
+  with_server(() => {
+    (ann, agents) = (customer("ann"), [agent("gil"), agent("hal")])
+    first = ann.open("One")
+    halves = [first, ann.ask(first.ticket_id, "Two")]
+    statuses = simulate(
+      only: [],
+      () => tasks.map_index(2, i => agents[i].try_split(first.ticket_id, [halves[i]]).status()),
+    )
+    expect statuses.sorted() == [201, 409]
+    expect ann.lists().flat_map(ticket => ann.reads(ticket)).sorted() == ["One", "Two"]
+  })
+}
+
+test "a retry doesn't split twice, even after a crash" {
+  with_server(() => {
+    (ann, gil) = (customer("ann"), agent("gil"))
+    ticket = ann.open("One").ticket_id
+    chosen = [ann.ask(ticket, "Two"), ann.ask(ticket, "Three")]
+    retrying = Person { id: gil.id, client: gil.client.with_header("idempotency-key", "k") }
+    _ = simulate(() => retrying.try_split(ticket, chosen))
+    expect becomes_true(2m, () => retrying.try_split(ticket, chosen).end is :status(201))
+    expect ann.lists().map(each_ticket => ann.reads(each_ticket)) == [["Two", "Three"], ["One"]]
   })
 }

@@ -206,3 +206,54 @@ pub fn merge(messages: [Message], source: Int, target: Int) -> List<Message> {
     if message.ticket_id == source { Message { ..message, ticket_id: target } } else { message }
   })
 }
+
+pub type BadSplit = nothing_chosen | not_in_ticket | nothing_left
+
+// Returns `thread` once the messages whose ids are `chosen` have moved to `new_ticket`.
+pub fn split(thread: [Message], chosen: [Int], new_ticket: Int) -> List<Message> {
+  claim succeeds
+    == (chosen.size > 0
+      and (every id in chosen {
+        any message in thread { message.id == id }
+      })
+      and (any message in thread { not chosen.has(message.id) }))
+
+  claim if succeeds { are_same_messages(thread, result) }
+  claim if succeeds {
+    every i, message in thread {
+      result[i]
+        == if chosen.has(message.id) {
+          Message { ..message, ticket_id: new_ticket }
+        } else {
+          message
+        }
+    }
+  }
+
+  // Nobody gains or loses a message.
+  claim if succeeds {
+    every customer: Int {
+      every id: Int {
+        can_read(customer, id, result) == can_read(customer, id, thread)
+      }
+    }
+  }
+
+  // Whichever ticket an unanswered question ends up in is due within a day of when it was asked.
+  claim if succeeds {
+    every i, message in thread {
+      if is_unanswered(message) {
+        deadline(thread_of(result[i].ticket_id, result)) is some(due)
+          and due <= message.sent_at + 24h
+      }
+    }
+  }
+
+  if chosen.is_empty() { fail BadSplit.nothing_chosen }
+  if not chosen.all(id => thread.any(message => message.id == id)) { fail BadSplit.not_in_ticket }
+  if thread.all(message => chosen.has(message.id)) { fail BadSplit.nothing_left }
+
+  thread.map(message => {
+    if chosen.has(message.id) { Message { ..message, ticket_id: new_ticket } } else { message }
+  })
+}

@@ -5,18 +5,19 @@ import format { Flat }
 import json { Json }
 import sql { Row }
 import server/db { Page, Tx }
-import server/http { MaybeStaff, Staff }
+import server/http { Created, MaybeStaff, Staff }
 import server/owned
 import server/verbs { Verbs }
 import ./access { Messages }
 import ./storage
-import ./threads { Message, Status }
+import ./threads { BadSplit, Message, Status }
 
 pub fn add_routes(edit router: http.Router<Text>) {
   router.query("GET /tickets", list_tickets)
   router.query("GET /tickets/:id", show_ticket)
   router.change("POST /tickets/:id/solve", solve)
   router.change("POST /tickets/:id/merge", merge)
+  router.change("POST /tickets/:id/split", split)
 }
 
 // ## Showing
@@ -107,4 +108,25 @@ fn merge(staff: Staff<Text>, edit tx: Tx, id: Int, wanted: Merge) -> TicketId {
   both = storage.load(edit tx, messages.read_only(), [source, target])
   storage.save(edit tx, messages, both, threads.merge(both, source, target))
   TicketId { id: target }
+}
+
+data Split is Json { messages: List<Int> }
+
+// Replies with the new ticket.
+fn split(staff: Staff<Text>, edit tx: Tx, id: Int, wanted: Split) -> Created<TicketId> {
+  messages = access.all_messages(staff)
+  ticket_id = storage.find_ticket(edit tx, messages.read_only(), id)
+  thread = storage.load(edit tx, messages.read_only(), [ticket_id])
+  new_ticket = access.new_ticket(edit tx)
+  parted = threads.split(thread, wanted.messages, new_ticket) catch why { fail refusal(why) }
+  storage.save(edit tx, messages, thread, parted)
+  Created(TicketId { id: new_ticket })
+}
+
+fn refusal(why: BadSplit) -> error.Error {
+  match why {
+    :nothing_chosen => error.bad_request("choose at least one message", code: "nothing_chosen")
+    :not_in_ticket => error.conflict("a chosen message isn't in this ticket", code: "not_in_ticket")
+    :nothing_left => error.conflict("at least one message has to stay", code: "nothing_left")
+  }
 }
