@@ -123,3 +123,11 @@ fn readable_by(customer: Int) -> sql.Rows<Messages> {
 pub fn own_questions(customer: Customer) -> sql.Writable<Messages, sql.Everyone> {
   Messages.rows().restrict_to("kind = 'question' and author_id = {customer.id}")
 }
+
+pub type Departures {}
+Departures is tables.Shared { name = "departure" }
+
+pub fn departures_of(messages: sql.Rows<Messages>) -> sql.Writable<Departures, sql.Everyone> {
+  Departures.rows()
+    .where("exists (select 1 from {messages} where message.id = departure.message_id)")
+}

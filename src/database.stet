@@ -81,5 +81,16 @@ pub Migrations is db.Schema {
           where kind = 'question' and answered_by is null
         """,
     ),
+    // A row for each time that a message left a ticket.
+    db.step(
+      "create_departure",
+      """
+        create table departure (
+          id bigserial primary key,
+          from_ticket bigint not null references ticket,
+          message_id bigint not null references message);
+        create index departure_by_ticket on departure (from_ticket, id)
+        """,
+    ),
   ]
 }

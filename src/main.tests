@@ -398,7 +398,7 @@ test "when two agents merge two tickets into each other at once, only one does" 
     pair = [ann.open("One").ticket_id, ann.open("Two").ticket_id]
     statuses =
       simulate(only: [], () => tasks.map_index(2, i => agents[i].merge(pair[i], into: pair[1 - i])))
-    expect statuses.sorted() == [200, 404]
+    expect statuses.sorted() == [200, 409]
     survivor = if statuses[0] == 200 { pair[1] } else { pair[0] }
     expect ann.lists() == [survivor] and ann.reads(survivor) == ["One", "Two"]
   })
@@ -484,5 +484,56 @@ test "a retry doesn't split twice, even after a crash" {
     _ = simulate(() => retrying.try_split(ticket, chosen))
     expect becomes_true(2m, () => retrying.try_split(ticket, chosen).end is :status(201))
     expect ann.lists().map(each_ticket => ann.reads(each_ticket)) == [["Two", "Three"], ["One"]]
+  })
+}
+
+// ## Old links
+
+fn Person.lands_on(self, ticket: Int) -> Int { @get("/tickets/{ticket}").int_at("id") }
+
+test "an old link follows its reader's messages through merges and splits" {
+  with_server(() => {
+    (ann, bo, cy, gil) = (customer("ann"), customer("bo"), customer("cy"), agent("gil"))
+    (anns, bos, cys) = (ann.open("One"), bo.open("Two"), cy.open("Three"))
+    expect gil.merge(anns.ticket_id, into: bos.ticket_id) == 200
+    expect gil.merge(bos.ticket_id, into: cys.ticket_id) == 200
+    for person in [ann, gil] { expect person.lands_on(anns.ticket_id) == cys.ticket_id }
+    for person in [bo, cy] {
+      expect person.get("/tickets/{anns.ticket_id}").status() == 404
+    }
+
+    apart = gil.split(cys.ticket_id, [anns])
+    for link in [anns, bos, cys] { expect ann.lands_on(link.ticket_id) == apart }
+    expect ann.ask(anns.ticket_id, "Any news?").ticket_id == apart
+    expect ann.reads(anns.ticket_id) == ["One", "Any news?"]
+    expect bo.lands_on(bos.ticket_id) == cys.ticket_id
+  })
+}
+
+test "staff can't change a ticket that's been merged away" {
+  with_server(() => {
+    (ann, gil) = (customer("ann"), agent("gil"))
+    (first, target) = (ann.open("One"), ann.open("Two").ticket_id)
+    gone = first.ticket_id
+    _ = gil.split(gone, [ann.ask(gone, "Three")])
+    expect gil.merge(gone, into: target) == 200 and gil.lands_on(gone) == target
+
+    expect gil.merge(gone, into: target) == 409 and gil.merge(target, into: gone) == 409
+    expect gil.solve(gone) == 409 and gil.try_split(gone, [first]).status() == 409
+    expect gil.post("/tickets/{gone}/notes", saying("Hm")).status() == 409
+    expect gil.post("/tickets/{gone}/replies", saying("Hi", "to", [ann])).contains(`"merged"`)
+  })
+}
+
+test "a question that's sent during a merge ends up in the merged ticket" {
+  with_server(() => {
+    (ann, gil) = (customer("ann"), agent("gil"))
+    (source, target) = (ann.open("One").ticket_id, ann.open("Two").ticket_id)
+    (_, status) = simulate(
+      only: [],
+      () => tasks.all(() => ann.ask(source, "Three"), () => gil.merge(source, into: target)),
+    )
+    expect status == 200
+    expect gil.lists() == [target] and gil.reads(target) == ["One", "Two", "Three"]
   })
 }

@@ -57,7 +57,7 @@ fn open_ticket(customer: Customer, edit tx: Tx, new: NewQuestion) -> Created<Sen
 }
 
 fn follow_up(customer: Customer, edit tx: Tx, id: Int, new: NewQuestion) -> Created<Sent> {
-  ask(edit tx, customer, storage.find_ticket(edit tx, access.messages_of(customer), id), new)
+  ask(edit tx, customer, storage.follow_ticket(edit tx, access.messages_of(customer), id), new)
 }
 
 fn ask(edit tx: Tx, customer: Customer, ticket_id: Int, new: NewQuestion) -> Created<Sent> {
@@ -78,8 +78,7 @@ data NewReply is Json { body: Body, to: Recipients, answers: List<Int>? = none }
 
 fn reply(staff: Staff<Text>, edit tx: Tx, id: Int, new: NewReply) -> Created<Sent> {
   messages = access.all_messages(staff)
-  ticket_id = storage.find_ticket(edit tx, messages.read_only(), id)
-  thread = storage.load(edit tx, messages.read_only(), [ticket_id])
+  thread = storage.load_to_change(edit tx, messages, id)
   readers = sorted_once_each(new.to)
   if not threads.participants(thread).has_all(Set.of(readers)) {
     fail error.conflict("to can only name this ticket's participants", code: "not_a_participant")
@@ -95,7 +94,7 @@ fn reply(staff: Staff<Text>, edit tx: Tx, id: Int, new: NewReply) -> Created<Sen
   }
 
   author_id = access.staff_id(staff)
-  draft = Draft { ticket_id, kind: :reply, author_id, readers, body: new.body }
+  draft = Draft { ticket_id: id, kind: :reply, author_id, readers, body: new.body }
   sent = send(edit tx, messages, draft)
   storage.save(edit tx, messages, thread, threads.answer(thread, sent.id, readers, questions))
   Created(sent)
@@ -105,12 +104,12 @@ data NewNote is Json { body: Body }
 
 fn add_note(staff: Staff<Text>, edit tx: Tx, id: Int, new: NewNote) -> Created<Sent> {
   messages = access.all_messages(staff)
-  ticket_id = storage.find_ticket(edit tx, messages.read_only(), id)
+  thread = storage.load_to_change(edit tx, messages, id)
   author_id = access.staff_id(staff)
 
   // A note leaves the ticket's status as it was.
-  is_solved = threads.status(storage.load(edit tx, messages.read_only(), [ticket_id])) == :solved
-  draft = Draft { ticket_id, kind: :note, author_id, readers: [], body: new.body, is_solved }
+  is_solved = threads.status(thread) == :solved
+  draft = Draft { ticket_id: id, kind: :note, author_id, readers: [], body: new.body, is_solved }
   Created(send(edit tx, messages, draft))
 }
 
@@ -133,7 +132,7 @@ fn list_messages(
   paging: owned.Wanted<100>,
 ) -> Page<ShownMessage> {
   visible = access.visible_messages(user)
-  ticket_id = storage.find_ticket(edit tx, visible, id)
+  ticket_id = storage.follow_ticket(edit tx, visible, id)
   var page = tx.page<ShownMessage>(visible.where("ticket_id = {ticket_id}"), "id", paging.page())
   if access.customer_id(user) is some(customer) {
     for edit message in page.items {

@@ -1,17 +1,19 @@
 // Moves threads between the database and the rules in threads.stet.
 import error
-import sql
+import sql { Row }
 import server/db { Tx }
 import ./access { Messages }
 import ./threads { Message }
 
-// Returns those of `messages` that are in these tickets, oldest first.
-pub fn load(edit tx: Tx, messages: sql.Rows<Messages>, tickets: [Int]) -> List<Message> {
+// Returns those of `messages` that are in this ticket, oldest first.
+pub fn load(edit tx: Tx, messages: sql.Rows<Messages>, ticket: Int) -> List<Message> {
   tx.all<Message>("""
     select id, ticket_id, kind, author_id, readers, sent_at, subject, answered_by, is_solved
-    from {messages} where ticket_id = any({tickets}) order by id
+    from {messages} where ticket_id = {ticket} order by id
     """)
 }
+
+data Departure is Row { from_ticket: Int, message_id: Int }
 
 // Writes what has changed. This is the only function that changes a stored message.
 pub fn save(
@@ -22,10 +24,44 @@ pub fn save(
 ) {
   proved require threads.are_same_messages(before, after)
 
-  for i, message in before { tx.save(messages, message, after[i]) }
+  var departures = List<Departure>()
+  for i, message in before {
+    tx.save(messages, message, after[i])
+    if after[i].ticket_id != message.ticket_id {
+      departures.push(Departure { from_ticket: message.ticket_id, message_id: message.id })
+    }
+  }
+
+  _ = tx.insert_all(access.departures_of(messages.read_only()), departures)
 }
 
-// Fails with 404 if the ticket has none of `messages`, just as if there were no such ticket.
-pub fn find_ticket(edit tx: Tx, messages: sql.Rows<Messages>, id: Int) -> Int {
-  error.found(tx.one<Int>("select ticket_id from {messages} where ticket_id = {id} limit 1"))
+// ## Finding a ticket
+
+// Returns `id` if that ticket has any of `messages`, or else the ticket that now holds the last of
+// them to leave it. So an old link leads each caller to their own messages, and tells them nothing
+// about anyone else's. It fails with 404 if it never had any, just as if there were no such ticket.
+pub fn follow_ticket(edit tx: Tx, messages: sql.Rows<Messages>, id: Int) -> Int {
+  if tx.one<Int>("select id from {messages} where ticket_id = {id} limit 1") is not none {
+    return id
+  }
+
+  error.found(tx.one<Int>("""
+    select ticket_id from {messages} where id = (
+      select message_id from {access.departures_of(messages)}
+      where from_ticket = {id} order by id desc limit 1)
+    """))
+}
+
+// Loads a ticket for staff to change. If it's been merged away, that fails with 409, since the
+// ticket that took its place has messages that the agent hasn't seen.
+pub fn load_to_change(
+  edit tx: Tx,
+  messages: sql.Writable<Messages, sql.Everyone>,
+  id: Int,
+) -> List<Message> {
+  if follow_ticket(edit tx, messages.read_only(), id) != id {
+    fail error.conflict("that ticket has been merged into another", code: "merged")
+  }
+
+  load(edit tx, messages.read_only(), id)
 }

@@ -40,7 +40,7 @@ data Ticket is Json { heading: Flat<Heading>, participants: List<Int> }
 
 fn show_ticket(user: MaybeStaff<Text>, edit tx: Tx, id: Int) -> Ticket {
   visible = access.visible_messages(user)
-  thread = storage.load(edit tx, visible, [storage.find_ticket(edit tx, visible, id)])
+  thread = storage.load(edit tx, visible, storage.follow_ticket(edit tx, visible, id))
   participants = match access.customer_id(user) {
     some(customer) => threads.participants_shown_to(customer, thread)
     none => threads.participants(thread)
@@ -62,7 +62,7 @@ fn list_tickets(
   page = tx.page<TicketId>(tickets_with(filter.status, visible), "id desc", paging.page())
 
   // They're loaded one at a time, since a page of full tickets is too much to hold at once.
-  items = page.items.map(ticket => heading(storage.load(edit tx, visible, [ticket.id])))
+  items = page.items.map(ticket => heading(storage.load(edit tx, visible, ticket.id)))
   Page { items, next: page.next }
 }
 
@@ -86,8 +86,7 @@ fn tickets_with(status: Status?, messages: sql.Rows<Messages>) -> sql.Rows<Ticke
 
 fn solve(staff: Staff<Text>, edit tx: Tx, id: Int) {
   messages = access.all_messages(staff)
-  ticket_id = storage.find_ticket(edit tx, messages.read_only(), id)
-  thread = storage.load(edit tx, messages.read_only(), [ticket_id])
+  thread = storage.load_to_change(edit tx, messages, id)
   solved = threads.solve(thread)
     else fail error.conflict("a customer is still waiting for a reply", code: "still_waiting")
 
@@ -103,11 +102,9 @@ fn merge(staff: Staff<Text>, edit tx: Tx, id: Int, wanted: Merge) -> TicketId {
   }
 
   messages = access.all_messages(staff)
-  source = storage.find_ticket(edit tx, messages.read_only(), id)
-  target = storage.find_ticket(edit tx, messages.read_only(), wanted.into)
-  both = storage.load(edit tx, messages.read_only(), [source, target])
-  storage.save(edit tx, messages, both, threads.merge(both, source, target))
-  TicketId { id: target }
+  both = [id, wanted.into].flat_map(ticket => storage.load_to_change(edit tx, messages, ticket))
+  storage.save(edit tx, messages, both, threads.merge(both, id, wanted.into))
+  TicketId { id: wanted.into }
 }
 
 data Split is Json { messages: List<Int> }
@@ -115,8 +112,7 @@ data Split is Json { messages: List<Int> }
 // Replies with the new ticket.
 fn split(staff: Staff<Text>, edit tx: Tx, id: Int, wanted: Split) -> Created<TicketId> {
   messages = access.all_messages(staff)
-  ticket_id = storage.find_ticket(edit tx, messages.read_only(), id)
-  thread = storage.load(edit tx, messages.read_only(), [ticket_id])
+  thread = storage.load_to_change(edit tx, messages, id)
   new_ticket = access.new_ticket(edit tx)
   parted = threads.split(thread, wanted.messages, new_ticket) catch why { fail refusal(why) }
   storage.save(edit tx, messages, thread, parted)
