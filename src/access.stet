@@ -112,6 +112,10 @@ pub fn visible_messages(user: MaybeStaff<Text>) -> sql.Rows<Messages> {
 
 pub fn all_messages(_: Staff<Text>) -> sql.Writable<Messages, sql.Everyone> { Messages.rows() }
 
+pub fn unanswered_questions(_: Supervisor) -> sql.Rows<Messages> {
+  Messages.rows().where("kind = 'question' and answered_by is null").read_only()
+}
+
 pub fn messages_of(customer: Customer) -> sql.Rows<Messages> { readable_by(customer.id) }
 
 // What a customer reads depends on each message's readers alone, and not on the ticket that it's

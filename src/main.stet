@@ -12,12 +12,14 @@ import ./access { Role }
 import ./accounts
 import ./database
 import ./messages
+import ./queue
 import ./tickets
 
 fn add_routes(edit router: http.Router<Text>) {
   accounts.add_routes(edit router)
   messages.add_routes(edit router)
   tickets.add_routes(edit router)
+  queue.add_routes(edit router)
   router.health("/healthz", () => true)
 }
 
