@@ -135,3 +135,13 @@ pub fn departures_of(messages: sql.Rows<Messages>) -> sql.Writable<Departures, s
   Departures.rows()
     .where("exists (select 1 from {messages} where message.id = departure.message_id)")
 }
+
+// ## Attachments
+
+pub type Attachments {}
+Attachments is tables.Shared { name = "attachment" }
+
+pub fn attachments_of(messages: sql.Rows<Messages>) -> sql.Writable<Attachments, sql.Everyone> {
+  Attachments.rows()
+    .restrict_to("exists (select 1 from {messages} where message.id = attachment.message_id)")
+}

@@ -92,5 +92,18 @@ pub Migrations is db.Schema {
         create index departure_by_ticket on departure (from_ticket, id)
         """,
     ),
+    db.step(
+      "create_attachment",
+      """
+        create table attachment (
+          id bigserial primary key,
+          message_id bigint not null references message,
+          name text not null,
+          content bytea not null);
+        create index attachment_by_message on attachment (message_id)
+        """,
+    ),
+    db_rules.on_update("attachment_is_final", "attachment", "false"),
+    db_rules.on_delete("attachment_is_kept", "attachment", "false"),
   ]
 }

@@ -10,6 +10,7 @@ import server/db { Db }
 import server/http
 import ./access { Role }
 import ./accounts
+import ./attachments
 import ./database
 import ./messages
 import ./queue
@@ -18,6 +19,7 @@ import ./tickets
 fn add_routes(edit router: http.Router<Text>) {
   accounts.add_routes(edit router)
   messages.add_routes(edit router)
+  attachments.add_routes(edit router)
   tickets.add_routes(edit router)
   queue.add_routes(edit router)
   router.health("/healthz", () => true)

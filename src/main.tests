@@ -600,3 +600,50 @@ test "the queue's pages skip nobody when waits began at the same time" {
     expect queue_entries() == [(2, 1), (3, 1), (2, 2), (3, 2), (2, 3), (3, 3)]
   })
 }
+
+// ## Attachments
+
+fn with_file(body: Str, name: Str, content: [u8]) -> Text {
+  file = attachments.File { name, content }
+  json.object().put("body", body).put("attachments", [file]).finish()
+}
+
+fn Person.file_names(self, ticket: Int) -> List<Text> {
+  shown = @get("/tickets/{ticket}")
+  List.filled_by(shown.int_at("attachments.size"), i => shown.text_at("attachments.{i}.name"))
+}
+
+test "a file moves with its message, and keeps its readers" {
+  with_server(() => {
+    (ann, bo, gil) = (customer("ann"), customer("bo"), agent("gil"))
+    photo: List<u8> = [0, 255, 13, 10]
+    anns = sent(ann.post("/tickets", with_file("Look", "fuse.jpg", photo)))
+    ticket = bo.open("It's dark").ticket_id
+    _ = sent(gil.post("/tickets/{ticket}/notes", with_file("Logs", "logs.txt", "secret")))
+    expect gil.merge(anns.ticket_id, into: ticket) == 200
+
+    expect gil.file_names(ticket) == ["fuse.jpg", "logs.txt"]
+    expect ann.file_names(ticket) == ["fuse.jpg"] and bo.file_names(ticket).is_empty()
+    expect ann.get("/tickets/{ticket}/messages").json_at("items.0.attachments")
+      == `[{"id":1,"message_id":1,"name":"fuse.jpg","size":4}]`
+    for person in [ann, gil] { expect person.get("/attachments/1").bytes() == photo }
+    expect bo.get("/attachments/1").status() == 404
+    for person in [ann, bo] { expect person.get("/attachments/2").status() == 404 }
+
+    apart = gil.split(ticket, [anns])
+    expect gil.file_names(apart) == ["fuse.jpg"] and gil.file_names(ticket) == ["logs.txt"]
+    expect database_refuses("update attachment set message_id = {anns.id}")
+    expect database_refuses("delete from attachment")
+  })
+}
+
+test "a file is only ever a download, whatever it's called" {
+  with_server(() => {
+    ann = customer("ann")
+    _ = sent(ann.post("/tickets", with_file("Look", "../a\r\nx-evil: 1\".html", "<script>")))
+    file = ann.get("/attachments/1")
+    expect file.header("content-type") == "application/octet-stream"
+    expect file.header("content-disposition").starts_with("attachment")
+    expect not file.header_text.contains("\nx-evil")
+  })
+}

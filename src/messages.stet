@@ -1,6 +1,7 @@
 // The routes that write and read messages. A message's readers come from the request that writes
 // it, and never from its ticket, so no merge can widen them.
 import error
+import format { Flat }
 import json { Json }
 import sql { Row }
 import unicode
@@ -10,12 +11,13 @@ import server/owned
 import server/row
 import server/verbs { Verbs }
 import ./access { Customer, Messages }
+import ./attachments { Attachment, Files }
 import ./storage
 import ./threads { Kind }
 
 pub fn add_routes(edit router: http.Router<Text>) {
   router.query("GET /tickets/:id/messages", list_messages)
-  router.with(http.Options { max_body: 1 << 20 }, group => {
+  router.with(http.Options { max_body: 16 << 20, cpu: 2s }, group => {
     group.change("POST /tickets", open_ticket)
     group.change("POST /tickets/:id/messages", follow_up)
     group.change("POST /tickets/:id/replies", reply)
@@ -28,7 +30,7 @@ pub fn add_routes(edit router: http.Router<Text>) {
 type Body = Text where it.size <= 65_536 and not unicode.trim(it).is_empty()
 type CustomerIds = List<Int> where it.size <= 100
 
-data Draft is Row {
+data Draft {
   ticket_id: Int,
   kind: Kind,
   author_id: Int,
@@ -39,18 +41,26 @@ data Draft is Row {
 
 data Sent is Json, Row { id: Int, ticket_id: Int }
 
-fn send(edit tx: Tx, messages: sql.Writable<Messages, sql.Everyone>, draft: Draft) -> Sent {
-  row.required(tx.execute_one<Sent>("""
+fn send(
+  edit tx: Tx,
+  messages: sql.Writable<Messages, sql.Everyone>,
+  draft: Draft,
+  files: Files,
+) -> Sent {
+  sent = row.required(tx.execute_one<Sent>("""
     insert into {messages} (ticket_id, kind, author_id, readers, body, is_solved)
     values ({draft.ticket_id}, {draft.kind}, {draft.author_id}, {draft.readers}::int8[],
       {draft.body}, {draft.is_solved})
     returning id, ticket_id
     """))
+
+  attachments.attach(edit tx, messages, sent.id, files)
+  sent
 }
 
 fn sorted_once_each(ids: [Int]) -> List<Int> { Set.of(ids).keys().sorted() }
 
-data NewQuestion is Json { body: Body, cc: CustomerIds = [] }
+data NewQuestion is Json { body: Body, cc: CustomerIds = [], attachments: Files = [] }
 
 fn open_ticket(customer: Customer, edit tx: Tx, new: NewQuestion) -> Created<Sent> {
   ask(edit tx, customer, access.new_ticket(edit tx), new)
@@ -67,14 +77,19 @@ fn ask(edit tx: Tx, customer: Customer, ticket_id: Int, new: NewQuestion) -> Cre
 
   readers = sorted_once_each(new.cc + [customer.id])
   draft = Draft { ticket_id, kind: :question, author_id: customer.id, readers, body: new.body }
-  Created(send(edit tx, access.own_questions(customer), draft))
+  Created(send(edit tx, access.own_questions(customer), draft, new.attachments))
 }
 
 type Recipients = List<Int> where 1 <= it.size <= 100
 
 // `to` has no default, since a merge or a split may have changed who's in the ticket while the
 // agent was writing. Without `answers`, it answers all that those customers have asked there.
-data NewReply is Json { body: Body, to: Recipients, answers: List<Int>? = none }
+data NewReply is Json {
+  body: Body,
+  to: Recipients,
+  answers: List<Int>? = none,
+  attachments: Files = [],
+}
 
 fn reply(staff: Staff<Text>, edit tx: Tx, id: Int, new: NewReply) -> Created<Sent> {
   messages = access.all_messages(staff)
@@ -95,12 +110,12 @@ fn reply(staff: Staff<Text>, edit tx: Tx, id: Int, new: NewReply) -> Created<Sen
 
   author_id = access.staff_id(staff)
   draft = Draft { ticket_id: id, kind: :reply, author_id, readers, body: new.body }
-  sent = send(edit tx, messages, draft)
+  sent = send(edit tx, messages, draft, new.attachments)
   storage.save(edit tx, messages, thread, threads.answer(thread, sent.id, readers, questions))
   Created(sent)
 }
 
-data NewNote is Json { body: Body }
+data NewNote is Json { body: Body, attachments: Files = [] }
 
 fn add_note(staff: Staff<Text>, edit tx: Tx, id: Int, new: NewNote) -> Created<Sent> {
   messages = access.all_messages(staff)
@@ -110,12 +125,12 @@ fn add_note(staff: Staff<Text>, edit tx: Tx, id: Int, new: NewNote) -> Created<S
   // A note leaves the ticket's status as it was.
   is_solved = threads.status(thread) == :solved
   draft = Draft { ticket_id: id, kind: :note, author_id, readers: [], body: new.body, is_solved }
-  Created(send(edit tx, messages, draft))
+  Created(send(edit tx, messages, draft, new.attachments))
 }
 
 // ## Reading
 
-data ShownMessage is Json, Row {
+data StoredMessage is Json, Row {
   id: Int,
   ticket_id: Int,
   kind: Kind,
@@ -125,6 +140,8 @@ data ShownMessage is Json, Row {
   body: Text,
 }
 
+data ShownMessage is Json { message: Flat<StoredMessage>, attachments: List<Attachment> }
+
 fn list_messages(
   user: MaybeStaff<Text>,
   edit tx: Tx,
@@ -133,12 +150,18 @@ fn list_messages(
 ) -> Page<ShownMessage> {
   visible = access.visible_messages(user)
   ticket_id = storage.follow_ticket(edit tx, visible, id)
-  var page = tx.page<ShownMessage>(visible.where("ticket_id = {ticket_id}"), "id", paging.page())
+  var page = tx.page<StoredMessage>(visible.where("ticket_id = {ticket_id}"), "id", paging.page())
   if access.customer_id(user) is some(customer) {
     for edit message in page.items {
       message.readers = threads.readers_shown_to(customer, message.kind, message.readers)
     }
   }
 
-  page
+  files = attachments.list(edit tx, visible, page.items.map(message => message.id))
+  items = page.items.map(message => ShownMessage {
+    message: Flat(message),
+    attachments: files.filter(file => file.message_id == message.id),
+  })
+
+  Page { items, next: page.next }
 }

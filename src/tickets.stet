@@ -9,6 +9,7 @@ import server/http { Created, MaybeStaff, Staff }
 import server/owned
 import server/verbs { Verbs }
 import ./access { Messages }
+import ./attachments { Attachment }
 import ./storage
 import ./threads { BadSplit, Message, Status }
 
@@ -36,7 +37,11 @@ fn heading(thread: [Message]) -> Heading {
   }
 }
 
-data Ticket is Json { heading: Flat<Heading>, participants: List<Int> }
+data Ticket is Json {
+  heading: Flat<Heading>,
+  participants: List<Int>,
+  attachments: List<Attachment>,
+}
 
 fn show_ticket(user: MaybeStaff<Text>, edit tx: Tx, id: Int) -> Ticket {
   visible = access.visible_messages(user)
@@ -46,7 +51,11 @@ fn show_ticket(user: MaybeStaff<Text>, edit tx: Tx, id: Int) -> Ticket {
     none => threads.participants(thread)
   }
 
-  Ticket { heading: Flat(heading(thread)), participants: participants.keys().sorted() }
+  Ticket {
+    heading: Flat(heading(thread)),
+    participants: participants.keys().sorted(),
+    attachments: attachments.list(edit tx, visible, thread.map(message => message.id)),
+  }
 }
 
 data Filter is http.Query { status: Status? = none }
