@@ -78,6 +78,10 @@ pub fn accounts_to_manage(_: Supervisor) -> sql.Writable<Accounts, sql.Everyone>
 
 pub fn accounts_to_look_up(_: Staff<Text>) -> sql.Rows<Accounts> { Accounts.rows().read_only() }
 
+pub fn own_account(customer: Customer) -> sql.Writable<Accounts, sql.Everyone> {
+  Accounts.rows().where("id = {customer.id}")
+}
+
 pub fn are_customers(edit tx: Tx, ids: [Int]) -> Bool {
   if ids.is_empty() { return true }
   found =

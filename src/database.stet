@@ -105,5 +105,13 @@ pub Migrations is db.Schema {
     ),
     db_rules.on_update("attachment_is_final", "attachment", "false"),
     db_rules.on_delete("attachment_is_kept", "attachment", "false"),
+    // A whole thread is loaded to show or change a ticket, so it needs a bound.
+    db_rules.always(
+      "ticket_has_room",
+      "ticket",
+      "1000 >= (select count(*) from message where ticket_id = ticket.id)",
+      message: "A ticket can hold at most 1,000 messages.",
+    ),
+    db.step("add_stored_bytes", "alter table account add stored_bytes bigint not null default 0"),
   ]
 }

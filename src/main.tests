@@ -647,3 +647,36 @@ test "a file is only ever a download, whatever it's called" {
     expect not file.header_text.contains("\nx-evil")
   })
 }
+
+// ## Limits
+
+test "a full ticket takes no more messages until it's split" {
+  set_time_limit(120s)
+  with_server(() => {
+    (ann, gil) = (customer("ann"), agent("gil"))
+    (first, other) = (ann.open("One"), ann.open("Other").ticket_id)
+    full = first.ticket_id
+    expect not database_refuses("""
+      insert into message (ticket_id, kind, author_id, readers, body)
+      select {full}, 'note', {gil.id}, '\{}', 'Hm' from generate_series(1, 998)
+      """)
+
+    last = ann.ask(full, "The thousandth")
+    expect ann.post("/tickets/{full}/messages", saying("One more")).status() == 409
+    expect gil.merge(other, into: full) == 409 and gil.lists() == [other, full]
+    _ = gil.split(full, [last])
+    expect gil.merge(other, into: full) == 200
+  })
+}
+
+test "a customer can't store more than their quota" {
+  with_server(() => {
+    (ann, bo) = (customer("ann"), customer("bo"))
+    almost = (1 << 30) - 2048 - 7
+    expect not database_refuses("update account set stored_bytes = {almost} where id = {ann.id}")
+    expect ann.post("/tickets", with_file("Look", "a.txt", "1234")).status() == 413
+    expect ann.post("/tickets", with_file("Look", "a.txt", "123")).status() == 201
+    expect ann.post("/tickets", saying("?")).status() == 413
+    expect ann.lists().size == 1 and bo.post("/tickets", saying("?")).status() == 201
+  })
+}

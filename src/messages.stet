@@ -75,9 +75,27 @@ fn ask(edit tx: Tx, customer: Customer, ticket_id: Int, new: NewQuestion) -> Cre
     fail error.bad_request("cc can only name customers", code: "not_a_customer")
   }
 
+  use_quota(edit tx, customer, new)
   readers = sorted_once_each(new.cc + [customer.id])
   draft = Draft { ticket_id, kind: :question, author_id: customer.id, readers, body: new.body }
   Created(send(edit tx, access.own_questions(customer), draft, new.attachments))
+}
+
+const customer_quota_bytes = 1 << 30
+
+// Each message and file counts for this much more, so that tiny ones aren't free.
+const row_bytes = 1024
+
+fn use_quota(edit tx: Tx, customer: Customer, new: NewQuestion) {
+  bytes = row_bytes + new.body.size + new.attachments.sum(file => row_bytes + file.content.size)
+  stored = row.required(tx.execute_one<Int>("""
+    update {access.own_account(customer)} set stored_bytes = stored_bytes + {bytes}
+    returning stored_bytes
+    """))
+
+  if stored > customer_quota_bytes {
+    fail error.new(413, "a customer can store at most 1 GiB", code: "over_quota")
+  }
 }
 
 type Recipients = List<Int> where 1 <= it.size <= 100
