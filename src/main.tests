@@ -1,120 +1,17 @@
 // These tests run the real server beside an empty database, on a simulated network and clock.
-import json { Json }
-import keys { FakeKeys }
+import json
 import sql
 import tasks
 import server/db { Schema }
-import server/row
-import server/scenarios { Reply, TestClient, anonymous, as_user, becomes_true, move_clock }
+import server/scenarios { anonymous, becomes_true, move_clock }
 import server/test_db
+import ./helpers {
+  Person, Sent, add_person, admin, agent, customer, database_refuses, day_after, queue_entries,
+  saying, sent, with_file, with_server, with_token,
+}
 
 with scenarios
-
-const admin_token: Str = "the admin's token for tests"
-
-// The test database accepts any client, so its password is empty.
-with Keys, KeyChecks =
-  FakeKeys.with_keys([("DATABASE_URL", "".bytes), ("ADMIN_TOKEN", admin_token.bytes)])
-
-fn with_server(scene: fn()) { test_db.run(main, database.Migrations.steps, scene) }
-
-fn with_token(name: Str, token: Str) -> TestClient {
-  as_user(name).with_header("authorization", "Bearer {token}")
-}
-
-fn admin() -> TestClient { with_token("admin", admin_token) }
-
-data Person { id: Int, client: TestClient }
-
-fn add_person(name: Str, role: Str) -> Person {
-  id = admin()
-    .post("/accounts", json.object().put("name", name).put("role", role).finish())
-    .int_at("id")
-  Person { id, client: with_token(name, admin().post("/accounts/{id}/token", "").text_at("token")) }
-}
-
-fn customer(name: Str) -> Person { add_person(name, "customer") }
-fn agent(name: Str) -> Person { add_person(name, "agent") }
-
-fn Person.get(self, path: Str) -> Reply { @client.get(path) }
-fn Person.post(self, path: Str, body: Str) -> Reply { @client.post(path, body) }
-
-fn saying(body: Str, field: Str = "cc", people: [Person] = []) -> Text {
-  if people.is_empty() { return json.object().put("body", body).finish() }
-  json.object().put("body", body).put(field, people.map(person => person.id)).finish()
-}
-
-data Sent is Json { id: Int, ticket_id: Int }
-
-fn sent(reply: Reply) -> Sent {
-  expect reply.status() == 201
-  json.decode<Sent>(reply.body)
-}
-
-fn Person.open(self, body: Str, cc: [Person] = []) -> Sent {
-  sent(@post("/tickets", saying(body, "cc", cc)))
-}
-
-fn Person.ask(self, ticket: Int, body: Str, cc: [Person] = []) -> Sent {
-  sent(@post("/tickets/{ticket}/messages", saying(body, "cc", cc)))
-}
-
-fn Person.reply(self, ticket: Int, body: Str, to: [Person]) -> Sent {
-  sent(@post("/tickets/{ticket}/replies", saying(body, "to", to)))
-}
-
-fn Person.note(self, ticket: Int, body: Str) -> Sent {
-  sent(@post("/tickets/{ticket}/notes", saying(body)))
-}
-
-fn Person.solve(self, ticket: Int) -> Int { @post("/tickets/{ticket}/solve", "").status() }
-
-fn Person.merge(self, ticket: Int, into: Int) -> Int {
-  @post("/tickets/{ticket}/merge", json.object().put("into", into).finish()).status()
-}
-
-fn Person.try_split(self, ticket: Int, chosen: [Sent]) -> Reply {
-  ids = chosen.map(message => message.id)
-  @post("/tickets/{ticket}/split", json.object().put("messages", ids).finish())
-}
-
-fn Person.split(self, ticket: Int, chosen: [Sent]) -> Int {
-  @try_split(ticket, chosen).int_at("id")
-}
-
-fn Person.status(self, ticket: Int) -> Text { @get("/tickets/{ticket}").text_at("status") }
-
-// The ids of the tickets on a page of their list.
-fn Person.lists(self, query: Str = "") -> List<Int> {
-  page = @get("/tickets{query}")
-  List.filled_by(page.int_at("items.size"), i => page.int_at("items.{i}.id"))
-}
-
-fn Person.sees(self, ticket: Int, field: Str) -> Text { @get("/tickets/{ticket}").json_at(field) }
-
-fn Person.deadline(self, ticket: Int) -> Moment? { json.decode<Moment?>(@sees(ticket, "deadline")) }
-
-// A day after the database says that the message was sent.
-fn day_after(message: Sent) -> Moment {
-  with db.Pool = db.new_pool(), db.Db = test_db.of_scene() {
-    row.required(db.one<Moment>("select sent_at from message where id = {message.id}")) + 24h
-  }
-}
-
-// The bodies of the messages that they see in a ticket.
-fn Person.reads(self, ticket: Int) -> List<Text> {
-  page = @get("/tickets/{ticket}/messages")
-  List.filled_by(page.int_at("items.size"), i => page.text_at("items.{i}.body"))
-}
-
-// Sends a statement straight to the database, as another program might.
-fn database_refuses(statement: sql.Statement) -> Bool {
-  with db.Pool = db.new_pool(), db.Db = test_db.of_scene() {
-    db.transaction(tx => tx.execute(statement)) catch _ { return true }
-  }
-
-  false
-}
+with Keys, KeyChecks = helpers.test_keys()
 
 // ## Accounts
 
@@ -540,19 +437,6 @@ test "a question that's sent during a merge ends up in the merged ticket" {
 
 // ## The queue
 
-// Each entry's customer and ticket, read in pages of two.
-fn queue_entries() -> List<(Int, Int)> {
-  var entries = List<(Int, Int)>(), after = ""
-  loop {
-    page = json.parse(admin().get("/queue?limit=2&after={after}").body)
-    for entry in page.at("items").items() {
-      entries.push((entry.at("customer_id").int(), entry.at("ticket_id").int()))
-    }
-
-    after = page.at("next").opt_text() else return entries
-  }
-}
-
 test "everyone keeps their place in the queue through merges and splits" {
   with_server(() => {
     (ann, bo, cy, gil) = (customer("ann"), customer("bo"), customer("cy"), agent("gil"))
@@ -602,16 +486,6 @@ test "the queue's pages skip nobody when waits began at the same time" {
 }
 
 // ## Attachments
-
-fn with_file(body: Str, name: Str, content: [u8]) -> Text {
-  file = attachments.File { name, content }
-  json.object().put("body", body).put("attachments", [file]).finish()
-}
-
-fn Person.file_names(self, ticket: Int) -> List<Text> {
-  shown = @get("/tickets/{ticket}")
-  List.filled_by(shown.int_at("attachments.size"), i => shown.text_at("attachments.{i}.name"))
-}
 
 test "a file moves with its message, and keeps its readers" {
   with_server(() => {

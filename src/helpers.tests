@@ -1,0 +1,146 @@
+// The people in a scene, and what they do.
+import json { Json }
+import keys { FakeKeys }
+import sql
+import server/db { Schema }
+import server/row
+import server/scenarios { Reply, TestClient, as_user }
+import server/test_db
+import ./attachments
+import ./database
+import ./main
+
+const admin_token: Str = "the admin's token for tests"
+
+// The test database accepts any client, so its password is empty.
+pub fn test_keys() -> FakeKeys {
+  FakeKeys.with_keys([("DATABASE_URL", "".bytes), ("ADMIN_TOKEN", admin_token.bytes)])
+}
+
+pub fn with_server(scene: fn()) { test_db.run(main.main, database.Migrations.steps, scene) }
+
+pub fn with_token(name: Str, token: Str) -> TestClient {
+  as_user(name).with_header("authorization", "Bearer {token}")
+}
+
+pub fn admin() -> TestClient { with_token("admin", admin_token) }
+
+pub data Person { id: Int, client: TestClient }
+
+pub fn add_person(name: Str, role: Str) -> Person {
+  id = admin()
+    .post("/accounts", json.object().put("name", name).put("role", role).finish())
+    .int_at("id")
+  Person { id, client: with_token(name, admin().post("/accounts/{id}/token", "").text_at("token")) }
+}
+
+pub fn customer(name: Str) -> Person { add_person(name, "customer") }
+pub fn agent(name: Str) -> Person { add_person(name, "agent") }
+
+pub fn Person.get(self, path: Str) -> Reply { @client.get(path) }
+pub fn Person.post(self, path: Str, body: Str) -> Reply { @client.post(path, body) }
+
+pub fn saying(body: Str, field: Str = "cc", people: [Person] = []) -> Text {
+  if people.is_empty() { return json.object().put("body", body).finish() }
+  json.object().put("body", body).put(field, people.map(person => person.id)).finish()
+}
+
+pub data Sent { id: Int, ticket_id: Int }
+pub Sent is Json
+
+pub fn sent(reply: Reply) -> Sent {
+  expect reply.status() == 201
+  json.decode<Sent>(reply.body)
+}
+
+pub fn Person.open(self, body: Str, cc: [Person] = []) -> Sent {
+  sent(@post("/tickets", saying(body, "cc", cc)))
+}
+
+pub fn Person.ask(self, ticket: Int, body: Str, cc: [Person] = []) -> Sent {
+  sent(@post("/tickets/{ticket}/messages", saying(body, "cc", cc)))
+}
+
+pub fn Person.reply(self, ticket: Int, body: Str, to: [Person]) -> Sent {
+  sent(@post("/tickets/{ticket}/replies", saying(body, "to", to)))
+}
+
+pub fn Person.note(self, ticket: Int, body: Str) -> Sent {
+  sent(@post("/tickets/{ticket}/notes", saying(body)))
+}
+
+pub fn Person.solve(self, ticket: Int) -> Int { @post("/tickets/{ticket}/solve", "").status() }
+
+pub fn Person.merge(self, ticket: Int, into: Int) -> Int {
+  @post("/tickets/{ticket}/merge", json.object().put("into", into).finish()).status()
+}
+
+pub fn Person.try_split(self, ticket: Int, chosen: [Sent]) -> Reply {
+  ids = chosen.map(message => message.id)
+  @post("/tickets/{ticket}/split", json.object().put("messages", ids).finish())
+}
+
+pub fn Person.split(self, ticket: Int, chosen: [Sent]) -> Int {
+  @try_split(ticket, chosen).int_at("id")
+}
+
+pub fn Person.status(self, ticket: Int) -> Text { @get("/tickets/{ticket}").text_at("status") }
+
+// The ids of the tickets on a page of their list.
+pub fn Person.lists(self, query: Str = "") -> List<Int> {
+  page = @get("/tickets{query}")
+  List.filled_by(page.int_at("items.size"), i => page.int_at("items.{i}.id"))
+}
+
+pub fn Person.sees(self, ticket: Int, field: Str) -> Text {
+  @get("/tickets/{ticket}").json_at(field)
+}
+
+pub fn Person.deadline(self, ticket: Int) -> Moment? {
+  json.decode<Moment?>(@sees(ticket, "deadline"))
+}
+
+// A day after the database says that the message was sent.
+pub fn day_after(message: Sent) -> Moment {
+  with db.Pool = db.new_pool(), db.Db = test_db.of_scene() {
+    row.required(db.one<Moment>("select sent_at from message where id = {message.id}")) + 24h
+  }
+}
+
+// The bodies of the messages that they see in a ticket.
+pub fn Person.reads(self, ticket: Int) -> List<Text> {
+  page = @get("/tickets/{ticket}/messages")
+  List.filled_by(page.int_at("items.size"), i => page.text_at("items.{i}.body"))
+}
+
+// Sends a statement straight to the database, as another program might.
+pub fn database_refuses(statement: sql.Statement) -> Bool {
+  with db.Pool = db.new_pool(), db.Db = test_db.of_scene() {
+    db.transaction(tx => tx.execute(statement)) catch _ { return true }
+  }
+
+  false
+}
+
+// Each entry's customer and ticket, read in pages of two.
+pub fn queue_entries() -> List<(Int, Int)> {
+  var entries = List<(Int, Int)>(), after = ""
+  loop {
+    page = json.parse(admin().get("/queue?limit=2&after={after}").body)
+    for entry in page.at("items").items() {
+      entries.push((entry.at("customer_id").int(), entry.at("ticket_id").int()))
+    }
+
+    after = page.at("next").opt_text() else return entries
+  }
+}
+
+pub fn with_file(body: Str, name: Str, content: [u8]) -> Text {
+  file = attachments.File { name, content }
+  json.object().put("body", body).put("attachments", [file]).finish()
+}
+
+pub fn Person.file_names(self, ticket: Int) -> List<Text> {
+  shown = @get("/tickets/{ticket}")
+  List.filled_by(shown.int_at("attachments.size"), i => shown.text_at("attachments.{i}.name"))
+}
