@@ -1,0 +1,241 @@
+// Runs generated histories on the server and on a plain list of messages, and compares what
+// everyone sees. The model is written from the rules in NOTES.md, and calls none of the server's
+// code.
+import json { Json }
+import keys
+import server/scenarios { kill, move_clock, start }
+import ./helpers { Person, Sent, agent, customer, day_after, queue_entries, with_server }
+
+with scenarios
+with Keys, keys.KeyChecks = helpers.test_keys()
+
+// ## The model
+
+type Role = asks | replies | notes
+
+data Entry {
+  sent: Sent,  // Its ticket is the one that it was sent to.
+  ticket: Int,
+  role: Role,
+  author: Int,
+  readers: List<Int>,
+  is_waiting: Bool,
+  is_solved: Bool = false,
+}
+
+data Model { customers: List<Person>, staff: Person, entries: List<Entry> = [] }
+
+fn Model.read_by(self, person: Person) -> List<Entry> {
+  @entries.filter(entry => person.id == @staff.id or entry.readers.has(person.id))
+}
+
+fn ticket_ids(entries: [Entry]) -> List<Int> {
+  Set.of(entries.map(entry => entry.ticket)).keys().sorted().reversed()
+}
+
+fn in_ticket(entries: [Entry], ticket: Int) -> List<Entry> {
+  entries.filter(entry => entry.ticket == ticket)
+}
+
+fn status_of(entries: [Entry]) -> Text {
+  if entries.any(entry => entry.is_waiting) { return "open" }
+  if entries.all(entry => entry.is_solved) { "solved" } else { "pending" }
+}
+
+// ## Actions
+
+type Who = ann | bo | cy
+type Pick = Int where 0 <= it < 6
+type Bits = Int where 0 <= it < 64  // Bit i chooses the ith of a list.
+
+type Action =
+  | open(Who, cc: Bits)
+  | ask(Who, Pick, cc: Bits)
+  | reply(Pick, to: Bits)
+  | note(Pick)
+  | solve(Pick)
+  | merge(Pick, into: Pick)
+  | split(Pick, Bits)
+  | restart
+
+fn chosen<T: Copy + Owned>(items: [T], bits: Bits) -> List<T> {
+  var found = List<T>()
+  for i, item in items {
+    if ((bits >> (i % 6)) & 1) == 1 { found.push(item) }
+  }
+
+  found
+}
+
+fn pick(entries: [Entry], n: Pick) -> Int {
+  ids = ticket_ids(entries)
+  ids[n % ids.size]
+}
+
+data File is Json { name: Text, content: Text = "AA==" }
+
+// Each message has one file, and both are named by its place in the model.
+fn Model.write(edit self, author: Person, path: Str, role: Role, others: [Person]) {
+  name = "{@entries.size}"
+  ids = others.map(person => person.id)
+  var body = json.object().put("body", name).put("attachments", [File { name }])
+  if role != :notes {
+    body = body.put(if role == :asks { "cc" } else { "to" }, ids)
+  }
+
+  sent = helpers.sent(author.post(path, body.finish()))
+  readers = if role == :asks { ids + [author.id] } else { ids }
+  is_waiting = role == :asks
+  @entries.push(Entry {
+    sent,
+    ticket: sent.ticket_id,
+    role,
+    author: author.id,
+    readers,
+    is_waiting,
+  })
+}
+
+fn Model.act(edit self, action: Action) {
+  staff = copy @staff
+  match action {
+    :open(who, cc) => @write(@customers[Int(who)], "/tickets", :asks, chosen(@customers, cc))
+    :ask(who, n, cc) => {
+      author = @customers[Int(who)]
+      ticket = pick(@read_by(author), n)
+      @write(author, "/tickets/{ticket}/messages", :asks, chosen(@customers, cc))
+    }
+    :reply(n, bits) => {
+      ticket = pick(@entries, n)
+      present = @customers.filter(person => ticket_ids(@read_by(person)).has(ticket))
+      to = chosen(present, bits)
+      if to.is_empty() { return }
+      for edit entry in @entries {
+        if entry.ticket == ticket and to.any(person => person.id == entry.author) {
+          entry.is_waiting = false
+        }
+      }
+
+      @write(staff, "/tickets/{ticket}/replies", :replies, to)
+    }
+    :note(n) => {
+      ticket = pick(@entries, n)
+      was_solved = status_of(in_ticket(@entries, ticket)) == "solved"
+      @write(staff, "/tickets/{ticket}/notes", :notes, [])
+      @entries[@entries.size - 1].is_solved = was_solved
+    }
+    :solve(n) => {
+      ticket = pick(@entries, n)
+      is_open = status_of(in_ticket(@entries, ticket)) == "open"
+      expect staff.solve(ticket) == if is_open { 409 } else { 204 }
+      for edit entry in @entries {
+        if entry.ticket == ticket and not is_open { entry.is_solved = true }
+      }
+    }
+    :merge(n, m) => {
+      (source, target) = (pick(@entries, n), pick(@entries, m))
+      expect staff.merge(source, into: target) == if source == target { 400 } else { 200 }
+      for edit entry in @entries {
+        if entry.ticket == source { entry.ticket = target }
+      }
+    }
+    :split(n, bits) => {
+      ticket = pick(@entries, n)
+      thread = in_ticket(@entries, ticket).map(entry => entry.sent)
+      moved = chosen(thread, bits)
+      reply = staff.try_split(ticket, moved)
+      if moved.is_empty() or moved.size == thread.size {
+        expect reply.status() == if moved.is_empty() { 400 } else { 409 }
+        return
+      }
+
+      new_ticket = reply.int_at("id")
+      expect not ticket_ids(@entries).has(new_ticket)
+      for edit entry in @entries {
+        if moved.has(entry.sent) { entry.ticket = new_ticket }
+      }
+    }
+    :restart => {
+      kill()
+      start([])
+    }
+  }
+}
+
+// ## What everyone should see
+
+data Named is Json { name: Text }
+
+data Shown is Json {
+  subject: Text,
+  status: Text,
+  deadline: Moment?,
+  participants: List<Int>,
+  attachments: List<Named>,
+}
+
+fn Model.check_ticket(self, person: Person, ticket: Int) {
+  thread = in_ticket(@read_by(person), ticket)
+  names = thread.map(entry => "{@entries.find(entry) else panic("it came from there")}")
+  expect person.reads(ticket) == names
+
+  introductions = thread.filter(entry => person.id == @staff.id or entry.role == :asks)
+  participants = @customers.map(other => other.id).filter(id => {
+    id == person.id or introductions.any(entry => entry.readers.has(id))
+  })
+
+  expect json.decode<Shown>(person.get("/tickets/{ticket}").body) == Shown {
+    subject: names[0],
+    status: status_of(thread),
+    deadline: thread.first_where(entry => entry.is_waiting).map(entry => day_after(entry.sent)),
+    participants,
+    attachments: names.map(name => Named { name }),
+  }
+}
+
+fn Model.check(self) {
+  for person in @customers + [@staff] {
+    visible = @read_by(person)
+    tickets = ticket_ids(visible)
+    expect person.lists() == tickets
+    for ticket in tickets { @check_ticket(person, ticket) }
+    for status in ["open", "pending", "solved"] {
+      expect person.lists("?status={status}")
+        == tickets.filter(id => status_of(in_ticket(visible, id)) == status)
+    }
+  }
+
+  var queue = List<(Int, Int)>()
+  for entry in @entries {
+    if entry.is_waiting { queue.push_unique((entry.author, entry.ticket)) }
+  }
+
+  expect queue_entries() == queue
+}
+
+type Actions = List<Action> where it.size <= 20
+
+test "the server agrees with a plain list of messages" (actions: Actions) {
+  set_time_limit(5m)
+  with_server(() => {
+    var model = Model {
+      customers: [customer("ann"), customer("bo"), customer("cy")],
+      staff: agent("gil"),
+    }
+
+    // It starts with strangers in one ticket, since that's where a leak would be.
+    opening: List<Action> = [
+      :open(:ann, 0),
+      :open(:bo, 0),
+      :open(:cy, 0),
+      :reply(0, 1),
+      :merge(1, 2),
+    ]
+    for action in opening + actions {
+      move_clock(1h)
+      model.act(action)
+    }
+
+    model.check()
+  })
+}
