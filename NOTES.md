@@ -4,6 +4,7 @@
 - **How long does the desk have to reply?** The spec gives no figure. It's 24 hours of clock time for every message, with no business hours or priorities.
 - **Is a message still answered once a split parts it from its reply?** Here it is. If it went back to waiting, merging the two tickets again would cancel a deadline, and merging must never buy time.
 - **Who reads what's written after a merge?** Only those whom its author names. Taking the readers from the ticket would show one customer's next message to a stranger whose ticket was merged in.
+- **May a customer share a message?** They may copy in customers of their own company, which a supervisor sets on the account. Being in a company gives no other access.
 - **Can one message about three problems be split?** No, since a message belongs to exactly one ticket. An agent can write a reply for each problem, and split those off.
 
 ## Rules that must always hold

@@ -82,11 +82,17 @@ pub fn own_account(customer: Customer) -> sql.Writable<Accounts, sql.Everyone> {
   Accounts.rows().where("id = {customer.id}")
 }
 
-pub fn are_customers(edit tx: Tx, ids: [Int]) -> Bool {
+// Whether each of `ids` is the customer, or another customer of their company. It doesn't say which
+// of the rest exist.
+pub fn are_colleagues(edit tx: Tx, customer: Customer, ids: [Int]) -> Bool {
   if ids.is_empty() { return true }
-  found =
-    tx.all<Int>("select id from {Accounts.rows()} where id = any({ids}) and role = 'customer'")
-  ids.all(id => found.has(id))
+  found = tx.all<Int>("""
+    select id from {Accounts.rows()}
+    where id = any({ids}) and role = 'customer'
+      and company = (select company from {own_account(customer)})
+    """)
+
+  ids.all(id => id == customer.id or found.has(id))
 }
 
 // ## Tickets and messages

@@ -17,7 +17,7 @@ pub fn add_routes(edit router: http.Router<Text>) {
   router.change("POST /accounts/:id/token", replace_token, key: :ignored)
 }
 
-data Account is Json, Row { id: Int, name: Text, role: Role }
+data Account is Json, Row { id: Int, name: Text, role: Role, company: Text? }
 
 fn list_accounts(staff: Staff<Text>, paging: owned.Wanted<100>) -> Page<Account> {
   db.page<Account>(access.accounts_to_look_up(staff), "id", paging.page())
@@ -25,13 +25,14 @@ fn list_accounts(staff: Staff<Text>, paging: owned.Wanted<100>) -> Page<Account>
 
 type Name = Text where 1 <= it.char_count() <= 100
 
-data NewAccount is Json { name: Name, role: Role }
+// Customers of one company may copy each other in on a message.
+data NewAccount is Json { name: Name, role: Role, company: Name? = none }
 data Added is Json, Row { id: Int }
 
 fn add_account(supervisor: Supervisor, edit tx: Tx, new: NewAccount) -> Created<Added> {
   Created(row.required(tx.execute_one<Added>("""
-    insert into {access.accounts_to_manage(supervisor)} (name, role)
-    values ({new.name}, {new.role}) returning id
+    insert into {access.accounts_to_manage(supervisor)} (name, role, company)
+    values ({new.name}, {new.role}, {new.company}) returning id
     """)))
 }
 

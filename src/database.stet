@@ -113,5 +113,6 @@ pub Migrations is db.Schema {
       message: "A ticket can hold at most 1,000 messages.",
     ),
     db.step("add_stored_bytes", "alter table account add stored_bytes bigint not null default 0"),
+    db.step("add_company", "alter table account add company text"),
   ]
 }

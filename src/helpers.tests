@@ -27,14 +27,17 @@ pub fn admin() -> TestClient { with_token("admin", admin_token) }
 
 pub data Person { id: Int, client: TestClient }
 
-pub fn add_person(name: Str, role: Str) -> Person {
-  id = admin()
-    .post("/accounts", json.object().put("name", name).put("role", role).finish())
-    .int_at("id")
+pub fn add_person(name: Str, role: Str, company: Str? = none) -> Person {
+  var account = json.object().put("name", name).put("role", role)
+  if company is some(given) { account = account.put("company", given) }
+  id = admin().post("/accounts", account.finish()).int_at("id")
   Person { id, client: with_token(name, admin().post("/accounts/{id}/token", "").text_at("token")) }
 }
 
-pub fn customer(name: Str) -> Person { add_person(name, "customer") }
+pub fn customer(name: Str, company: Str? = "Acme") -> Person {
+  add_person(name, "customer", company)
+}
+
 pub fn agent(name: Str) -> Person { add_person(name, "agent") }
 
 pub fn Person.get(self, path: Str) -> Reply { @client.get(path) }
@@ -46,11 +49,10 @@ pub fn saying(body: Str, field: Str = "cc", people: [Person] = []) -> Text {
 }
 
 pub data Sent { id: Int, ticket_id: Int }
-pub Sent is Json
 
 pub fn sent(reply: Reply) -> Sent {
   expect reply.status() == 201
-  json.decode<Sent>(reply.body)
+  Sent { id: reply.int_at("id"), ticket_id: reply.int_at("ticket_id") }
 }
 
 pub fn Person.open(self, body: Str, cc: [Person] = []) -> Sent {

@@ -29,7 +29,8 @@ test "staff look accounts up, and only supervisors manage them" {
   with_server(() => {
     (ann, gil, sue) = (customer("ann"), agent("gil"), add_person("sue", "supervisor"))
     expect ann.get("/accounts").status() == 403
-    expect gil.get("/accounts").json_at("items.1") == `{"id":2,"name":"ann","role":"customer"}`
+    expect gil.get("/accounts").json_at("items.1")
+      == `{"id":2,"name":"ann","role":"customer","company":"Acme"}`
     for person in [ann, gil] {
       expect person.post("/accounts", `{"name":"eve","role":"supervisor"}`).status() == 403
       expect person.post("/accounts/{sue.id}/token", "").status() == 403
@@ -65,6 +66,17 @@ test "a question needs a customer, some words and a cc of customers" {
     expect ann.post("/tickets", saying("Hello", "cc", [gil])).status() == 400
     expect ann.post("/tickets", `{"body":"Hello","cc":[99]}`).status() == 400
     expect test_db.rows("select id from ticket").is_empty()
+  })
+}
+
+test "a customer can't put a message in a stranger's list by copying them in" {
+  with_server(() => {
+    (ann, bo) =
+      (customer("ann", each(some("Acme"), none)), customer("bo", each(some("Bolt"), none)))
+    expect ann.post("/tickets", saying("Click here", "cc", [bo])).status() == 400
+    ticket = ann.open("Hello", cc: [ann]).ticket_id
+    expect ann.post("/tickets/{ticket}/messages", saying("Click here", "cc", [bo])).status() == 400
+    expect bo.lists().is_empty()
   })
 }
 

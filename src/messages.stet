@@ -71,8 +71,8 @@ fn follow_up(customer: Customer, edit tx: Tx, id: Int, new: NewQuestion) -> Crea
 }
 
 fn ask(edit tx: Tx, customer: Customer, ticket_id: Int, new: NewQuestion) -> Created<Sent> {
-  if not access.are_customers(edit tx, new.cc) {
-    fail error.bad_request("cc can only name customers", code: "not_a_customer")
+  if not access.are_colleagues(edit tx, customer, new.cc) {
+    fail error.bad_request("cc can only name customers of your company", code: "not_a_colleague")
   }
 
   use_quota(edit tx, customer, new)
