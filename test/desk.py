@@ -1,0 +1,60 @@
+"""Starts the built server for a script, and calls it."""
+import contextlib, json, os, subprocess, time, urllib.error, urllib.request
+
+ADMIN = "the-admin-token-for-scripts"
+PORT = int(os.environ["PORT"])
+
+
+def call(token, path, body=None, port=PORT):
+    """Sends a GET, or a POST if there's a body. Returns the status and the reply."""
+    request = urllib.request.Request(
+        f"http://127.0.0.1:{port}{path}",
+        None if body is None else json.dumps(body).encode(),
+        {"authorization": f"Bearer {token}", "content-type": "application/json"},
+    )
+    try:
+        reply = urllib.request.urlopen(request, timeout=60)
+    except urllib.error.HTTPError as refusal:
+        reply = refusal
+    with reply:
+        content = reply.read()
+        is_json = "json" in reply.headers.get("content-type", "")
+        return reply.status, json.loads(content) if is_json else content
+
+
+def ok(token, path, body=None):
+    status, reply = call(token, path, body)
+    assert status < 300, (path, status, reply)
+    return reply
+
+
+def every_item(token, path):
+    after = ""
+    while after is not None:
+        page = ok(token, f"{path}?after={after}")
+        yield from page["items"]
+        after = page.get("next")
+
+
+def add_person(role):
+    """Returns their id and their token."""
+    person = ok(ADMIN, "/accounts", {"name": role, "role": role, "company": "Acme"})["id"]
+    return person, ok(ADMIN, f"/accounts/{person}/token", {})["token"]
+
+
+@contextlib.contextmanager
+def server(port=PORT):
+    settings = {**os.environ, "ADMIN_TOKEN": ADMIN, "PORT": str(port)}
+    with open(f"server-{port}.log", "w") as log:
+        process = subprocess.Popen([os.environ["PROGRAM"]], env=settings, stderr=log)
+    try:
+        for _ in range(600):
+            assert process.poll() is None, open(log.name).read()
+            with contextlib.suppress(OSError):
+                if call(ADMIN, "/healthz", port=port)[0] == 200:
+                    break
+            time.sleep(0.1)
+        yield
+    finally:
+        process.terminate()
+        process.wait()

@@ -1,0 +1,49 @@
+#!/usr/bin/env python3
+"""Sends the largest input that the limits allow through each route."""
+import base64, os, time
+from desk import ADMIN, add_person, call, every_item, ok, server
+
+
+def timed(token, path, body=None):
+    began = time.monotonic()
+    reply = ok(token, path, body)
+    print(f"{time.monotonic() - began:6.2f}s {path}")
+    return reply
+
+
+def file(name, content):
+    return {"name": name, "content": base64.b64encode(content).decode()}
+
+
+with server():
+    customers = [add_person("customer") for _ in range(101)]
+    (ann_id, ann), colleagues = customers[0], [person for person, _ in customers[1:]]
+    _, gil = add_person("agent")
+
+    # The largest request, whose body has six bytes of JSON for each of its own.
+    body, content = "\x01" * 65_536, os.urandom(12_200_000)
+    first = timed(ann, "/tickets", {"body": body, "cc": colleagues, "attachments": [file("big", content)]})
+    ticket = f"/tickets/{first['ticket_id']}"
+    assert timed(ann, "/attachments/1") == content
+
+    # The fullest ticket, less one message for the reply. Its first page has the largest bodies.
+    files = [file("n" * 255, b"x")] * 10
+    moved = [
+        ok(ann, f"{ticket}/messages", {"body": body if i < 100 else "Hello?", "cc": colleagues, "attachments": files})["id"]
+        for i in range(998)
+    ]
+    assert len(timed(ann, f"{ticket}/messages")["items"]) == 100
+    assert timed(ADMIN, "/queue")["items"][0]["unanswered"] == 999
+    before = timed(ann, ticket)
+    assert len(before["participants"]) == 101 and len(before["attachments"]) == 9981
+
+    apart = timed(gil, f"{ticket}/split", {"messages": moved})["id"]
+    assert len(timed(ann, "/tickets")["items"]) == 2
+    timed(gil, f"/tickets/{apart}/merge", {"into": first["ticket_id"]})
+    assert timed(ann, f"/tickets/{apart}") == before
+
+    timed(gil, f"{ticket}/replies", {"body": body, "to": [ann_id] + colleagues[:99]})
+    timed(gil, f"{ticket}/solve", {})
+    assert timed(gil, ticket)["status"] == "solved"
+    assert call(gil, f"{ticket}/notes", {"body": "One too many"})[0] == 409
+    assert sum(1 for _ in every_item(gil, f"{ticket}/messages")) == 1000
