@@ -129,6 +129,10 @@ pub fn solve(thread: [Message]) -> List<Message>? {
     are_same_messages(thread, after) and status(after) == :solved
   }
 
+  claim if result is some(after) {
+    every i, message in thread { after[i] == Message { ..message, is_solved: true } }
+  }
+
   if status(thread) == :open { return none }
   thread.map(message => Message { ..message, is_solved: true })
 }
