@@ -566,3 +566,14 @@ test "a customer can't store more than their quota" {
     expect ann.lists().size == 1 and bo.post("/tickets", saying("?")).status() == 201
   })
 }
+
+test "a request can't name more messages than a ticket holds" {
+  with_server(() => {
+    (ann, gil) = (customer("ann"), agent("gil"))
+    first = ann.open("One")
+    _ = ann.ask(first.ticket_id, "Two")
+    too_many = List.filled(1001, first)
+    expect gil.try_split(first.ticket_id, too_many).status() == 400
+    expect gil.post("/tickets/{first.ticket_id}/replies", answering(ann, too_many)).status() == 400
+  })
+}

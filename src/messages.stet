@@ -12,7 +12,7 @@ import server/row
 import server/verbs { Verbs }
 import ./access { Customer, Messages }
 import ./attachments { Attachment, Files }
-import ./storage
+import ./storage { MessageIds }
 import ./threads { Kind }
 
 pub fn add_routes(edit router: http.Router<Text>) {
@@ -105,7 +105,7 @@ type Recipients = List<Int> where 1 <= it.size <= 100
 data NewReply is Json {
   body: Body,
   to: Recipients,
-  answers: List<Int>? = none,
+  answers: MessageIds? = none,
   attachments: Files = [],
 }
 

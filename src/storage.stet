@@ -5,6 +5,9 @@ import server/db { Tx }
 import ./access { Messages }
 import ./threads { Message }
 
+// Some of one ticket's messages. The rule ticket_has_room gives a ticket no more than this.
+pub type MessageIds = List<Int> where it.size <= 1000
+
 // Returns those of `messages` that are in this ticket, oldest first.
 pub fn load(edit tx: Tx, messages: sql.Rows<Messages>, ticket: Int) -> List<Message> {
   tx.all<Message>("""

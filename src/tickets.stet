@@ -10,7 +10,7 @@ import server/owned
 import server/verbs { Verbs }
 import ./access { Messages }
 import ./attachments { Attachment }
-import ./storage
+import ./storage { MessageIds }
 import ./threads { BadSplit, Message, Status }
 
 pub fn add_routes(edit router: http.Router<Text>) {
@@ -116,7 +116,7 @@ fn merge(staff: Staff<Text>, edit tx: Tx, id: Int, wanted: Merge) -> TicketId {
   TicketId { id: wanted.into }
 }
 
-data Split is Json { messages: List<Int> }
+data Split is Json { messages: MessageIds }
 
 // Replies with the new ticket.
 fn split(staff: Staff<Text>, edit tx: Tx, id: Int, wanted: Split) -> Created<TicketId> {
