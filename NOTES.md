@@ -14,3 +14,19 @@
 4. A ticket's deadline comes from its oldest unanswered customer message, so merging or splitting never buys the desk more time.
 5. I'm waiting until an agent sends a reply that I can read. A note, a reply to someone else, a merge or a split doesn't count.
 6. The supervisor's queue has everyone who is waiting, with the longest wait first.
+
+## Other rules
+- A ticket is `open` while a question waits, `solved` once all of its messages have been marked so, and otherwise `pending`. A later question or reply takes it out of `solved`, and a note doesn't.
+- A ticket's subject is the first 80 characters of the first line that has text, in the first message that the caller can read.
+- A customer's view has its own status and deadline, from the messages that they can read. So someone who was copied in sees that a question has been answered, even if the reply wasn't to them.
+- A `cc` covers one message. It doesn't open earlier ones, and isn't carried over to later ones.
+- A customer sees who else a question was copied to, but not who else a reply went to. They see other people's ids, and never their names.
+- A reply with no `answers` also answers questions from its recipients that arrived, or were merged in, while it was being written. `"answers": []` answers none, and stops no clock.
+- If a ticket no longer has any message that the caller can read, reading it or following up on it reaches the ticket that now holds the last of those to leave. If it never had one, that's a 404.
+- Staff get 409 `merged` for any change to a ticket that's been merged away.
+- A split has to move at least one message and leave at least one. A ticket of notes alone has no participants, so nobody can be replied to there.
+- In the queue, waits that began at the same instant go by ticket and then by customer.
+- Messages, files and accounts can't be edited or deleted. To shut someone out, replace their token.
+- A body has up to 64 KiB, and can't be blank. A message has up to 100 ids in `cc` or `to`, and 10 files, in a request of up to 16 MiB.
+- A ticket holds up to 1,000 messages. Past that, a new message or a merge gets 409 until it's split.
+- A customer can store 1 GiB, counting an extra KiB for each message and file, and then gets 413.
