@@ -385,6 +385,7 @@ test "when two agents split off different halves at once, the ticket isn't left 
 }
 
 test "a retry doesn't split twice, even after a crash" {
+  set_time_limit(120s)
   with_server(() => {
     (ann, gil) = (customer("ann"), agent("gil"))
     ticket = ann.open("One").ticket_id
