@@ -55,10 +55,10 @@ Any message may have `attachments`, a list of `{name, content}` with the content
 **Proved,** of the functions in src/threads.stet, for any list of messages:
 - A merge or a split keeps every message, and changes only the ticket of those that it should move. Every customer is a reader of exactly the messages that they were before.
 - A deadline is 24 hours after the oldest unanswered question, and there's none without one. A merged ticket is due no later than either of the two was, and a split leaves no question with more time.
-- A reply ends the wait for exactly those of its chosen questions whose authors can read it.
+- A reply ends the wait for exactly those of its chosen questions whose authors can read it. Without `answers`, it chooses every question that its readers wrote, and no other.
 - A ticket is open exactly when it has an unanswered question, and can be solved exactly when it hasn't.
-- A ticket's participants are its messages' readers. A customer is only told of another who shares a question with them.
+- A ticket's participants are its messages' readers. A customer is told of exactly those others who share a question with them.
 
 **Checked by the database** at every commit: a message has one ticket and is never deleted, and its readers, author, words and time never change. A file is never changed or deleted. A question can only be marked as answered by a reply that its author can read, and can't be solved before that.
 
-**Only tested:** the SQL that loads and saves those messages, including the condition that shows a customer only the messages and files that they're a reader of. The same goes for roles, which questions a reply chooses, the queue and its order, lists, old links, limits, retries and races. The tests compare generated histories with a plain model, search every route for leaks between customers, and run the built server with its largest requests and as two racing copies.
+**Only tested:** the SQL that loads and saves those messages, including the condition that shows a customer only the messages and files that they're a reader of. The same goes for roles, the queue and its order, lists, old links, limits, retries and races. The tests compare generated histories with a plain model, search every route for leaks between customers, and run the built server with its largest requests and as two racing copies.

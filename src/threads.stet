@@ -48,6 +48,9 @@ pub fn readers_shown_to(customer: Int, kind: Kind, readers: [Int]) -> List<Int> 
 
   claim result.has(customer) == readers.has(customer)
 
+  // Nobody who was copied in on a question is left out.
+  claim if kind == :question { result == readers }
+
   readers.filter(reader => kind == :question or reader == customer)
 }
 
@@ -68,6 +71,15 @@ pub fn participants_shown_to(customer: Int, thread: [Message]) -> Set<Int> {
       message.kind == :question and message.readers.has(customer) and message.readers.has(other)
     }
   }
+
+  // And they do hear of everyone on such a question.
+  claim every message in thread {
+    if message.kind == :question and message.readers.has(customer) {
+      every other in message.readers { result.has(other) }
+    }
+  }
+
+  claim result.has(customer) == any message in thread { message.readers.has(customer) }
 
   var found = Set<Int>()
   for message in thread {
@@ -141,6 +153,12 @@ pub fn solve(thread: [Message]) -> List<Message>? {
 
 // The ids of the questions that a reply to `readers` can answer.
 pub fn answerable(thread: [Message], readers: [Int]) -> List<Int> {
+  claim every id: Int {
+    result.has(id) == any message in thread {
+      message.id == id and message.kind == :question and readers.has(message.author_id)
+    }
+  }
+
   thread.filter(message => message.is_asked_by_one_of(readers)).map(message => message.id)
 }
 
@@ -168,6 +186,15 @@ pub fn answer(thread: [Message], reply: Int, readers: [Int], questions: [Int]) -
       message
     }
   })
+}
+
+// A reply that leaves out `answers` stops the clock for all of its readers, and for nobody else,
+// even someone who copied one of them in.
+pub proof fn plain_reply_answers_its_readers(thread: [Message], reply: Int, readers: [Int]) {
+  claim every i, message in thread {
+    is_unanswered(answer(thread, reply, readers, answerable(thread, readers))[i])
+      == (is_unanswered(message) and not readers.has(message.author_id))
+  }
 }
 
 // ## Merging and splitting
