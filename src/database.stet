@@ -114,5 +114,17 @@ pub Migrations is db.Schema {
     ),
     db.step("add_stored_bytes", "alter table account add stored_bytes bigint not null default 0"),
     db.step("add_company", "alter table account add company text"),
+    // So every answer is set by an update, which only_a_readable_reply_answers checks.
+    db_rules.on_insert("message_starts_unanswered", "message", "new.answered_by is null"),
+    // It goes by ids, which follow the order of writing. `sent_at` is when a transaction began, so
+    // a reply's can be a little earlier than that of a question which it has read.
+    db.step(
+      "add_answer_follows_question",
+      "alter table message add constraint answer_follows_question check (answered_by > id) not valid",
+    ),
+    db.step(
+      "validate_answer_follows_question",
+      "alter table message validate constraint answer_follows_question",
+    ),
   ]
 }

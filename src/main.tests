@@ -218,6 +218,53 @@ test "the database refuses an answer that the author can't read" {
   })
 }
 
+test "the database refuses a question that's added already answered" {
+  with_server(() => {
+    (ann, bo, gil) = (customer("ann"), customer("bo"), agent("gil"))
+    ticket = bo.open("It's dark").ticket_id
+    to_bo = gil.reply(ticket, "Try the switch", to: [bo])
+
+    // Its id is below the reply's, so that the order of the two is no reason to refuse it.
+    for answer in [some(to_bo.id), none] {
+      is_refused = database_refuses("""
+        insert into message (id, ticket_id, kind, author_id, readers, body, answered_by)
+        values (0, {ticket}, 'question', {ann.id}, {[ann.id]}::int8[], 'No power', {answer})
+        """)
+
+      expect is_refused == (answer is not none)
+    }
+  })
+}
+
+test "the database refuses an answer that was written before its question" {
+  with_server(() => {
+    (ann, gil) = (customer("ann"), agent("gil"))
+    ticket = ann.open("No power").ticket_id
+    earlier = gil.reply(ticket, "Plug it in", to: [ann])
+    again = ann.ask(ticket, "Still none")
+    later = sent(gil.post("/tickets/{ticket}/replies", answering(ann, [])))
+    for reply in [earlier, later] {
+      expect database_refuses("update message set answered_by = {reply.id} where id = {again.id}")
+        == (reply == earlier)
+    }
+  })
+}
+
+test "a reply answers a question whose time is later than its own" {
+  // That happens if the reply's transaction began first, or the database's clock was set back.
+  from_tomorrow: Sql = """
+    insert into account (name, role) values ('ann', 'customer');
+    insert into ticket values (default);
+    insert into message (ticket_id, kind, author_id, readers, body, sent_at)
+    values (1, 'question', 2, array[2], 'No power', now() + interval '1 day')
+    """
+
+  test_db.run(main, database.Migrations.steps, inserts: [from_tomorrow], () => {
+    _ = sent(agent("gil").post("/tickets/1/replies", `{"body":"Plug it in","to":[2]}`))
+    expect queue_entries().is_empty()
+  })
+}
+
 // ## Status and lists
 
 test "a ticket is solved only once it's answered, and a question opens it again" {
