@@ -1,9 +1,12 @@
 // These find each route by themselves, including any that's added later, and look for a leak.
+import json
 import keys
 import server/access_test { Customer }
-import server/scenarios
+import server/scenarios { Reply }
 import server/two_worlds
-import ./helpers { admin, agent, customer, sent, with_file, with_server }
+import ./attachments { File }
+import ./helpers { Person, Sent, admin, agent, customer, saying, sent, with_file, with_server }
+import ./threads { Kind }
 
 with scenarios
 with Keys, keys.KeyChecks = helpers.test_keys()
@@ -45,5 +48,147 @@ test "a customer can't tell that a stranger's messages were merged into their ti
 
     expect bo.solve(bos) == 403
       and bo.post("/tickets/{bos}/split", `{"messages":[1]}`).status() == 403
+  })
+}
+
+// ## What happens beside a customer's messages
+
+// Bo's solved ticket, once Ann's has been merged into it. Ann has had a reply, and has a second
+// ticket that Bo was never in.
+data Strangers {
+  ann: Person,
+  bo: Person,
+  gil: Person,
+  anns: Sent,
+  bos: Sent,
+  ticket: Int,
+  elsewhere: Sent,
+}
+
+fn strangers_in_one_ticket() -> Strangers {
+  (ann, bo, gil) = (customer("ann"), customer("bo"), agent("gil"))
+  anns = sent(ann.post("/tickets", with_file("No power", "fuse.jpg", "photo")))
+  bos = bo.open("It's dark")
+  ticket = bos.ticket_id
+  _ = gil.reply(anns.ticket_id, "Plug it in", to: [ann])
+  _ = gil.reply(ticket, "Try the switch", to: [bo])
+  expect gil.solve(ticket) == 204 and gil.merge(anns.ticket_id, into: ticket) == 200
+
+  elsewhere = ann.open("No sound")
+  _ = ann.ask(elsewhere.ticket_id, "Hello?")
+  Strangers { ann, bo, gil, anns, bos, ticket, elsewhere }
+}
+
+// two_worlds can't make up these two requests unless the scene has sent them.
+fn Strangers.bo_tries_staff_routes(self) {
+  expect @bo.post("/tickets/{@ticket}/notes", saying("Hello")).status() == 403
+  expect @bo.try_split(@ticket, [@anns]).status() == 403
+}
+
+fn succeeded(take reply: Reply) -> Reply {
+  expect reply.status() < 300
+  reply
+}
+
+// Ids are counted across the whole desk (NOTES.md). So wherever a secret uses one up, the other
+// world uses one too, in a ticket that has nothing to do with Bo.
+
+test "a customer can't tell that a note, a stranger's question or its reply is in their ticket" {
+  set_time_limit(5m)
+  kind = each(Kind.all)
+  two_worlds.run(with_server, worlds => {
+    desk = strangers_in_one_ticket()
+    if kind == :reply { _ = desk.ann.ask(desk.ticket, "Still none") }
+    _ = worlds.secretly_either(
+      owner: desk.gil.client,
+      outsiders: [desk.bo.client],
+      () => desk.write_past_bo(kind, desk.ticket),
+      () => desk.write_past_bo(kind, desk.elsewhere.ticket_id),
+    )
+
+    desk.bo_tries_staff_routes()
+  })
+}
+
+fn Strangers.write_past_bo(self, kind: Kind, ticket: Int) -> Reply {
+  body = json.object().put("body", "Hush").put("attachments", [File { name: "a.txt", content: [] }])
+  succeeded(match kind {
+    :question => @ann.post("/tickets/{ticket}/messages", body.finish())
+    :reply => @gil.post("/tickets/{ticket}/replies", body.put("to", [@ann.id]).finish())
+    :note => @gil.post("/tickets/{ticket}/notes", body.finish())
+  })
+}
+
+test "a customer can't tell that a stranger's message was split from their ticket" {
+  set_time_limit(5m)
+  two_worlds.run(with_server, worlds => {
+    desk = strangers_in_one_ticket()
+    _ = worlds.secretly_either(
+      owner: desk.gil.client,
+      outsiders: [desk.bo.client],
+      () => succeeded(desk.gil.try_split(desk.ticket, [desk.anns])),
+      () => succeeded(desk.gil.try_split(desk.elsewhere.ticket_id, [desk.elsewhere])),
+    )
+
+    desk.bo_tries_staff_routes()
+  })
+}
+
+test "a customer can't tell that a stranger's message was split off with theirs" {
+  set_time_limit(5m)
+  two_worlds.run(with_server, worlds => {
+    desk = strangers_in_one_ticket()
+    _ = worlds.secretly_either(
+      owner: desk.gil.client,
+      outsiders: [desk.bo.client],
+      () => succeeded(desk.gil.try_split(desk.ticket, [desk.anns, desk.bos])),
+      () => succeeded(desk.gil.try_split(desk.ticket, [desk.bos])),
+    )
+
+    desk.bo_tries_staff_routes()
+  })
+}
+
+test "a customer can't tell that a stranger's part of their ticket was solved" {
+  set_time_limit(5m)
+  two_worlds.run(with_server, worlds => {
+    desk = strangers_in_one_ticket()
+    _ = worlds.secretly(owner: desk.gil.client, outsiders: [desk.bo.client], () => {
+      succeeded(desk.gil.post("/tickets/{desk.ticket}/solve", ""))
+    })
+
+    worlds.also_get(["/tickets?status=open", "/tickets?status=pending", "/tickets?status=solved"])
+    desk.bo_tries_staff_routes()
+  })
+}
+
+test "a customer can't tell that a reply to them also went to a stranger" {
+  set_time_limit(5m)
+  two_worlds.run(with_server, worlds => {
+    desk = strangers_in_one_ticket()
+    replies = "/tickets/{desk.ticket}/replies"
+    _ = worlds.secretly_either(
+      owner: desk.gil.client,
+      outsiders: [desk.bo.client],
+      () => succeeded(desk.gil.post(replies, saying("It's back", "to", [desk.ann, desk.bo]))),
+      () => succeeded(desk.gil.post(replies, saying("It's back", "to", [desk.bo]))),
+    )
+
+    desk.bo_tries_staff_routes()
+  })
+}
+
+test "someone who was copied in can't tell who answered the question, or with what" {
+  set_time_limit(5m)
+  two_worlds.run(with_server, worlds => {
+    (ann, bo, gil, hal) = (customer("ann"), customer("bo"), agent("gil"), agent("hal"))
+    question = ann.open("No power", cc: [bo])
+    replies = "/tickets/{question.ticket_id}/replies"
+    _ = worlds.secretly_either(
+      owner: ann.client,
+      outsiders: [bo.client],
+      () => succeeded(gil.post(replies, saying("Plug it in", "to", [ann]))),
+      () => succeeded(hal.post(replies, saying("Bo has pulled the plug", "to", [ann]))),
+    )
   })
 }
