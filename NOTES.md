@@ -6,6 +6,7 @@
 - **Who reads what's written after a merge?** Only those whom its author names. Taking the readers from the ticket would show one customer's next message to a stranger whose ticket was merged in.
 - **May a customer share a message?** They may copy in customers of their own company, which a supervisor sets on the account. Being in a company gives no other access.
 - **May a customer learn how busy the desk is?** Here they may. Tickets, messages and files are numbered across the whole desk, so a gap between two ids counts the ones in between. It doesn't say whose they are, or which ticket they're in.
+- **May a ticket outgrow its limit of 1,000 messages?** Yes, by customers' questions, since refusing one because of hidden messages would break rule 2. So each customer in a ticket can add up to 1,000, and staff have to split it before they can reply. The whole thread is still loaded to show or split it, which has been tried with 30,000.
 - **Can one message about three problems be split?** No, since a message belongs to exactly one ticket. An agent can write a reply for each problem, and split those off.
 
 ## Rules that must always hold
@@ -29,5 +30,5 @@
 - In the queue, waits that began at the same instant go by ticket and then by customer.
 - Messages, files and accounts can't be edited or deleted. To shut someone out, replace their token.
 - A body has up to 64 KiB, and can't be blank. A message has up to 100 ids in `cc` or `to`, and 10 files, in a request of up to 16 MiB.
-- A ticket holds up to 1,000 messages. Past that, a new message or a merge gets 409 until it's split.
+- A note, a reply or a merge that would leave a ticket with over 1,000 messages gets 409 until it's split. A customer's question only gets that 409 if they can already read 1,000 there. A split takes up to 1,000 at a time.
 - A customer can store 1 GiB, counting an extra KiB for each message and file, and then gets 413.

@@ -126,5 +126,28 @@ pub Migrations is db.Schema {
       "validate_answer_follows_question",
       "alter table message validate constraint answer_follows_question",
     ),
+    // These replace ticket_has_room, whose refusal told a customer of messages that they can't
+    // read. A question is only counted against those that its author can.
+    db_rules.on_insert(
+      "room_for_new_message",
+      "message",
+      """
+        1000 >= (
+          select count(*) from message other
+          where other.ticket_id = new.ticket_id
+            and (new.kind <> 'question' or new.author_id = any(other.readers)))
+        """,
+      message: "A ticket can hold at most 1,000 messages.",
+    ),
+    db_rules.on_update(
+      "room_for_moved_message",
+      "message",
+      """
+        new.ticket_id = old.ticket_id
+          or 1000 >= (select count(*) from message other where other.ticket_id = new.ticket_id)
+        """,
+      message: "A ticket can hold at most 1,000 messages.",
+    ),
+    db_rules.drop("ticket_has_room"),
   ]
 }

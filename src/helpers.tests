@@ -124,6 +124,14 @@ pub fn database_refuses(statement: sql.Statement) -> Bool {
   false
 }
 
+// Adds them straight to the database, which is quicker than asking each.
+pub fn Person.add_questions(self, ticket: Int, count: Int) {
+  expect not database_refuses("""
+    insert into message (ticket_id, kind, author_id, readers, body)
+    select {ticket}, 'question', {@id}, {[@id]}::int8[], 'Hello?' from generate_series(1, {count}::int)
+    """)
+}
+
 // Each entry's customer and ticket, read in pages of two.
 pub fn queue_entries() -> List<(Int, Int)> {
   var entries = List<(Int, Int)>(), after = ""

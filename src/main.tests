@@ -584,7 +584,7 @@ test "a file is only ever a download, whatever it's called" {
 
 // ## Limits
 
-test "a full ticket takes no more messages until it's split" {
+test "a full ticket takes nothing from staff until it's split" {
   set_time_limit(120s)
   with_server(() => {
     (ann, gil) = (customer("ann"), agent("gil"))
@@ -596,10 +596,44 @@ test "a full ticket takes no more messages until it's split" {
       """)
 
     last = ann.ask(full, "The thousandth")
-    expect ann.post("/tickets/{full}/messages", saying("One more")).status() == 409
+    expect gil.post("/tickets/{full}/notes", saying("One more")).status() == 409
+    expect gil.post("/tickets/{full}/replies", saying("One more", "to", [ann])).status() == 409
     expect gil.merge(other, into: full) == 409 and gil.lists() == [other, full]
     _ = gil.split(full, [last])
     expect gil.merge(other, into: full) == 200
+  })
+}
+
+test "only the messages that a customer can read fill a ticket for them" {
+  set_time_limit(120s)
+  with_server(() => {
+    (ann, bo, gil) = (customer("ann"), customer("bo"), agent("gil"))
+    ticket = ann.open("One", cc: [bo]).ticket_id
+    ann.add_questions(ticket, 997)
+    _ = gil.reply(ticket, "Looking", to: [ann])
+    _ = gil.note(ticket, "The thousandth, which Ann can't read")
+    last = ann.ask(ticket, "Her thousandth")
+    expect ann.post("/tickets/{ticket}/messages", saying("One more")).status() == 409
+
+    // Bo can't see how full it is for Ann, so that doesn't stop him from copying her in.
+    bos = bo.ask(ticket, "Me too", cc: [ann])
+    expect gil.post("/tickets/{ticket}/notes", saying("Hm")).status() == 409
+    apart = gil.split(ticket, [last])  // It can be split, though that leaves 1,001.
+    expect gil.merge(apart, into: ticket) == 409 and gil.merge(ticket, into: apart) == 409
+    _ = gil.split(ticket, [bos])
+    _ = ann.ask(ticket, "Room for one")
+  })
+}
+
+test "when two questions race for a ticket's last place, only one gets it" {
+  set_time_limit(120s)
+  with_server(() => {
+    ann = customer("ann")
+    ticket = ann.open("One").ticket_id
+    ann.add_questions(ticket, 998)
+    statuses =
+      tasks.map_index(2, _ => ann.post("/tickets/{ticket}/messages", saying("Me")).status())
+    expect statuses.sorted() == [201, 409]
   })
 }
 

@@ -192,3 +192,20 @@ test "someone who was copied in can't tell who answered the question, or with wh
     )
   })
 }
+
+test "a customer can't tell that a stranger's messages have filled their ticket" {
+  set_time_limit(5m)
+  two_worlds.run(with_server, worlds => {
+    (ann, bo, gil) = (customer("ann"), customer("bo"), agent("gil"))
+    (anns, bos) = (ann.open("No power"), bo.open("It's dark").ticket_id)
+    bo.add_questions(bos, 998)
+    _ = worlds.secretly(owner: gil.client, outsiders: [ann.client], () => {
+      succeeded(gil.post("/tickets/{bos}/merge", "\{\"into\":{anns.ticket_id}}"))
+    })
+
+    _ = ann.ask(anns.ticket_id, "Any news?")
+    expect ann.post("/tickets/{bos}/notes", saying("Hello")).status() == 403
+    expect ann.post("/tickets/{bos}/replies", saying("Hello", "to", [bo])).status() == 403
+    expect ann.try_split(anns.ticket_id, [anns]).status() == 403 and ann.solve(bos) == 403
+  })
+}

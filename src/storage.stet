@@ -5,7 +5,7 @@ import server/db { Tx }
 import ./access { Messages }
 import ./threads { Message }
 
-// Some of one ticket's messages. The rule ticket_has_room gives a ticket no more than this.
+// Some of one ticket's messages. The rule room_for_moved_message lets a split take no more.
 pub type MessageIds = List<Int> where it.size <= 1000
 
 // Returns those of `messages` that are in this ticket, oldest first.

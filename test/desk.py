@@ -28,6 +28,13 @@ def ok(token, path, body=None):
     return reply
 
 
+def timed(token, path, body=None):
+    began = time.monotonic()
+    reply = ok(token, path, body)
+    print(f"{time.monotonic() - began:6.2f}s {path}")
+    return reply
+
+
 def every_item(token, path):
     after = ""
     while after is not None:

@@ -1,14 +1,7 @@
 #!/usr/bin/env python3
 """Sends the largest input that the limits allow through each route."""
-import base64, os, time
-from desk import ADMIN, add_person, call, every_item, ok, server
-
-
-def timed(token, path, body=None):
-    began = time.monotonic()
-    reply = ok(token, path, body)
-    print(f"{time.monotonic() - began:6.2f}s {path}")
-    return reply
+import base64, os
+from desk import ADMIN, add_person, call, every_item, ok, server, timed
 
 
 def file(name, content):
