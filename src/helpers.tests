@@ -132,17 +132,30 @@ pub fn Person.add_questions(self, ticket: Int, count: Int) {
     """)
 }
 
-// Each entry's customer and ticket, read in pages of two.
-pub fn queue_entries() -> List<(Int, Int)> {
-  var entries = List<(Int, Int)>(), after = ""
+pub data Wait {
+  customer_id: Int,
+  ticket_id: Int,
+  waiting_since: Moment,
+  deadline: Moment,
+  unanswered: Int,
+  is_overdue: Bool,
+}
+
+Wait is Json
+
+// The whole queue, read in pages of two.
+pub fn queue() -> List<Wait> {
+  var waits = List<Wait>(), after = ""
   loop {
     page = json.parse(admin().get("/queue?limit=2&after={after}").body)
-    for entry in page.at("items").items() {
-      entries.push((entry.at("customer_id").int(), entry.at("ticket_id").int()))
-    }
-
-    after = page.at("next").opt_text() else return entries
+    waits.append(page.at("items").decode<List<Wait>>())
+    after = page.at("next").opt_text() else return waits
   }
+}
+
+// Each entry's customer and ticket.
+pub fn queue_entries() -> List<(Int, Int)> {
+  queue().map(wait => (wait.customer_id, wait.ticket_id))
 }
 
 pub fn with_file(body: Str, name: Str, content: [u8]) -> Text {

@@ -1,10 +1,10 @@
 // Runs generated histories on the server and on a plain list of messages, and compares what
-// everyone sees. The model is written from the rules in NOTES.md, and calls none of the server's
-// code.
+// everyone sees after each step. The model is written from the rules in NOTES.md, and calls none of
+// the server's code.
 import json { Json }
 import keys
 import server/scenarios { kill, move_clock, start }
-import ./helpers { Person, Sent, agent, customer, day_after, queue_entries, with_server }
+import ./helpers { Person, Sent, Wait, agent, customer, day_after, queue, with_server }
 
 with scenarios
 with Keys, keys.KeyChecks = helpers.test_keys()
@@ -19,6 +19,7 @@ data Entry {
   role: Role,
   author: Int,
   readers: List<Int>,
+  due: Moment,  // A day after it was sent.
   is_waiting: Bool,
   is_solved: Bool = false,
 }
@@ -83,8 +84,12 @@ fn Model.write(edit self, author: Person, path: Str, role: Role, others: [Person
     body = body.put(if role == :asks { "cc" } else { "to" }, ids)
   }
 
+  began = Clock.now()
   sent = helpers.sent(author.post(path, body.finish()))
-  readers = if role == :asks { ids + [author.id] } else { ids }
+  due = day_after(sent)
+  expect began + 24h <= due <= Clock.now() + 24h
+
+  readers = Set.of(if role == :asks { ids + [author.id] } else { ids }).keys().sorted()
   is_waiting = role == :asks
   @entries.push(Entry {
     sent,
@@ -92,6 +97,7 @@ fn Model.write(edit self, author: Person, path: Str, role: Role, others: [Person
     role,
     author: author.id,
     readers,
+    due,
     is_waiting,
   })
 }
@@ -174,10 +180,36 @@ data Shown is Json {
   attachments: List<Named>,
 }
 
+data ShownMessage is Json {
+  id: Int,
+  ticket_id: Int,
+  author_id: Int,
+  readers: List<Int>,
+  body: Text,
+  attachments: List<Named>,
+}
+
+fn Model.name_of(self, entry: Entry) -> Text {
+  "{@entries.find(entry) else panic("it came from there")}"
+}
+
+fn Model.shown_to(self, person: Person, entry: Entry) -> ShownMessage {
+  sees_others = person.id == @staff.id or entry.role == :asks
+  ShownMessage {
+    id: entry.sent.id,
+    ticket_id: entry.ticket,
+    author_id: entry.author,
+    readers: if sees_others { entry.readers } else { [person.id] },
+    body: @name_of(entry),
+    attachments: [Named { name: @name_of(entry) }],
+  }
+}
+
 fn Model.check_ticket(self, person: Person, ticket: Int) {
   thread = in_ticket(@read_by(person), ticket)
-  names = thread.map(entry => "{@entries.find(entry) else panic("it came from there")}")
-  expect person.reads(ticket) == names
+  names = thread.map(entry => @name_of(entry))
+  expect json.decode<List<ShownMessage>>(person.get("/tickets/{ticket}/messages").json_at("items"))
+    == thread.map(entry => @shown_to(person, entry))
 
   introductions = thread.filter(entry => person.id == @staff.id or entry.role == :asks)
   participants = @customers.map(other => other.id).filter(id => {
@@ -187,7 +219,7 @@ fn Model.check_ticket(self, person: Person, ticket: Int) {
   expect json.decode<Shown>(person.get("/tickets/{ticket}").body) == Shown {
     subject: names[0],
     status: status_of(thread),
-    deadline: thread.first_where(entry => entry.is_waiting).map(entry => day_after(entry.sent)),
+    deadline: thread.first_where(entry => entry.is_waiting).map(entry => entry.due),
     participants,
     attachments: names.map(name => Named { name }),
   }
@@ -205,12 +237,34 @@ fn Model.check(self) {
     }
   }
 
-  var queue = List<(Int, Int)>()
-  for entry in @entries {
-    if entry.is_waiting { queue.push_unique((entry.author, entry.ticket)) }
-  }
+  expect queue() == @expected_queue()
+}
 
-  expect queue_entries() == queue
+// The entries are in the order that they were sent, so the first to wait has waited longest.
+fn Model.expected_queue(self) -> List<Wait> {
+  waiting = @entries.filter(entry => entry.is_waiting)
+  waiting.filter_map(entry => {
+    theirs = in_ticket(waiting, entry.ticket).filter(other => other.author == entry.author)
+    if entry != theirs[0] { return none }
+    Wait {
+      customer_id: entry.author,
+      ticket_id: entry.ticket,
+      waiting_since: entry.due - 24h,
+      deadline: entry.due,
+      unanswered: theirs.size,
+      is_overdue: Clock.now() > entry.due,
+    }
+  })
+}
+
+// Each entry has one file, so they're numbered alike.
+fn Model.check_downloads(self) {
+  for person in @customers + [@staff] {
+    for i, entry in @entries {
+      expect person.get("/attachments/{i + 1}").status()
+        == if @read_by(person).has(entry) { 200 } else { 404 }
+    }
+  }
 }
 
 type Actions = List<Action> where it.size <= 20
@@ -232,10 +286,11 @@ test "the server agrees with a plain list of messages" (actions: Actions) {
       :merge(1, 2),
     ]
     for action in opening + actions {
-      move_clock(1h)
+      move_clock(5h)  // So a question is overdue five steps later.
       model.act(action)
+      model.check()
     }
 
-    model.check()
+    model.check_downloads()
   })
 }
