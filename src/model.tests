@@ -3,8 +3,8 @@
 // the server's code.
 import json { Json }
 import keys
-import server/scenarios { kill, move_clock, start }
-import ./helpers { Person, Sent, Wait, agent, customer, day_after, queue, with_server }
+import server/scenarios { Reply, kill, move_clock, start }
+import ./helpers { Person, Sent, Wait, agent, customer, day_after, queue, saying, with_server }
 
 with scenarios
 with Keys, keys.KeyChecks = helpers.test_keys()
@@ -24,7 +24,14 @@ data Entry {
   is_solved: Bool = false,
 }
 
-data Model { customers: List<Person>, staff: Person, entries: List<Entry> = [] }
+data Move { sent: Sent, from: Int }
+
+data Model {
+  customers: List<Person>,
+  staff: Person,
+  entries: List<Entry> = [],
+  moves: List<Move> = [],
+}
 
 fn Model.read_by(self, person: Person) -> List<Entry> {
   @entries.filter(entry => person.id == @staff.id or entry.readers.has(person.id))
@@ -43,20 +50,54 @@ fn status_of(entries: [Entry]) -> Text {
   if entries.all(entry => entry.is_solved) { "solved" } else { "pending" }
 }
 
+// Including those that have been merged away.
+fn Model.every_ticket(self) -> List<Int> {
+  Set.of(ticket_ids(@entries) + @moves.map(move => move.from)).keys().sorted()
+}
+
+// The ticket that a link takes them to, or none for a 404.
+fn Model.lands_on(self, person: Person, link: Int) -> Int? {
+  theirs = @read_by(person)
+  if ticket_ids(theirs).has(link) { return link }
+
+  var landing: Int? = none
+  for move in @moves {
+    if move.from == link and theirs.first_where(entry => entry.sent == move.sent) is some(entry) {
+      landing = entry.ticket
+    }
+  }
+
+  landing
+}
+
+fn Model.move(edit self, moved: [Sent], to: Int) {
+  for edit entry in @entries {
+    if moved.has(entry.sent) {
+      @moves.push(Move { sent: entry.sent, from: entry.ticket })
+      entry.ticket = to
+    }
+  }
+}
+
 // ## Actions
 
 type Who = ann | bo | cy
 type Pick = Int where 0 <= it < 6
 type Bits = Int where 0 <= it < 64  // Bit i chooses the ith of a list.
 
+// What a reply names in `answers`.
+type Answers = left_out | of_recipients(Bits) | of_any_message(Bits)
+
 type Action =
   | open(Who, cc: Bits)
   | ask(Who, Pick, cc: Bits)
-  | reply(Pick, to: Bits)
+  | ask_by_link(Who, link: Pick)  // Any ticket that there has ever been.
+  | reply(Pick, to: Bits, Answers)
   | note(Pick)
   | solve(Pick)
   | merge(Pick, into: Pick)
   | split(Pick, Bits)
+  | change_by_old_link(link: Pick)  // One that's been merged away.
   | restart
 
 fn chosen<T: Copy + Owned>(items: [T], bits: Bits) -> List<T> {
@@ -76,13 +117,22 @@ fn pick(entries: [Entry], n: Pick) -> Int {
 data File is Json { name: Text, content: Text = "AA==" }
 
 // Each message has one file, and both are named by its place in the model.
-fn Model.write(edit self, author: Person, path: Str, role: Role, others: [Person]) {
+fn Model.write(
+  edit self,
+  author: Person,
+  path: Str,
+  role: Role,
+  others: [Person],
+  answers: List<Int>? = none,
+) {
   name = "{@entries.size}"
   ids = others.map(person => person.id)
   var body = json.object().put("body", name).put("attachments", [File { name }])
   if role != :notes {
     body = body.put(if role == :asks { "cc" } else { "to" }, ids)
   }
+
+  if answers is some(questions) { body = body.put("answers", questions) }
 
   began = Clock.now()
   sent = helpers.sent(author.post(path, body.finish()))
@@ -102,6 +152,52 @@ fn Model.write(edit self, author: Person, path: Str, role: Role, others: [Person
   })
 }
 
+fn Model.reply(edit self, ticket: Int, to: [Person], answers: Answers) {
+  (path, to_ids) = ("/tickets/{ticket}/replies", to.map(person => person.id))
+  theirs = in_ticket(@entries, ticket)
+    .filter(entry => entry.role == :asks and to_ids.has(entry.author))
+    .map(entry => entry.sent.id)
+
+  named: List<Int>? = match answers {
+    :left_out => none
+    :of_recipients(bits) => chosen(theirs, bits)
+    :of_any_message(bits) => chosen(@entries, bits).map(entry => entry.sent.id)
+  }
+
+  answered = named else theirs
+  if not answered.all(id => theirs.has(id)) {
+    body = json.object().put("body", "Hi").put("to", to_ids).put("answers", answered).finish()
+    expect refusal(@staff.post(path, body)) == "not_answerable"
+    return
+  }
+
+  for edit entry in @entries {
+    if answered.has(entry.sent.id) { entry.is_waiting = false }
+  }
+
+  @write(@staff, path, :replies, to, named)
+}
+
+fn refusal(reply: Reply) -> Text {
+  expect reply.status() == 409
+  reply.text_at("code")
+}
+
+// Staff can do nothing to a ticket that's been merged away.
+fn Model.try_every_change(self, gone: Int) {
+  first = @entries[0]
+  for reply in [
+    @staff.post("/tickets/{gone}/replies", saying("Hi", "to", @customers)),
+    @staff.post("/tickets/{gone}/notes", saying("Hm")),
+    @staff.post("/tickets/{gone}/solve", ""),
+    @staff.post("/tickets/{gone}/merge", "\{\"into\":{first.ticket}}"),
+    @staff.post("/tickets/{first.ticket}/merge", "\{\"into\":{gone}}"),
+    @staff.try_split(gone, [first.sent]),
+  ] {
+    expect refusal(reply) == "merged"
+  }
+}
+
 fn Model.act(edit self, action: Action) {
   staff = copy @staff
   match action {
@@ -110,19 +206,24 @@ fn Model.act(edit self, action: Action) {
       author = @customers[Int(who)]
       ticket = pick(@read_by(author), n)
       @write(author, "/tickets/{ticket}/messages", :asks, chosen(@customers, cc))
+      expect @entries[@entries.size - 1].ticket == ticket
     }
-    :reply(n, bits) => {
+    :ask_by_link(who, n) => {
+      (author, links) = (@customers[Int(who)], @every_ticket())
+      link = links[n % links.size]
+      path = "/tickets/{link}/messages"
+      if @lands_on(author, link) is some(ticket) {
+        @write(author, path, :asks, [])
+        expect @entries[@entries.size - 1].ticket == ticket
+      } else {
+        expect author.post(path, saying("Let me in")).status() == 404
+      }
+    }
+    :reply(n, bits, answers) => {
       ticket = pick(@entries, n)
       present = @customers.filter(person => ticket_ids(@read_by(person)).has(ticket))
       to = chosen(present, bits)
-      if to.is_empty() { return }
-      for edit entry in @entries {
-        if entry.ticket == ticket and to.any(person => person.id == entry.author) {
-          entry.is_waiting = false
-        }
-      }
-
-      @write(staff, "/tickets/{ticket}/replies", :replies, to)
+      if not to.is_empty() { @reply(ticket, to, answers) }
     }
     :note(n) => {
       ticket = pick(@entries, n)
@@ -141,8 +242,8 @@ fn Model.act(edit self, action: Action) {
     :merge(n, m) => {
       (source, target) = (pick(@entries, n), pick(@entries, m))
       expect staff.merge(source, into: target) == if source == target { 400 } else { 200 }
-      for edit entry in @entries {
-        if entry.ticket == source { entry.ticket = target }
+      if source != target {
+        @move(in_ticket(@entries, source).map(entry => entry.sent), target)
       }
     }
     :split(n, bits) => {
@@ -156,10 +257,12 @@ fn Model.act(edit self, action: Action) {
       }
 
       new_ticket = reply.int_at("id")
-      expect not ticket_ids(@entries).has(new_ticket)
-      for edit entry in @entries {
-        if moved.has(entry.sent) { entry.ticket = new_ticket }
-      }
+      expect not @every_ticket().has(new_ticket)
+      @move(moved, new_ticket)
+    }
+    :change_by_old_link(n) => {
+      gone = @every_ticket().filter(id => not ticket_ids(@entries).has(id))
+      @try_every_change(gone[n % gone.size])
     }
     :restart => {
       kill()
@@ -173,6 +276,7 @@ fn Model.act(edit self, action: Action) {
 data Named is Json { name: Text }
 
 data Shown is Json {
+  id: Int,
   subject: Text,
   status: Text,
   deadline: Moment?,
@@ -205,10 +309,16 @@ fn Model.shown_to(self, person: Person, entry: Entry) -> ShownMessage {
   }
 }
 
-fn Model.check_ticket(self, person: Person, ticket: Int) {
+fn Model.check_link(self, person: Person, link: Int) {
+  (shown, messages) = (person.get("/tickets/{link}"), person.get("/tickets/{link}/messages"))
+  ticket = @lands_on(person, link) else {
+    expect shown.status() == 404 and messages.status() == 404
+    return
+  }
+
   thread = in_ticket(@read_by(person), ticket)
   names = thread.map(entry => @name_of(entry))
-  expect json.decode<List<ShownMessage>>(person.get("/tickets/{ticket}/messages").json_at("items"))
+  expect json.decode<List<ShownMessage>>(messages.json_at("items"))
     == thread.map(entry => @shown_to(person, entry))
 
   introductions = thread.filter(entry => person.id == @staff.id or entry.role == :asks)
@@ -216,7 +326,8 @@ fn Model.check_ticket(self, person: Person, ticket: Int) {
     id == person.id or introductions.any(entry => entry.readers.has(id))
   })
 
-  expect json.decode<Shown>(person.get("/tickets/{ticket}").body) == Shown {
+  expect json.decode<Shown>(shown.body) == Shown {
+    id: ticket,
     subject: names[0],
     status: status_of(thread),
     deadline: thread.first_where(entry => entry.is_waiting).map(entry => entry.due),
@@ -230,7 +341,7 @@ fn Model.check(self) {
     visible = @read_by(person)
     tickets = ticket_ids(visible)
     expect person.lists() == tickets
-    for ticket in tickets { @check_ticket(person, ticket) }
+    for link in @every_ticket() { @check_link(person, link) }
     for status in ["open", "pending", "solved"] {
       expect person.lists("?status={status}")
         == tickets.filter(id => status_of(in_ticket(visible, id)) == status)
@@ -269,8 +380,7 @@ fn Model.check_downloads(self) {
 
 type Actions = List<Action> where it.size <= 20
 
-test "the server agrees with a plain list of messages" (actions: Actions) {
-  set_time_limit(5m)
+fn play(actions: [Action]) {
   with_server(() => {
     var model = Model {
       customers: [customer("ann"), customer("bo"), customer("cy")],
@@ -282,7 +392,7 @@ test "the server agrees with a plain list of messages" (actions: Actions) {
       :open(:ann, 0),
       :open(:bo, 0),
       :open(:cy, 0),
-      :reply(0, 1),
+      :reply(0, 1, :left_out),
       :merge(1, 2),
     ]
     for action in opening + actions {
@@ -293,4 +403,26 @@ test "the server agrees with a plain list of messages" (actions: Actions) {
 
     model.check_downloads()
   })
+}
+
+test "the server agrees with a plain list of messages" (actions: Actions) {
+  set_time_limit(5m)
+  play(actions)
+}
+
+// This history is always played, since a short run may not generate one like it.
+test "it agrees when a customer's messages leave a ticket for two others" {
+  set_time_limit(5m)
+  play([
+    :ask(:bo, 0, cc: 0b001),
+    :ask(:bo, 0, cc: 0),
+    :reply(1, 0b011, :of_recipients(0b101)),
+    :reply(1, 0b001, :of_any_message(0b010)),
+    :split(1, 0b0010),
+    :merge(2, 1),
+    :ask_by_link(:bo, 0),
+    :ask_by_link(:cy, 0),
+    :change_by_old_link(0),
+    :reply(1, 0b010, :left_out),
+  ])
 }
