@@ -59,6 +59,8 @@ Any message may have `attachments`, a list of `{name, content}` with the content
 - A ticket is open exactly when it has an unanswered question, and can be solved exactly when it hasn't.
 - A ticket's participants are its messages' readers. A customer is told of exactly those others who share a question with them.
 
+**Checked on every read,** with a 500 if it's false: each message and file that the SQL finds for a customer has them as a reader. It's proved that a ticket, a list, a thread and a download are built only from rows that passed that check. The compiler refuses another route that takes a customer's messages until it's listed in src/main.stet.
+
 **Checked by the database** at every commit: a message has one ticket and is never deleted, and its readers, author, words and time never change. A file is never changed or deleted. A question is added unanswered. It can only be marked as answered once, by a reply that was added after it and that its author can read, and can't be solved before that.
 
 **Only tested:** the SQL that loads and saves those messages, including the condition that shows a customer only the messages and files that they're a reader of. The same goes for roles, the queue and its order, lists, old links, limits, retries and races. The tests compare generated histories with a plain model, search every route for leaks between customers, and run the built server with its largest requests and as two racing copies.

@@ -41,6 +41,9 @@ pub fn staff_id(staff: Staff<Text>) -> Int { account_id(staff.id) }
 
 // Returns none for staff.
 pub fn customer_id(user: MaybeStaff<Text>) -> Int? {
+  claim result == if user.staff is none { user.caller.id.to_int() } else { none }
+  claim (result is none) == (user.staff is not none)
+
   if user.staff is none { account_id(user.caller.id) } else { none }
 }
 
@@ -118,6 +121,16 @@ Messages is tables.Shared {
 pub fn visible_messages(user: MaybeStaff<Text>) -> sql.Rows<Messages> {
   customer = customer_id(user) else return Messages.rows().read_only()
   readable_by(customer)
+}
+
+// A proof can't see what a statement returns. So each row of `visible_messages` is checked again
+// before it's shown, and a slip in the SQL gives a 500 and not a leak.
+pub fn check_reader(user: MaybeStaff<Text>, readers: [Int]) {
+  claim fails == (customer_id(user) is some(customer) and not readers.has(customer))
+
+  if customer_id(user) is some(customer) and not readers.has(customer) {
+    fail error.other("a statement returned a message that its caller may not read")
+  }
 }
 
 pub fn all_messages(_: Staff<Text>) -> sql.Writable<Messages, sql.Everyone> { Messages.rows() }

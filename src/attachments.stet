@@ -14,7 +14,6 @@ type FileName = Text where 1 <= it.size <= 255
 // In JSON, the content is base64.
 pub data File { name: FileName, content: List<u8> }
 pub File is Json
-File is Row
 
 pub type Files = List<File> where it.size <= 10
 
@@ -37,14 +36,43 @@ pub Attachment is Json
 Attachment is Row
 
 pub fn list(edit tx: Tx, messages: sql.Rows<Messages>, message_ids: [Int]) -> List<Attachment> {
-  tx.all<Attachment>("""
+  claim if succeeds {
+    every file in result { message_ids.has(file.message_id) }
+  }
+
+  files = tx.all<Attachment>("""
     select id, message_id, name, octet_length(content) as size
     from {access.attachments_of(messages)} where message_id = any({message_ids}) order by id
     """)
+
+  wanted = Set.of(message_ids)
+  if not files.all(file => wanted.has(file.message_id)) {
+    fail error.other("a statement returned another message's file")
+  }
+
+  files
 }
 
+data StoredFile is Row { name: Text, content: List<u8>, readers: List<Int> }
+
 fn download(user: MaybeStaff<Text>, id: Int) -> http.Response {
-  visible = access.attachments_of(access.visible_messages(user))
-  file = error.found(db.one<File>("select name, content from {visible} where id = {id}"))
+  // A customer is only sent a file whose message they can read.
+  claim if succeeds and access.customer_id(user) is some(customer) {
+    last db.one<StoredFile> returned some(file)
+      and file.readers.has(customer)
+      and identical(
+        result,
+        http.user_file_download("application/octet-stream", file.name, file.content),
+      )
+  }
+
+  visible = access.visible_messages(user)
+  file = error.found(db.one<StoredFile>("""
+    select name, content, readers
+    from {access.attachments_of(visible)} join {visible} on message.id = message_id
+    where attachment.id = {id}
+    """))
+
+  access.check_reader(user, file.readers)
   http.user_file_download("application/octet-stream", file.name, file.content)
 }

@@ -16,6 +16,21 @@ import ./messages
 import ./queue
 import ./tickets
 
+// ## Rules for every route, including any that's added later
+
+// Only these reach the messages that a customer can read. Each claims that it shows no others, so
+// give a new one such a claim before you list it.
+claim never uses access.visible_messages except [
+  tickets.show_ticket,
+  tickets.list_tickets,
+  messages.list_messages,
+  attachments.download,
+]
+
+claim never uses access.messages_of except [messages.follow_up]
+
+// ## The server
+
 fn add_routes(edit router: http.Router<Text>) {
   accounts.add_routes(edit router)
   messages.add_routes(edit router)

@@ -158,6 +158,11 @@ data StoredMessage is Json, Row {
   body: Text,
 }
 
+fn StoredMessage.shown_to(self, user: MaybeStaff<Text>) -> StoredMessage {
+  customer = access.customer_id(user) else return self
+  StoredMessage { ..self, readers: threads.readers_shown_to(customer, @kind, @readers) }
+}
+
 data ShownMessage is Json { message: Flat<StoredMessage>, attachments: List<Attachment> }
 
 fn list_messages(
@@ -166,18 +171,28 @@ fn list_messages(
   id: Int,
   paging: owned.Wanted<100>,
 ) -> Page<ShownMessage> {
+  // A customer is only shown messages that they can read, and each with its own files.
+  claim if succeeds and access.customer_id(user) is some(customer) {
+    last Tx.page<StoredMessage> returned stored
+      and result.items.size == stored.items.size
+      and every i, message in stored.items {
+        message.readers.has(customer)
+          and result.items[i].message.value == StoredMessage {
+            ..message,
+            readers: threads.readers_shown_to(customer, message.kind, message.readers),
+          }
+          and every file in result.items[i].attachments { file.message_id == message.id }
+      }
+  }
+
   visible = access.visible_messages(user)
   ticket_id = storage.follow_ticket(edit tx, visible, id)
-  var page = tx.page<StoredMessage>(visible.where("ticket_id = {ticket_id}"), "id", paging.page())
-  if access.customer_id(user) is some(customer) {
-    for edit message in page.items {
-      message.readers = threads.readers_shown_to(customer, message.kind, message.readers)
-    }
-  }
+  page = tx.page<StoredMessage>(visible.where("ticket_id = {ticket_id}"), "id", paging.page())
+  for message in page.items { access.check_reader(user, message.readers) }
 
   files = attachments.list(edit tx, visible, page.items.map(message => message.id))
   items = page.items.map(message => ShownMessage {
-    message: Flat(message),
+    message: Flat(message.shown_to(user)),
     attachments: files.filter(file => file.message_id == message.id),
   })
 

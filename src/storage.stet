@@ -2,6 +2,7 @@
 import error
 import sql { Row }
 import server/db { Tx }
+import server/http { MaybeStaff }
 import ./access { Messages }
 import ./threads { Message }
 
@@ -9,11 +10,22 @@ import ./threads { Message }
 pub type MessageIds = List<Int> where it.size <= 1000
 
 // Returns those of `messages` that are in this ticket, oldest first.
-pub fn load(edit tx: Tx, messages: sql.Rows<Messages>, ticket: Int) -> List<Message> {
+fn load(edit tx: Tx, messages: sql.Rows<Messages>, ticket: Int) -> List<Message> {
   tx.all<Message>("""
     select id, ticket_id, kind, author_id, readers, sent_at, subject, answered_by, is_solved
     from {messages} where ticket_id = {ticket} order by id
     """)
+}
+
+// Returns the messages in this ticket that the user may read.
+pub fn load_to_show(edit tx: Tx, user: MaybeStaff<Text>, ticket: Int) -> List<Message> {
+  claim if succeeds and access.customer_id(user) is some(customer) {
+    every message in result { message.readers.has(customer) }
+  }
+
+  thread = load(edit tx, access.visible_messages(user), ticket)
+  for message in thread { access.check_reader(user, message.readers) }
+  thread
 }
 
 data Departure is Row { from_ticket: Int, message_id: Int }

@@ -199,7 +199,7 @@ pub proof fn plain_reply_answers_its_readers(thread: [Message], reply: Int, read
 
 // ## Merging and splitting
 
-spec fn can_read(customer: Int, id: Int, messages: [Message]) -> Bool {
+pub spec fn can_read(customer: Int, id: Int, messages: [Message]) -> Bool {
   any message in messages { message.id == id and message.readers.has(customer) }
 }
 

@@ -26,6 +26,14 @@ pub fn add_routes(edit router: http.Router<Text>) {
 data Heading { id: Int, subject: Text, status: Status, deadline: Moment? }
 Heading is Json { writes_null = true }
 
+spec fn is_heading_of(shown: Heading, thread: [Message]) -> Bool {
+  thread.size > 0
+    and shown.id == thread[0].ticket_id
+    and shown.subject == thread[0].subject
+    and shown.status == threads.status(thread)
+    and shown.deadline == threads.deadline(thread)
+}
+
 fn heading(thread: [Message]) -> Heading {
   require not thread.is_empty()
 
@@ -44,8 +52,27 @@ data Ticket is Json {
 }
 
 fn show_ticket(user: MaybeStaff<Text>, edit tx: Tx, id: Int) -> Ticket {
+  // It's all built from the messages that the caller may read.
+  claim if succeeds {
+    any storage.load_to_show(_, reader, _) returned thread {
+      identical(reader, user)
+        and is_heading_of(result.heading.value, thread)
+        and if access.customer_id(user) is some(customer) {
+          (every file in result.attachments { threads.can_read(customer, file.message_id, thread) })
+            and every other: Int {
+              result.participants.has(other)
+                == threads.participants_shown_to(customer, thread).has(other)
+            }
+        } else {
+          every other: Int {
+            result.participants.has(other) == threads.participants(thread).has(other)
+          }
+        }
+    }
+  }
+
   visible = access.visible_messages(user)
-  thread = storage.load(edit tx, visible, storage.follow_ticket(edit tx, visible, id))
+  thread = storage.load_to_show(edit tx, user, storage.follow_ticket(edit tx, visible, id))
   participants = match access.customer_id(user) {
     some(customer) => threads.participants_shown_to(customer, thread)
     none => threads.participants(thread)
@@ -67,11 +94,19 @@ fn list_tickets(
   filter: Filter,
   paging: owned.Wanted<50>,
 ) -> Page<Heading> {
+  claim if succeeds {
+    every shown in result.items {
+      any storage.load_to_show(_, reader, _) returned thread {
+        identical(reader, user) and is_heading_of(shown, thread)
+      }
+    }
+  }
+
   visible = access.visible_messages(user)
   page = tx.page<TicketId>(tickets_with(filter.status, visible), "id desc", paging.page())
 
   // They're loaded one at a time, since a page of full tickets is too much to hold at once.
-  items = page.items.map(ticket => heading(storage.load(edit tx, visible, ticket.id)))
+  items = page.items.map(ticket => heading(storage.load_to_show(edit tx, user, ticket.id)))
   Page { items, next: page.next }
 }
 
