@@ -14,6 +14,8 @@ import ./attachments
 import ./database
 import ./messages
 import ./queue
+import ./storage
+import ./threads
 import ./tickets
 
 // ## Rules for every route, including any that's added later
@@ -28,6 +30,26 @@ claim never uses access.visible_messages except [
 ]
 
 claim never uses access.messages_of except [messages.follow_up]
+
+// Only these write. So a stored message is only changed by `storage.save`, whose callers have to
+// prove that it keeps its words and its readers.
+claim never uses Db.write except [
+  storage.save,
+  messages.send,
+  messages.use_quota,
+  access.new_ticket,
+  accounts.add_account,
+  accounts.replace_token,
+]
+
+// Nobody gains or loses a message.
+claim before storage.save(_, _, was, now) {
+  every customer: Int {
+    every id: Int {
+      threads.can_read(customer, id, now) == threads.can_read(customer, id, was)
+    }
+  }
+}
 
 // ## The server
 

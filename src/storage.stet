@@ -11,10 +11,20 @@ pub type MessageIds = List<Int> where it.size <= 1000
 
 // Returns those of `messages` that are in this ticket, oldest first.
 fn load(edit tx: Tx, messages: sql.Rows<Messages>, ticket: Int) -> List<Message> {
-  tx.all<Message>("""
+  claim if succeeds {
+    every message in result { message.ticket_id == ticket }
+  }
+
+  thread = tx.all<Message>("""
     select id, ticket_id, kind, author_id, readers, sent_at, subject, answered_by, is_solved
     from {messages} where ticket_id = {ticket} order by id
     """)
+
+  if not thread.all(message => message.ticket_id == ticket) {
+    fail error.other("a statement returned another ticket's message")
+  }
+
+  thread
 }
 
 // Returns the messages in this ticket that the user may read.
@@ -38,6 +48,17 @@ pub fn save(
   after: [Message],
 ) {
   proved require threads.are_same_messages(before, after)
+
+  // Every message is handed to the database with its own change, and nothing else is.
+  claim if succeeds {
+    every i, message in before {
+      Tx.save<Messages, sql.Everyone, Message>(_, _, message, after[i]) called
+    }
+  }
+
+  claim before Tx.save<Messages, sql.Everyone, Message>(_, _, was, now) {
+    any i in 0..before.size { was == before[i] and now == after[i] }
+  }
 
   var departures = List<Departure>()
   for i, message in before {
@@ -74,9 +95,22 @@ pub fn load_to_change(
   messages: sql.Writable<Messages, sql.Everyone>,
   id: Int,
 ) -> List<Message> {
+  claim if succeeds {
+    every message in result { message.ticket_id == id }
+  }
+
   if follow_ticket(edit tx, messages.read_only(), id) != id {
     fail error.conflict("that ticket has been merged into another", code: "merged")
   }
 
   load(edit tx, messages.read_only(), id)
 }
+
+// ## Terms for a handler's claims
+
+// Whether it has loaded `thread` from this ticket.
+pub spec fn was_loaded(ticket: Int, thread: [Message]) -> Bool {
+  any load_to_change(_, _, id) returned found { id == ticket and found == thread }
+}
+
+pub spec fn saved_once() -> Bool { save.calls.size == 1 and save returned _ }

@@ -129,6 +129,13 @@ fn tickets_with(status: Status?, messages: sql.Rows<Messages>) -> sql.Rows<Ticke
 // ## Changing
 
 fn solve(staff: Staff<Text>, edit tx: Tx, id: Int) {
+  claim if succeeds { storage.saved_once() }
+  claim before storage.save(_, _, thread, after) {
+    storage.was_loaded(id, thread)
+      and threads.status(thread) != :open
+      and every i, message in thread { after[i] == Message { ..message, is_solved: true } }
+  }
+
   messages = access.all_messages(staff)
   thread = storage.load_to_change(edit tx, messages, id)
   solved = threads.solve(thread)
@@ -141,12 +148,28 @@ data Merge is Json { into: Int }
 
 // Replies with the ticket that now holds the messages of both.
 fn merge(staff: Staff<Text>, edit tx: Tx, id: Int, wanted: Merge) -> TicketId {
+  claim if succeeds { storage.saved_once() and result.id == wanted.into }
+
+  // It saves all that it found in the two tickets, and changes nothing but where they are.
+  claim before storage.save(_, _, both, _) {
+    any storage.load_to_change(_, _, from) returned source {
+      from == id and any storage.load_to_change(_, _, into) returned target {
+        into == wanted.into and both == source + target
+      }
+    }
+  }
+
+  claim before storage.save(_, _, both, after) {
+    every i, message in both { after[i] == Message { ..message, ticket_id: wanted.into } }
+  }
+
   if wanted.into == id {
     fail error.bad_request("a ticket can't be merged into itself", code: "same_ticket")
   }
 
   messages = access.all_messages(staff)
-  both = [id, wanted.into].flat_map(ticket => storage.load_to_change(edit tx, messages, ticket))
+  source = storage.load_to_change(edit tx, messages, id)
+  both = source + storage.load_to_change(edit tx, messages, wanted.into)
   storage.save(edit tx, messages, both, threads.merge(both, id, wanted.into))
   TicketId { id: wanted.into }
 }
@@ -155,6 +178,22 @@ data Split is Json { messages: MessageIds }
 
 // Replies with the new ticket.
 fn split(staff: Staff<Text>, edit tx: Tx, id: Int, wanted: Split) -> Created<TicketId> {
+  claim if succeeds {
+    storage.saved_once() and last access.new_ticket returned made and made == result.value.id
+  }
+
+  // The chosen messages go to a new ticket, and nothing else changes.
+  claim before storage.save(_, _, thread, after) {
+    storage.was_loaded(id, thread)
+      and last access.new_ticket returned made
+      and every i, message in thread {
+        after[i] == Message {
+          ..message,
+          ticket_id: if wanted.messages.has(message.id) { made } else { id },
+        }
+      }
+  }
+
   messages = access.all_messages(staff)
   thread = storage.load_to_change(edit tx, messages, id)
   new_ticket = access.new_ticket(edit tx)
