@@ -51,6 +51,19 @@ claim before storage.save(_, _, was, now) {
   }
 }
 
+// A wait only ends by a reply that's sent in the same transaction, and that its customer can read.
+claim before storage.save(_, _, was, now) inside db.change {
+  every i, message in was {
+    if threads.is_unanswered(message) and not threads.is_unanswered(now[i]) {
+      any messages.send(_, _, draft, _) returned sent {
+        draft.kind == :reply
+          and draft.readers.has(message.author_id)
+          and now[i].answered_by == sent.id
+      }
+    }
+  }
+}
+
 // ## The server
 
 fn add_routes(edit router: http.Router<Text>) {

@@ -13,7 +13,7 @@ import server/verbs { Verbs }
 import ./access { Customer, Messages }
 import ./attachments { Attachment, Files }
 import ./storage { MessageIds }
-import ./threads { Kind }
+import ./threads { Kind, Message }
 
 pub fn add_routes(edit router: http.Router<Text>) {
   router.query("GET /tickets/:id/messages", list_messages)
@@ -58,7 +58,13 @@ fn send(
   sent
 }
 
-fn sorted_once_each(ids: [Int]) -> List<Int> { Set.of(ids).keys().sorted() }
+spec fn sent_once() -> Bool { send.calls.size == 1 and send returned _ }
+
+fn sorted_once_each(ids: [Int]) -> List<Int> {
+  claim every id: Int { result.has(id) == ids.has(id) }
+
+  Set.of(ids).keys().sorted()
+}
 
 data NewQuestion is Json { body: Body, cc: CustomerIds = [], attachments: Files = [] }
 
@@ -71,6 +77,21 @@ fn follow_up(customer: Customer, edit tx: Tx, id: Int, new: NewQuestion) -> Crea
 }
 
 fn ask(edit tx: Tx, customer: Customer, ticket_id: Int, new: NewQuestion) -> Created<Sent> {
+  claim if succeeds { sent_once() }
+
+  // It's read by its author and the colleagues that they named, whoever else is in the ticket.
+  claim before send(_, _, draft, _) {
+    draft.kind == :question
+      and draft.ticket_id == ticket_id
+      and draft.author_id == customer.id
+      and any access.are_colleagues(_, asker, ids) returned true {
+        asker.id == customer.id and ids == new.cc
+      }
+      and every reader: Int {
+        draft.readers.has(reader) == (reader == customer.id or new.cc.has(reader))
+      }
+  }
+
   if not access.are_colleagues(edit tx, customer, new.cc) {
     fail error.bad_request("cc can only name customers of your company", code: "not_a_colleague")
   }
@@ -110,6 +131,27 @@ data NewReply is Json {
 }
 
 fn reply(staff: Staff<Text>, edit tx: Tx, id: Int, new: NewReply) -> Created<Sent> {
+  claim if succeeds { sent_once() and storage.saved_once() }
+  claim before send(_, _, draft, _) {
+    draft.kind == :reply
+      and draft.ticket_id == id
+      and every reader: Int { draft.readers.has(reader) == new.to.has(reader) }
+  }
+
+  // It answers its recipients' questions in this ticket: the ones in `answers`, or else all.
+  claim before storage.save(_, _, thread, after) {
+    storage.was_loaded(id, thread) and last send returned written and every i, message in thread {
+      after[i]
+        == if threads.is_unanswered(message)
+            and new.to.has(message.author_id)
+            and (new.answers is none or new.answers is some(named) and named.has(message.id)) {
+              Message { ..message, answered_by: written.id }
+            } else {
+              message
+            }
+    }
+  }
+
   messages = access.all_messages(staff)
   thread = storage.load_to_change(edit tx, messages, id)
   readers = sorted_once_each(new.to)
@@ -136,6 +178,11 @@ fn reply(staff: Staff<Text>, edit tx: Tx, id: Int, new: NewReply) -> Created<Sen
 data NewNote is Json { body: Body, attachments: Files = [] }
 
 fn add_note(staff: Staff<Text>, edit tx: Tx, id: Int, new: NewNote) -> Created<Sent> {
+  claim if succeeds { sent_once() }
+  claim before send(_, _, draft, _) {
+    draft.kind == :note and draft.ticket_id == id and draft.readers.is_empty()
+  }
+
   messages = access.all_messages(staff)
   thread = storage.load_to_change(edit tx, messages, id)
   author_id = access.staff_id(staff)

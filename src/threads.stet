@@ -95,7 +95,7 @@ pub fn participants_shown_to(customer: Int, thread: [Message]) -> Set<Int> {
 
 const time_to_reply = 24h
 
-spec fn is_unanswered(message: Message) -> Bool {
+pub spec fn is_unanswered(message: Message) -> Bool {
   message.kind == :question and message.answered_by is none
 }
 
