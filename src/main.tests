@@ -99,6 +99,7 @@ test "the database refuses to change a message's readers, or to lose it" {
     expect database_refuses("update message set ticket_id = null")
     expect database_refuses("update message set ticket_id = 99")
     expect database_refuses("delete from message")
+    expect database_refuses("truncate message cascade")
   })
 }
 
@@ -265,6 +266,25 @@ test "a reply answers a question whose time is later than its own" {
   })
 }
 
+test "a question that's sent during a reply is only answered if it came first" {
+  set_time_limit(120s)
+  with_server(() => {
+    (ann, gil) = (customer("ann"), agent("gil"))
+    ticket = ann.open("No power").ticket_id
+    (again, reply) = simulate(
+      only: [],
+      () => tasks.all(
+        () => ann.ask(ticket, "Hello?"),
+        () => gil.reply(ticket, "Plug it in", to: [ann]),
+      ),
+    )
+
+    // The reply may have been started without it, even if it has the lower id.
+    due = gil.deadline(ticket)
+    expect due == day_after(again) or (due is none and again.id < reply.id)
+  })
+}
+
 // ## Status and lists
 
 test "a ticket is solved only once it's answered, and a question opens it again" {
@@ -281,6 +301,21 @@ test "a ticket is solved only once it's answered, and a question opens it again"
     expect gil.status(ticket) == "solved"
     _ = ann.ask(ticket, "Still none")
     expect gil.status(ticket) == "open"
+  })
+}
+
+test "a question that's sent during a solve leaves the ticket open" {
+  set_time_limit(120s)
+  with_server(() => {
+    (ann, gil) = (customer("ann"), agent("gil"))
+    ticket = ann.open("No power").ticket_id
+    _ = gil.reply(ticket, "Plug it in", to: [ann])
+    (again, status) = simulate(
+      only: [],
+      () => tasks.all(() => ann.ask(ticket, "Still none"), () => gil.solve(ticket)),
+    )
+    expect status is 204 | 409
+    expect gil.lists("?status=open") == [ticket] and gil.deadline(ticket) == day_after(again)
   })
 }
 
