@@ -694,3 +694,24 @@ test "a request can't name more messages than a ticket holds" {
     expect gil.post("/tickets/{first.ticket_id}/replies", answering(ann, too_many)).status() == 400
   })
 }
+
+// ## Upgrading
+
+test "the rules on answers and room are added to a database that's in use" {
+  answered: Sql = """
+    insert into account (name, role) values ('ann', 'customer');
+    insert into ticket values (default);
+    insert into message (ticket_id, kind, author_id, readers, body)
+    values (1, 'question', 2, array[2], 'No power'), (1, 'reply', 1, array[2], 'Plug it in');
+    update message set answered_by = 2 where id = 1
+    """
+
+  first_release = database.Migrations.steps[..17]
+  test_db.run(main, first_release, inserts: [answered], () => {
+    expect agent("gil").solve(1) == 204
+    expect database_refuses("""
+      insert into message (ticket_id, kind, author_id, readers, body, answered_by)
+      values (1, 'question', 2, array[2], 'Still none', 2)
+      """)
+  })
+}
