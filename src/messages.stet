@@ -68,29 +68,34 @@ fn sorted_once_each(ids: [Int]) -> List<Int> {
 
 data NewQuestion is Json { body: Body, cc: CustomerIds = [], attachments: Files = [] }
 
+// It's read by its author and the colleagues that they named, whoever else is in the ticket.
+spec fn is_question_from(customer: Customer, cc: [Int], draft: Draft) -> Bool {
+  draft.kind == :question
+    and draft.author_id == customer.id
+    and any access.are_colleagues(_, asker, ids) returned true {
+      asker.id == customer.id and ids == cc
+    }
+    and every reader: Int {
+      draft.readers.has(reader) == (reader == customer.id or cc.has(reader))
+    }
+}
+
 fn open_ticket(customer: Customer, edit tx: Tx, new: NewQuestion) -> Created<Sent> {
+  claim if succeeds { sent_once() }
+  claim before send(_, _, draft, _) { is_question_from(customer, new.cc, draft) }
+
   ask(edit tx, customer, access.new_ticket(edit tx), new)
 }
 
 fn follow_up(customer: Customer, edit tx: Tx, id: Int, new: NewQuestion) -> Created<Sent> {
+  claim if succeeds { sent_once() }
+  claim before send(_, _, draft, _) { is_question_from(customer, new.cc, draft) }
+
   ask(edit tx, customer, storage.follow_ticket(edit tx, access.messages_of(customer), id), new)
 }
 
 fn ask(edit tx: Tx, customer: Customer, ticket_id: Int, new: NewQuestion) -> Created<Sent> {
-  claim if succeeds { sent_once() }
-
-  // It's read by its author and the colleagues that they named, whoever else is in the ticket.
-  claim before send(_, _, draft, _) {
-    draft.kind == :question
-      and draft.ticket_id == ticket_id
-      and draft.author_id == customer.id
-      and any access.are_colleagues(_, asker, ids) returned true {
-        asker.id == customer.id and ids == new.cc
-      }
-      and every reader: Int {
-        draft.readers.has(reader) == (reader == customer.id or new.cc.has(reader))
-      }
-  }
+  claim before send(_, _, draft, _) { draft.ticket_id == ticket_id }
 
   if not access.are_colleagues(edit tx, customer, new.cc) {
     fail error.bad_request("cc can only name customers of your company", code: "not_a_colleague")
