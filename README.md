@@ -59,8 +59,19 @@ Any message may have `attachments`, a list of `{name, content}` with the content
 - A ticket is open exactly when it has an unanswered question, and can be solved exactly when it hasn't.
 - A ticket's participants are its messages' readers. A customer is told of exactly those others who share a question with them.
 
-**Checked on every read,** with a 500 if it's false: each message and file that the SQL finds for a customer has them as a reader. It's proved that a ticket, a list, a thread and a download are built only from rows that passed that check. The compiler refuses another route that takes a customer's messages until it's listed in src/main.stet.
+**Proved,** of the routes, whatever rows the database returns:
+- A merge saves all that it loaded from the two tickets, as one ticket. A split moves exactly the chosen messages to a new one. A solve marks all that it loaded, and only if none is waiting. None of them changes anything else in a message.
+- A question is sent to its author and its `cc`, a reply to its `to`, and a note to no customer, whoever else is in the ticket. A reply answers exactly its recipients' waiting questions in that ticket, or those of them that are in `answers`.
+- No route, even one that's added later, saves a change to who can read a message. None saves a question as answered, unless the same transaction sent a reply that its author can read. This covers `storage.save`. The five other functions that may write are listed in src/main.stet, and their SQL is only tested.
+- A ticket's subject, status and deadline, alone or in a list, and its participants, come from the messages that were loaded for that caller.
 
-**Checked by the database** at every commit: a message has one ticket and is never deleted, and its readers, author, words and time never change. A file is never changed or deleted. A question is added unanswered. It can only be marked as answered once, by a reply that was added after it and that its author can read, and can't be solved before that.
+The proofs stop at the SQL. They know which values a statement was given, and not which rows it finds or changes. They trust sign-in to say who is calling, and don't say that a valid request succeeds.
 
-**Only tested:** the SQL that loads and saves those messages, including the condition that shows a customer only the messages and files that they're a reader of. The same goes for roles, the queue and its order, lists, old links, limits, retries and races. The tests compare generated histories with a plain model, search every route for leaks between customers, and run the built server with its largest requests and as two racing copies.
+**Checked on every call,** with a 500 if it's false: each message or file that the SQL finds to show a customer has them as a reader, and each message that's loaded to change a ticket, or to work out its status and deadline, is in that ticket. It's proved that a ticket, a list, a thread and a download only use rows that passed the check on readers. Another route can't take the messages that a customer may read until it's listed in src/main.stet.
+
+**Checked by the database** at every commit: a message has one ticket and is never deleted, and its readers, author, words and time never change. A file is never changed or deleted. A question is added unanswered. It can only be marked as answered once, by a reply that was added after it and that its author can read, and can't be solved before that. The database also keeps the limits on a ticket's size.
+
+**Only tested:** that the SQL finds all of the messages that it should, pairs a file with its own message, and stores what it's given. The same goes for roles, who counts as a colleague, the queue and its order, which tickets a list has, which ticket a link leads to, quotas, retries and races. It's also only tested that a count, an order or a refusal gives no hidden message away, apart from the gaps in ids and the answered questions that NOTES.md describes. Nothing checks how long a reply takes.
+- Generated histories are compared with a plain model after every step: each person's lists, tickets, threads and old links, and the queue.
+- A customer is sent the same bytes whether or not their ticket has had a hidden merge, split, note, question, reply or solve, or been filled by a stranger. Every route is also searched for leaks between customers.
+- Scripts run the built server with its largest requests, with a ticket that several customers have filled, and as two racing copies.

@@ -29,6 +29,7 @@ claim never uses access.visible_messages except [
   attachments.download,
 ]
 
+// This one only uses them to find its ticket.
 claim never uses access.messages_of except [messages.follow_up]
 
 // Only these write. So a stored message is only changed by `storage.save`, whose callers have to
