@@ -30,6 +30,7 @@
 - A split has to move at least one message and leave at least one. A ticket of notes alone has no participants, so nobody can be replied to there.
 - In the queue, waits that began at the same instant go by ticket and then by customer.
 - Messages, files and accounts can't be edited or deleted. To shut someone out, replace their token.
+- The admin's only token is ADMIN_TOKEN, so asking for another gets 409 `admin_token`. To replace it, change that setting and restart every copy.
 - A body has up to 64 KiB, and can't be blank. A message has up to 100 ids in `cc` or `to`, and 10 files, in a request of up to 16 MiB.
 - A note, a reply or a merge that would leave a ticket with over 1,000 messages gets 409 until it's split. A customer's question only gets that 409 if they can already read 1,000 there. A split takes up to 1,000 at a time.
 - A customer can store 1 GiB, counting an extra KiB for each message and file, and then gets 413.

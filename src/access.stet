@@ -48,7 +48,7 @@ pub fn customer_id(user: MaybeStaff<Text>) -> Int? {
 }
 
 // The first migration adds this account, which is a supervisor.
-const admin_id: Str = "1"
+pub const admin_id = 1
 
 data TokenOwner is Row { id: Int, role: Role }
 
@@ -59,7 +59,7 @@ pub fn sign_in(request: http.SignInRequest, admin_token: keys.Key) -> auth.SignI
   }
 
   if proof is not none {
-    return auth.by_proof_lookup(proof, _ => :found(copy admin_id, Int(Role.supervisor)))
+    return auth.by_proof_lookup(proof, _ => :found("{admin_id}", Int(Role.supervisor)))
   }
 
   auth.by_hash(request.bearer(), hash => {

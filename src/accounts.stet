@@ -1,4 +1,5 @@
 // Supervisors add accounts, and hand out their tokens.
+import error
 import json { Json }
 import sql { Row }
 import server/auth
@@ -38,6 +39,10 @@ fn add_account(supervisor: Supervisor, edit tx: Tx, new: NewAccount) -> Created<
 
 // The account's last token stops working.
 fn replace_token(supervisor: Supervisor, edit tx: Tx, id: Int) -> http.Response {
+  if id == access.admin_id {
+    fail error.conflict("the admin's token is the setting ADMIN_TOKEN", code: "admin_token")
+  }
+
   token = auth.new_token()
   accounts = access.accounts_to_manage(supervisor)
   tx.must_change("update {accounts} set token_hash = {token.hash} where id = {id}")

@@ -149,5 +149,14 @@ pub Migrations is db.Schema {
       message: "A ticket can hold at most 1,000 messages.",
     ),
     db_rules.drop("ticket_has_room"),
+    // A stored token would go on working after ADMIN_TOKEN was changed.
+    db.step(
+      "admin_has_no_stored_token",
+      """
+        update account set token_hash = null where id = 1;
+        alter table account
+          add constraint admin_has_no_stored_token check (id <> 1 or token_hash is null)
+        """,
+    ),
   ]
 }

@@ -715,3 +715,11 @@ test "the rules on answers and room are added to a database that's in use" {
       """)
   })
 }
+
+test "an upgrade ends a token that was stored for the admin" {
+  stored: Sql = "update account set token_hash = sha256('a second token for the admin')"
+  test_db.run(main, database.Migrations.steps[..23], inserts: [stored], () => {
+    expect with_token("eve", "a second token for the admin").get("/queue").status() == 401
+    expect database_refuses("update account set token_hash = sha256('another')")
+  })
+}
