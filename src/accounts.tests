@@ -1,6 +1,7 @@
 // What becomes of a token once it's been replaced.
 import keys
-import server/scenarios
+import tasks
+import server/scenarios { Reply, wait }
 import ./access { Role }
 import ./helpers { Person, add_person, admin, with_server, with_token }
 
@@ -34,5 +35,23 @@ test "an account has one working token, which is the last that it was given" (tu
         expect client.get("/tickets").status() == if i == given.size - 1 { 200 } else { 401 }
       }
     }
+  })
+}
+
+// They've signed in, and are still sending the body, when the admin replaces their token.
+fn Person.post_while_shut_out(self, path: Str, body: Str) -> Reply {
+  tasks.all(
+    () => @client.with_slow_body(500ms).post(path, body),
+    () => {
+      wait(100ms)
+      expect admin().post("/accounts/{@id}/token", "").status() == 201
+    },
+  ).0
+}
+
+test "a supervisor who is shut out can't take their account back" {
+  with_server(() => {
+    sue = add_person("sue", "supervisor")
+    expect sue.post_while_shut_out("/accounts/{sue.id}/token", "\{}").status() == 401
   })
 }
