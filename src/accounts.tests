@@ -3,7 +3,7 @@ import keys
 import tasks
 import server/scenarios { Reply, wait }
 import ./access { Role }
-import ./helpers { Person, add_person, admin, with_server, with_token }
+import ./helpers { Person, add_person, admin, agent, customer, saying, with_server, with_token }
 
 with scenarios
 with Keys, keys.KeyChecks = helpers.test_keys()
@@ -53,5 +53,45 @@ test "a supervisor who is shut out can't take their account back" {
   with_server(() => {
     sue = add_person("sue", "supervisor")
     expect sue.post_while_shut_out("/accounts/{sue.id}/token", "\{}").status() == 401
+  })
+}
+
+test "no route writes for someone who has been shut out" {
+  set_time_limit(120s)
+  route = each(0..9)
+  with_server(() => {
+    (ann, gil, sue) = (customer("ann"), agent("gil"), add_person("sue", "supervisor"))
+    (ticket, other) = (ann.open("One").ticket_id, ann.open("Two").ticket_id)
+    reply = gil.reply(ticket, "Done", to: [ann])
+    writes: List<(Person, Text, Text)> = [
+      (sue, "/accounts", `{"name":"eve","role":"supervisor"}`),
+      (sue, "/accounts/{gil.id}/token", "\{}"),
+      (ann, "/tickets", saying("Hello")),
+      (ann, "/tickets/{ticket}/messages", saying("Hello")),
+      (gil, "/tickets/{ticket}/replies", saying("Hello", "to", [ann])),
+      (gil, "/tickets/{ticket}/notes", saying("Hello")),
+      (gil, "/tickets/{ticket}/merge", "\{\"into\":{other}}"),
+      (gil, "/tickets/{ticket}/split", "\{\"messages\":[{reply.id}]}"),
+      (gil, "/tickets/{ticket}/solve", "\{}"),
+    ]
+
+    (person, path, body) = writes[route]
+    expect person.post_while_shut_out(path, body).status() == 401
+
+    // It was only refused for its token.
+    token = admin().post("/accounts/{person.id}/token", "").text_at("token")
+    expect with_token("again", token).post(path, body).status() < 300
+  })
+}
+
+test "when two supervisors shut each other out at once, only one does" {
+  set_time_limit(120s)
+  with_server(() => {
+    pair = [add_person("sue", "supervisor"), add_person("tom", "supervisor")]
+    statuses = simulate(
+      only: [],
+      () => tasks.map_index(2, i => pair[i].post("/accounts/{pair[1 - i].id}/token", "").status()),
+    )
+    expect statuses.sorted() == [201, 401]
   })
 }
