@@ -17,6 +17,7 @@
 4. A ticket's deadline comes from its oldest unanswered customer message, so merging or splitting never buys the desk more time.
 5. I'm waiting until an agent sends a reply that I can read. A note, a reply to someone else, a merge or a split doesn't count.
 6. The supervisor's queue has everyone who is waiting, with the longest wait first.
+7. Once my token has been replaced, I can't start another change, even by finishing a request that I'd already begun to send.
 
 ## Other rules
 - A ticket is `open` while a question waits, `solved` once all of its messages have been marked so, and otherwise `pending`. A later question or reply takes it out of `solved`, and a note doesn't.
@@ -29,7 +30,7 @@
 - Staff get 409 `merged` for any change to a ticket that's been merged away.
 - A split has to move at least one message and leave at least one. A ticket of notes alone has no participants, so nobody can be replied to there.
 - In the queue, waits that began at the same instant go by ticket and then by customer.
-- Messages, files and accounts can't be edited or deleted. To shut someone out, replace their token.
+- Messages, files and accounts can't be edited or deleted. To shut someone out, replace their token. A read that they began a second or two earlier may still be answered.
 - The admin's only token is ADMIN_TOKEN, so asking for another gets 409 `admin_token`. To replace it, change that setting and restart every copy.
 - A body has up to 64 KiB, and can't be blank. A message has up to 100 ids in `cc` or `to`, and 10 files, in a request of up to 16 MiB.
 - A note, a reply or a merge that would leave a ticket with over 1,000 messages gets 409 until it's split. A customer's question only gets that 409 if they can already read 1,000 there. A split takes up to 1,000 at a time.

@@ -63,6 +63,7 @@ Any message may have `attachments`, a list of `{name, content}` with the content
 - A merge saves all that it loaded from the two tickets, as one ticket. A split moves exactly the chosen messages to a new one. A solve marks all that it loaded, and only if none is waiting. None of them changes anything else in a message.
 - A question is sent to its author and its `cc`, a reply to its `to`, and a note to no customer, whoever else is in the ticket. A reply answers exactly its recipients' waiting questions in that ticket, or those of them that are in `answers`.
 - No route, even one that's added later, saves a change to who can read a message. None saves a question as answered, unless the same transaction sent a reply that its author can read. This covers `storage.save`. The five other functions that may write are listed in src/main.stet, and their SQL is only tested.
+- No route, even one that's added later, writes anything until the same transaction has checked a caller's token again. That this check refuses a replaced token is only tested.
 - A ticket's subject, status and deadline, alone or in a list, and its participants, come from the messages that were loaded for that caller.
 
 The proofs stop at the SQL. They know which values a statement was given, and not which rows it finds or changes. They trust sign-in to say who is calling, and don't say that a valid request succeeds.

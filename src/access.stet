@@ -19,53 +19,86 @@ pub type Role = customer | agent | supervisor
 pub Role is Json
 pub Role is Row
 
-const supervisor_rank = 2  // A type can only take a number that's written out.
-expect supervisor_rank == Int(Role.supervisor)
-
-pub type Supervisor = verbs.HasRole<Text, supervisor_rank>
-
-pub check Customer { pub readonly id: Int }
-
-pub Customer is verbs.Caller<Text> {
-  checks = ["customer"]
-
-  fn admit(take by: SignedIn<Text>, _given: (), edit _tx: verbs.NoDatabase) -> Customer {
-    if by.role != Int(Role.customer) { fail error.forbidden() }
-    Customer { id: account_id(by.id) }
-  }
-}
-
-fn account_id(id: Str) -> Int { id.to_int() else panic("sign_in only gives numbers as ids") }
-
-pub fn staff_id(staff: Staff<Text>) -> Int { account_id(staff.id) }
-
-// Returns none for staff.
-pub fn customer_id(user: MaybeStaff<Text>) -> Int? {
-  claim result == if user.staff is none { user.caller.id.to_int() } else { none }
-  claim (result is none) == (user.staff is not none)
-
-  if user.staff is none { account_id(user.caller.id) } else { none }
-}
+// Whose token a request came with. The admin's is a setting, and every other is stored as its hash.
+pub type Login { pub readonly id: Int, token_hash: [u8; 32]? }
 
 // The first migration adds this account, which is a supervisor.
 pub const admin_id = 1
 
 data TokenOwner is Row { id: Int, role: Role }
 
-// The admin's token is a setting. Every other is stored, as its hash.
-pub fn sign_in(request: http.SignInRequest, admin_token: keys.Key) -> auth.SignIn<Text> {
+pub fn sign_in(request: http.SignInRequest, admin_token: keys.Key) -> auth.SignIn<Login> {
   proof = auth.verify_key("ADMIN_TOKEN", request.bearer(), admin_token) catch e {
     return auth.key_unavailable(e)
   }
 
   if proof is not none {
-    return auth.by_proof_lookup(proof, _ => :found("{admin_id}", Int(Role.supervisor)))
+    admin = Login { id: admin_id, token_hash: none }
+    return auth.by_proof_lookup_with_id(proof, _ => :found(admin, Int(Role.supervisor)), account_id)
   }
 
-  auth.by_hash(request.bearer(), hash => {
+  auth.by_hash_with_id(request.bearer(), hash => {
     owner = Accounts.whole().find_by_token<TokenOwner>("token_hash", hash) else return :unknown
-    :found("{owner.id}", Int(owner.role))
-  })
+    :found(Login { id: owner.id, token_hash: hash }, Int(owner.role))
+  }, account_id)
+}
+
+fn account_id(login: Login) -> Text { "{login.id}" }
+
+// Returns none for staff.
+pub fn customer_id(user: MaybeStaff<Login>) -> Int? {
+  claim result == if user.staff is none { some(user.caller.id.id) } else { none }
+  claim (result is none) == (user.staff is not none)
+
+  if user.staff is none { user.caller.id.id } else { none }
+}
+
+// A token can be replaced after its request has signed in. So each kind of caller who may write
+// checks it again, in the transaction that does the writing.
+fn check_token(edit tx: Tx, login: Login) {
+  current = tx.one<Int>("""
+    select id from {Accounts.rows()}
+    where id = {login.id} and token_hash is not distinct from {login.token_hash}
+    """)
+
+  if current is none { fail error.new(401, "sign in to do this") }
+}
+
+pub check Customer { pub readonly id: Int }
+
+pub Customer is verbs.Caller<Login> {
+  checks = ["customer"]
+
+  fn admit(take by: SignedIn<Login>, _given: (), edit tx: Tx) -> Customer {
+    if by.role != Int(Role.customer) { fail error.forbidden() }
+    check_token(edit tx, by.id)
+    Customer { id: by.id.id }
+  }
+}
+
+// An agent, or a supervisor who is doing an agent's work.
+pub check Agent { pub readonly id: Int }
+
+pub Agent is verbs.Caller<Login> {
+  checks = ["agent"]
+  role = Int(Role.agent)
+
+  fn admit(take by: Staff<Login>, _given: (), edit tx: Tx) -> Agent {
+    check_token(edit tx, by.id)
+    Agent { id: by.id.id }
+  }
+}
+
+pub check Supervisor {}
+
+pub Supervisor is verbs.Caller<Login> {
+  checks = ["supervisor"]
+  role = Int(Role.supervisor)
+
+  fn admit(take by: Staff<Login>, _given: (), edit tx: Tx) -> Supervisor {
+    check_token(edit tx, by.id)
+    Supervisor {}
+  }
 }
 
 // ## Accounts
@@ -79,7 +112,7 @@ Accounts is tables.Shared {
 
 pub fn accounts_to_manage(_: Supervisor) -> sql.Writable<Accounts, sql.Everyone> { Accounts.rows() }
 
-pub fn accounts_to_look_up(_: Staff<Text>) -> sql.Rows<Accounts> { Accounts.rows().read_only() }
+pub fn accounts_to_look_up(_: Agent) -> sql.Rows<Accounts> { Accounts.rows().read_only() }
 
 pub fn own_account(customer: Customer) -> sql.Writable<Accounts, sql.Everyone> {
   Accounts.rows().where("id = {customer.id}")
@@ -118,14 +151,14 @@ Messages is tables.Shared {
   fixed = ["kind", "author_id", "readers", "body", "sent_at"]
 }
 
-pub fn visible_messages(user: MaybeStaff<Text>) -> sql.Rows<Messages> {
+pub fn visible_messages(user: MaybeStaff<Login>) -> sql.Rows<Messages> {
   customer = customer_id(user) else return Messages.rows().read_only()
   readable_by(customer)
 }
 
 // A proof can't see what a statement returns. So each row of `visible_messages` is checked again
 // before it's shown, and a slip in the SQL gives a 500 and not a leak.
-pub fn check_reader(user: MaybeStaff<Text>, readers: [Int]) {
+pub fn check_reader(user: MaybeStaff<Login>, readers: [Int]) {
   claim fails == (customer_id(user) is some(customer) and not readers.has(customer))
 
   if customer_id(user) is some(customer) and not readers.has(customer) {
@@ -133,7 +166,7 @@ pub fn check_reader(user: MaybeStaff<Text>, readers: [Int]) {
   }
 }
 
-pub fn all_messages(_: Staff<Text>) -> sql.Writable<Messages, sql.Everyone> { Messages.rows() }
+pub fn all_messages(_: Agent) -> sql.Writable<Messages, sql.Everyone> { Messages.rows() }
 
 pub fn unanswered_questions(_: Supervisor) -> sql.Rows<Messages> {
   Messages.rows().where("kind = 'question' and answered_by is null").read_only()

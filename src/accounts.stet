@@ -4,13 +4,13 @@ import json { Json }
 import sql { Row }
 import server/auth
 import server/db { Page, Tx }
-import server/http { Created, Staff }
+import server/http { Created }
 import server/owned
 import server/row
 import server/verbs { Verbs }
-import ./access { Role, Supervisor }
+import ./access { Agent, Login, Role, Supervisor }
 
-pub fn add_routes(edit router: http.Router<Text>) {
+pub fn add_routes(edit router: http.Router<Login>) {
   router.read("GET /accounts", list_accounts)
   router.change("POST /accounts", add_account)
 
@@ -20,8 +20,8 @@ pub fn add_routes(edit router: http.Router<Text>) {
 
 data Account is Json, Row { id: Int, name: Text, role: Role, company: Text? }
 
-fn list_accounts(staff: Staff<Text>, paging: owned.Wanted<100>) -> Page<Account> {
-  db.page<Account>(access.accounts_to_look_up(staff), "id", paging.page())
+fn list_accounts(agent: Agent, paging: owned.Wanted<100>) -> Page<Account> {
+  db.page<Account>(access.accounts_to_look_up(agent), "id", paging.page())
 }
 
 type Name = Text where 1 <= it.char_count() <= 100

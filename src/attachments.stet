@@ -5,9 +5,9 @@ import sql { Row }
 import server/db { Tx }
 import server/http { MaybeStaff }
 import server/verbs { Verbs }
-import ./access { Messages }
+import ./access { Login, Messages }
 
-pub fn add_routes(edit router: http.Router<Text>) { router.read("GET /attachments/:id", download) }
+pub fn add_routes(edit router: http.Router<Login>) { router.read("GET /attachments/:id", download) }
 
 type FileName = Text where 1 <= it.size <= 255
 
@@ -55,7 +55,7 @@ pub fn list(edit tx: Tx, messages: sql.Rows<Messages>, message_ids: [Int]) -> Li
 
 data StoredFile is Row { name: Text, content: List<u8>, readers: List<Int> }
 
-fn download(user: MaybeStaff<Text>, id: Int) -> http.Response {
+fn download(user: MaybeStaff<Login>, id: Int) -> http.Response {
   // A customer is only sent a file whose message they can read.
   claim if succeeds and access.customer_id(user) is some(customer) {
     last db.one<StoredFile> returned some(file)

@@ -8,7 +8,7 @@ import system
 import server/config
 import server/db { Db }
 import server/http
-import ./access { Role }
+import ./access { Login, Role }
 import ./accounts
 import ./attachments
 import ./database
@@ -43,6 +43,9 @@ claim never uses Db.write except [
   accounts.replace_token,
 ]
 
+// Nothing is written until the same transaction has found that its caller's token still works.
+claim before Db.write inside db.change { access.check_token returned _ }
+
 // Nobody gains or loses a message.
 claim before storage.save(_, _, was, now) {
   every customer: Int {
@@ -67,7 +70,7 @@ claim before storage.save(_, _, was, now) inside db.change {
 
 // ## The server
 
-fn add_routes(edit router: http.Router<Text>) {
+fn add_routes(edit router: http.Router<Login>) {
   accounts.add_routes(edit router)
   messages.add_routes(edit router)
   attachments.add_routes(edit router)

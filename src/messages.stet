@@ -6,16 +6,16 @@ import json { Json }
 import sql { Row }
 import unicode
 import server/db { Page, Tx }
-import server/http { Created, MaybeStaff, Staff }
+import server/http { Created, MaybeStaff }
 import server/owned
 import server/row
 import server/verbs { Verbs }
-import ./access { Customer, Messages }
+import ./access { Agent, Customer, Login, Messages }
 import ./attachments { Attachment, Files }
 import ./storage { MessageIds }
 import ./threads { Kind, Message }
 
-pub fn add_routes(edit router: http.Router<Text>) {
+pub fn add_routes(edit router: http.Router<Login>) {
   router.query("GET /tickets/:id/messages", list_messages)
   router.with(http.Options { max_body: 16 << 20, cpu: 2s }, group => {
     group.change("POST /tickets", open_ticket)
@@ -135,7 +135,7 @@ data NewReply is Json {
   attachments: Files = [],
 }
 
-fn reply(staff: Staff<Text>, edit tx: Tx, id: Int, new: NewReply) -> Created<Sent> {
+fn reply(agent: Agent, edit tx: Tx, id: Int, new: NewReply) -> Created<Sent> {
   claim if succeeds { sent_once() and storage.saved_once() }
   claim before send(_, _, draft, _) {
     draft.kind == :reply
@@ -157,7 +157,7 @@ fn reply(staff: Staff<Text>, edit tx: Tx, id: Int, new: NewReply) -> Created<Sen
     }
   }
 
-  messages = access.all_messages(staff)
+  messages = access.all_messages(agent)
   thread = storage.load_to_change(edit tx, messages, id)
   readers = sorted_once_each(new.to)
   if not threads.participants(thread).has_all(Set.of(readers)) {
@@ -173,7 +173,7 @@ fn reply(staff: Staff<Text>, edit tx: Tx, id: Int, new: NewReply) -> Created<Sen
     )
   }
 
-  author_id = access.staff_id(staff)
+  author_id = agent.id
   draft = Draft { ticket_id: id, kind: :reply, author_id, readers, body: new.body }
   sent = send(edit tx, messages, draft, new.attachments)
   storage.save(edit tx, messages, thread, threads.answer(thread, sent.id, readers, questions))
@@ -182,15 +182,15 @@ fn reply(staff: Staff<Text>, edit tx: Tx, id: Int, new: NewReply) -> Created<Sen
 
 data NewNote is Json { body: Body, attachments: Files = [] }
 
-fn add_note(staff: Staff<Text>, edit tx: Tx, id: Int, new: NewNote) -> Created<Sent> {
+fn add_note(agent: Agent, edit tx: Tx, id: Int, new: NewNote) -> Created<Sent> {
   claim if succeeds { sent_once() }
   claim before send(_, _, draft, _) {
     draft.kind == :note and draft.ticket_id == id and draft.readers.is_empty()
   }
 
-  messages = access.all_messages(staff)
+  messages = access.all_messages(agent)
   thread = storage.load_to_change(edit tx, messages, id)
-  author_id = access.staff_id(staff)
+  author_id = agent.id
 
   // A note leaves the ticket's status as it was.
   is_solved = threads.status(thread) == :solved
@@ -210,7 +210,7 @@ data StoredMessage is Json, Row {
   body: Text,
 }
 
-fn StoredMessage.shown_to(self, user: MaybeStaff<Text>) -> StoredMessage {
+fn StoredMessage.shown_to(self, user: MaybeStaff<Login>) -> StoredMessage {
   customer = access.customer_id(user) else return self
   StoredMessage { ..self, readers: threads.readers_shown_to(customer, @kind, @readers) }
 }
@@ -218,7 +218,7 @@ fn StoredMessage.shown_to(self, user: MaybeStaff<Text>) -> StoredMessage {
 data ShownMessage is Json { message: Flat<StoredMessage>, attachments: List<Attachment> }
 
 fn list_messages(
-  user: MaybeStaff<Text>,
+  user: MaybeStaff<Login>,
   edit tx: Tx,
   id: Int,
   paging: owned.Wanted<100>,

@@ -7,10 +7,10 @@ import server/db { Page }
 import server/http
 import server/owned
 import server/verbs { Verbs }
-import ./access { Supervisor }
+import ./access { Login, Supervisor }
 import ./threads
 
-pub fn add_routes(edit router: http.Router<Text>) { router.read("GET /queue", show_queue) }
+pub fn add_routes(edit router: http.Router<Login>) { router.read("GET /queue", show_queue) }
 
 // One customer's wait in one ticket.
 data Wait is Json, Row {

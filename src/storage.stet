@@ -3,7 +3,7 @@ import error
 import sql { Row }
 import server/db { Tx }
 import server/http { MaybeStaff }
-import ./access { Messages }
+import ./access { Login, Messages }
 import ./threads { Message }
 
 // Some of one ticket's messages. The rule room_for_moved_message lets a split take no more.
@@ -28,7 +28,7 @@ fn load(edit tx: Tx, messages: sql.Rows<Messages>, ticket: Int) -> List<Message>
 }
 
 // Returns the messages in this ticket that the user may read.
-pub fn load_to_show(edit tx: Tx, user: MaybeStaff<Text>, ticket: Int) -> List<Message> {
+pub fn load_to_show(edit tx: Tx, user: MaybeStaff<Login>, ticket: Int) -> List<Message> {
   claim if succeeds and access.customer_id(user) is some(customer) {
     every message in result { message.readers.has(customer) }
   }

@@ -5,15 +5,15 @@ import format { Flat }
 import json { Json }
 import sql { Row }
 import server/db { Page, Tx }
-import server/http { Created, MaybeStaff, Staff }
+import server/http { Created, MaybeStaff }
 import server/owned
 import server/verbs { Verbs }
-import ./access { Messages }
+import ./access { Agent, Login, Messages }
 import ./attachments { Attachment }
 import ./storage { MessageIds }
 import ./threads { BadSplit, Message, Status }
 
-pub fn add_routes(edit router: http.Router<Text>) {
+pub fn add_routes(edit router: http.Router<Login>) {
   router.query("GET /tickets", list_tickets)
   router.query("GET /tickets/:id", show_ticket)
   router.change("POST /tickets/:id/solve", solve)
@@ -51,7 +51,7 @@ data Ticket is Json {
   attachments: List<Attachment>,
 }
 
-fn show_ticket(user: MaybeStaff<Text>, edit tx: Tx, id: Int) -> Ticket {
+fn show_ticket(user: MaybeStaff<Login>, edit tx: Tx, id: Int) -> Ticket {
   // It's all built from the messages that the caller may read.
   claim if succeeds {
     any storage.load_to_show(_, reader, _) returned thread {
@@ -89,7 +89,7 @@ data Filter is http.Query { status: Status? = none }
 data TicketId is Json, Row { id: Int }
 
 fn list_tickets(
-  user: MaybeStaff<Text>,
+  user: MaybeStaff<Login>,
   edit tx: Tx,
   filter: Filter,
   paging: owned.Wanted<50>,
@@ -128,7 +128,7 @@ fn tickets_with(status: Status?, messages: sql.Rows<Messages>) -> sql.Rows<Ticke
 
 // ## Changing
 
-fn solve(staff: Staff<Text>, edit tx: Tx, id: Int) {
+fn solve(agent: Agent, edit tx: Tx, id: Int) {
   claim if succeeds { storage.saved_once() }
   claim before storage.save(_, _, thread, after) {
     storage.was_loaded(id, thread)
@@ -136,7 +136,7 @@ fn solve(staff: Staff<Text>, edit tx: Tx, id: Int) {
       and every i, message in thread { after[i] == Message { ..message, is_solved: true } }
   }
 
-  messages = access.all_messages(staff)
+  messages = access.all_messages(agent)
   thread = storage.load_to_change(edit tx, messages, id)
   solved = threads.solve(thread)
     else fail error.conflict("a customer is still waiting for a reply", code: "still_waiting")
@@ -147,7 +147,7 @@ fn solve(staff: Staff<Text>, edit tx: Tx, id: Int) {
 data Merge is Json { into: Int }
 
 // Replies with the ticket that now holds the messages of both.
-fn merge(staff: Staff<Text>, edit tx: Tx, id: Int, wanted: Merge) -> TicketId {
+fn merge(agent: Agent, edit tx: Tx, id: Int, wanted: Merge) -> TicketId {
   claim if succeeds { storage.saved_once() and result.id == wanted.into }
 
   // It saves all that it found in the two tickets, and changes nothing but where they are.
@@ -167,7 +167,7 @@ fn merge(staff: Staff<Text>, edit tx: Tx, id: Int, wanted: Merge) -> TicketId {
     fail error.bad_request("a ticket can't be merged into itself", code: "same_ticket")
   }
 
-  messages = access.all_messages(staff)
+  messages = access.all_messages(agent)
   source = storage.load_to_change(edit tx, messages, id)
   both = source + storage.load_to_change(edit tx, messages, wanted.into)
   storage.save(edit tx, messages, both, threads.merge(both, id, wanted.into))
@@ -177,7 +177,7 @@ fn merge(staff: Staff<Text>, edit tx: Tx, id: Int, wanted: Merge) -> TicketId {
 data Split is Json { messages: MessageIds }
 
 // Replies with the new ticket.
-fn split(staff: Staff<Text>, edit tx: Tx, id: Int, wanted: Split) -> Created<TicketId> {
+fn split(agent: Agent, edit tx: Tx, id: Int, wanted: Split) -> Created<TicketId> {
   claim if succeeds {
     storage.saved_once() and last access.new_ticket returned made and made == result.value.id
   }
@@ -194,7 +194,7 @@ fn split(staff: Staff<Text>, edit tx: Tx, id: Int, wanted: Split) -> Created<Tic
       }
   }
 
-  messages = access.all_messages(staff)
+  messages = access.all_messages(agent)
   thread = storage.load_to_change(edit tx, messages, id)
   new_ticket = access.new_ticket(edit tx)
   parted = threads.split(thread, wanted.messages, new_ticket) catch why { fail refusal(why) }
