@@ -1,7 +1,8 @@
 #!/usr/bin/env python3
-"""Has staff work on a ticket that 101 colleagues, as many as one question can reach, have each filled."""
-import os, subprocess
-from desk import add_person, ok, server, timed
+"""Calls each route on the largest tickets that customers can build up, several times at once."""
+import os, subprocess, time
+from concurrent.futures import ThreadPoolExecutor
+from desk import ADMIN, add_person, call, ok, server, timed
 
 
 def add_questions(ticket, authors, readers):
@@ -14,15 +15,41 @@ def add_questions(ticket, authors, readers):
         alter table message enable trigger user"""], check=True)
 
 
+def at_once(expected, token, path, body=None):
+    began = time.monotonic()
+    with ThreadPoolExecutor(12) as pool:
+        for status, reply in pool.map(lambda _: call(token, path, body), range(12)):
+            assert status == expected, (path, status, reply)
+    print(f"{time.monotonic() - began:6.2f}s 12 of {path}")
+
+
 with server():
     customers = [add_person("customer") for _ in range(101)]
     (ann_id, ann), everyone = customers[0], [person for person, _ in customers]
     _, gil = add_person("agent")
 
-    crowded = ok(ann, "/tickets", {"body": "Outage", "cc": everyone[1:]})["ticket_id"]
-    add_questions(crowded, everyone, "[author]")
-    ticket, ids = f"/tickets/{crowded}", range(1, 2 + 101 * 999)
+    # The rest of a page of tickets are full, of messages that have the most readers.
+    for _ in range(49):
+        full = ok(ann, "/tickets", {"body": "Hello"})["ticket_id"]
+        add_questions(full, [ann_id], everyone)
 
-    apart = timed(gil, f"{ticket}/split", {"messages": list(ids[-999:])})["id"]
+    # Everyone whom one question can reach has filled this one.
+    first = ok(ann, "/tickets", {"body": "Outage", "cc": everyone[1:]})
+    crowded, last = first["ticket_id"], first["id"] + 101 * 999
+    add_questions(crowded, everyone, "[author]")
+    ticket = f"/tickets/{crowded}"
+
+    for token in [ann, gil]:
+        for path in ["/tickets", ticket, f"{ticket}/messages"]:
+            at_once(200, token, path)
+    at_once(200, ADMIN, "/queue")
+    at_once(409, ann, f"{ticket}/messages", {"body": "Hello?"})
+    at_once(409, gil, f"{ticket}/notes", {"body": "Hm"})
+    at_once(409, gil, f"{ticket}/replies", {"body": "It's back", "to": everyone[:100]})
+    at_once(409, gil, f"{ticket}/solve", {})
+    at_once(409, gil, f"{ticket}/merge", {"into": full})
+    at_once(409, gil, f"/tickets/{full}/merge", {"into": crowded})
+
+    apart = timed(gil, f"{ticket}/split", {"messages": [last - i for i in range(999)]})["id"]
     timed(gil, f"/tickets/{apart}/replies", {"body": "It's back", "to": everyone[-1:]})
     assert ok(gil, f"/tickets/{apart}")["status"] == "pending"
