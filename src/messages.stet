@@ -17,7 +17,7 @@ import ./threads { Kind, Message }
 
 pub fn add_routes(edit router: http.Router<Login>) {
   router.query("GET /tickets/:id/messages", list_messages)
-  router.with(http.Options { max_body: 16 << 20, cpu: 2s }, group => {
+  router.with(http.Options { ..storage.thread_limits, max_body: 16 << 20 }, group => {
     group.change("POST /tickets", open_ticket)
     group.change("POST /tickets/:id/messages", follow_up)
     group.change("POST /tickets/:id/replies", reply)
@@ -173,8 +173,8 @@ fn reply(agent: Agent, edit tx: Tx, id: Int, new: NewReply) -> Created<Sent> {
     )
   }
 
-  author_id = agent.id
-  draft = Draft { ticket_id: id, kind: :reply, author_id, readers, body: new.body }
+  storage.check_room(thread.size + 1)
+  draft = Draft { ticket_id: id, kind: :reply, author_id: agent.id, readers, body: new.body }
   sent = send(edit tx, messages, draft, new.attachments)
   storage.save(edit tx, messages, thread, threads.answer(thread, sent.id, readers, questions))
   Created(sent)

@@ -6,8 +6,22 @@ import server/http { MaybeStaff }
 import ./access { Login, Messages }
 import ./threads { Message }
 
-// Some of one ticket's messages. The rule room_for_moved_message lets a split take no more.
-pub type MessageIds = List<Int> where it.size <= 1000
+// The rules room_for_new_message and room_for_moved_message let staff put no more in a ticket.
+const max_messages = 1000
+
+// Some of one ticket's messages.
+pub type MessageIds = List<Int> where it.size <= max_messages
+
+// The database only checks this at the commit, by when a whole thread may have been rewritten.
+pub fn check_room(messages: Int) {
+  if messages > max_messages {
+    fail error.conflict("A ticket can hold at most 1,000 messages.")
+  }
+}
+
+// For routes that load whole threads. With a time limit, `cpu` only limits each stretch between two
+// waits, so a request isn't stopped because others are loading long threads too.
+pub const thread_limits = http.Options { cpu: 2s, time_limit: 30s }
 
 // Returns those of `messages` that are in this ticket, oldest first.
 fn load(edit tx: Tx, messages: sql.Rows<Messages>, ticket: Int) -> List<Message> {

@@ -281,10 +281,11 @@ pub fn split(thread: [Message], chosen: [Int], new_ticket: Int) -> List<Message>
   }
 
   if chosen.is_empty() { fail BadSplit.nothing_chosen }
-  if not chosen.all(id => thread.any(message => message.id == id)) { fail BadSplit.not_in_ticket }
-  if thread.all(message => chosen.has(message.id)) { fail BadSplit.nothing_left }
+  (present, moving) = (Set.of(thread.map(message => message.id)), Set.of(chosen))
+  if not chosen.all(id => present.has(id)) { fail BadSplit.not_in_ticket }
+  if thread.all(message => moving.has(message.id)) { fail BadSplit.nothing_left }
 
   thread.map(message => {
-    if chosen.has(message.id) { Message { ..message, ticket_id: new_ticket } } else { message }
+    if moving.has(message.id) { Message { ..message, ticket_id: new_ticket } } else { message }
   })
 }

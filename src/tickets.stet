@@ -14,11 +14,13 @@ import ./storage { MessageIds }
 import ./threads { BadSplit, Message, Status }
 
 pub fn add_routes(edit router: http.Router<Login>) {
-  router.query("GET /tickets", list_tickets)
-  router.query("GET /tickets/:id", show_ticket)
-  router.change("POST /tickets/:id/solve", solve)
-  router.change("POST /tickets/:id/merge", merge)
-  router.change("POST /tickets/:id/split", split)
+  router.with(storage.thread_limits, group => {
+    group.query("GET /tickets", list_tickets)
+    group.query("GET /tickets/:id", show_ticket)
+    group.change("POST /tickets/:id/solve", solve)
+    group.change("POST /tickets/:id/merge", merge)
+    group.change("POST /tickets/:id/split", split)
+  })
 }
 
 // ## Showing
@@ -170,6 +172,7 @@ fn merge(agent: Agent, edit tx: Tx, id: Int, wanted: Merge) -> TicketId {
   messages = access.all_messages(agent)
   source = storage.load_to_change(edit tx, messages, id)
   both = source + storage.load_to_change(edit tx, messages, wanted.into)
+  storage.check_room(both.size)
   storage.save(edit tx, messages, both, threads.merge(both, id, wanted.into))
   TicketId { id: wanted.into }
 }
