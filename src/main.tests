@@ -132,6 +132,13 @@ test "someone who is copied in later sees the ticket only from there on" {
   })
 }
 
+test "a line with just a no-break space isn't a ticket's subject" {
+  with_server(() => {
+    ann = customer("ann")
+    expect ann.sees(ann.open("\u{a0}\nNo power").ticket_id, "subject") == `"No power"`
+  })
+}
+
 test "a thread is read a page at a time" {
   with_server(() => {
     ann = customer("ann")
