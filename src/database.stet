@@ -158,5 +158,25 @@ pub Migrations is db.Schema {
           add constraint admin_has_no_stored_token check (id <> 1 or token_hash is null)
         """,
     ),
+    // It lists Unicode's spaces, since `\S` goes by the database's locale. It's a trigger, because
+    // a new generated column would rewrite the table under any copy that's still serving.
+    db.step(
+      "set_subject",
+      """
+        create function subject_of(body text) returns text immutable return coalesce(left(
+          substring(body from
+            '[^\\t-\\r \\u0085\\u00a0\\u1680\\u2000-\\u200a\\u2028\\u2029\\u202f\\u205f\\u3000][^\\r\\n]*'),
+          80), '');
+        create function set_subject() returns trigger language plpgsql
+          as 'begin new.subject = subject_of(new.body); return new; end';
+        alter table message alter subject drop expression;
+        create trigger set_subject before insert or update of subject on message
+          for each row execute function set_subject()
+        """,
+    ),
+    db.step(
+      "mend_subjects",
+      "update message set subject = subject_of(body) where subject <> subject_of(subject)",
+    ),
   ]
 }

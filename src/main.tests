@@ -745,3 +745,18 @@ test "an upgrade ends a token that was stored for the admin" {
     expect database_refuses("update account set token_hash = sha256('another')")
   })
 }
+
+test "an upgrade mends a blank subject, which still can't be reworded" {
+  blank: Sql = """
+    insert into account (name, role) values ('ann', 'customer');
+    insert into ticket values (default);
+    insert into message (ticket_id, kind, author_id, readers, body)
+    values (1, 'question', 2, array[2], chr(160) || chr(10) || 'No power')
+    """
+
+  test_db.run(main, database.Migrations.steps[..24], inserts: [blank], () => {
+    expect admin().get("/tickets/1").text_at("subject") == "No power"
+    expect not database_refuses("update message set subject = 'All is well'")
+    expect admin().get("/tickets/1").text_at("subject") == "No power"
+  })
+}
