@@ -5,12 +5,12 @@ from concurrent.futures import ThreadPoolExecutor
 from desk import ADMIN, add_person, call, ok, server, timed
 
 
-def add_questions(ticket, authors, readers):
+def add_questions(ticket, authors, readers, body="Hello?"):
     """Adds 999 for each author, straight to the database, which is quicker than asking each."""
     subprocess.run(["psql", os.environ["DATABASE_URL"], "-qc", f"""
-        alter table message disable trigger user;
+        alter table message disable trigger user, enable trigger set_subject;
         insert into message (ticket_id, kind, author_id, readers, body)
-        select {ticket}, 'question', author, array{readers}, 'Hello?'
+        select {ticket}, 'question', author, array{readers}, '{body}'
         from unnest(array{authors}) author, generate_series(1, 999) order by author;
         alter table message enable trigger user"""], check=True)
 
@@ -53,3 +53,14 @@ with server():
     apart = timed(gil, f"{ticket}/split", {"messages": [last - i for i in range(999)]})["id"]
     timed(gil, f"/tickets/{apart}/replies", {"body": "It's back", "to": everyone[-1:]})
     assert ok(gil, f"/tickets/{apart}")["status"] == "pending"
+
+    # This one is too large for a request's memory. Each question has the longest subject, and is
+    # copied to 100 colleagues who never write.
+    silent = [add_person("customer") for _ in range(100)]
+    first = ok(ann, "/tickets", {"body": "Flood", "cc": everyone[1:]})
+    huge, last = first["ticket_id"], first["id"] + 101 * 999
+    add_questions(huge, everyone, f"{[person for person, _ in silent]} || author", "🌊" * 80)
+
+    assert timed(gil, "/tickets")["items"][0]["subject"] == "Flood"
+    apart = timed(gil, f"/tickets/{huge}/split", {"messages": [last - i for i in range(999)]})["id"]
+    timed(gil, f"/tickets/{apart}/replies", {"body": "It's dry", "to": everyone[-1:]})
