@@ -2,7 +2,7 @@
 """Calls each route on the largest tickets that customers can build up, several times at once."""
 import os, subprocess, time
 from concurrent.futures import ThreadPoolExecutor
-from desk import ADMIN, add_person, call, ok, server, timed
+from desk import ADMIN, add_person, call, every_item, ok, server, timed
 
 
 def add_questions(ticket, authors, readers, body="Hello?"):
@@ -61,6 +61,11 @@ with server():
     huge, last = first["ticket_id"], first["id"] + 101 * 999
     add_questions(huge, everyone, f"{[person for person, _ in silent]} || author", "🌊" * 80)
 
-    assert timed(gil, "/tickets")["items"][0]["subject"] == "Flood"
+    # All that it takes to find, read and answer those questions still works.
+    assert any(wait["ticket_id"] == huge for wait in every_item(ADMIN, "/queue"))
+    for token in [silent[0][1], gil]:
+        assert len(timed(token, f"/tickets/{huge}/messages")["items"]) == 100
+        for path in ["/tickets?status=open", "/tickets"]:
+            assert timed(token, path)["items"][0]["subject"] == "Flood"
     apart = timed(gil, f"/tickets/{huge}/split", {"messages": [last - i for i in range(999)]})["id"]
     timed(gil, f"/tickets/{apart}/replies", {"body": "It's dry", "to": everyone[-1:]})
