@@ -288,6 +288,22 @@ test "a reply answers a question whose time is later than its own" {
   })
 }
 
+test "a deadline goes by when questions were sent, and not by their ids" {
+  out_of_order: Sql = """
+    insert into account (name, role) values ('ann', 'customer');
+    insert into ticket values (default);
+    insert into message (ticket_id, kind, author_id, readers, body, sent_at)
+    select 1, 'question', 2, array[2], 'No power', now() - hours * interval '1 hour'
+    from unnest(array[1, 3, 2]) hours
+    """
+
+  test_db.run(main, database.Migrations.steps, inserts: [out_of_order], () => {
+    (gil, due) = (agent("gil"), day_after(Sent { id: 2, ticket_id: 1 }))
+    expect gil.deadline(1) == due and helpers.queue()[0].deadline == due
+    expect json.decode<Moment>(gil.get("/tickets").json_at("items.0.deadline")) == due
+  })
+}
+
 test "a question that's sent during a reply is only answered if it came first" {
   set_time_limit(120s)
   with_server(() => {

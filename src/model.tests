@@ -336,11 +336,23 @@ fn Model.check_link(self, person: Person, link: Int) {
   }
 }
 
+data Heading is Json { id: Int, subject: Text, status: Text, deadline: Moment? }
+
+fn Model.heading(self, thread: [Entry]) -> Heading {
+  Heading {
+    id: thread[0].ticket,
+    subject: @name_of(thread[0]),
+    status: status_of(thread),
+    deadline: thread.first_where(entry => entry.is_waiting).map(entry => entry.due),
+  }
+}
+
 fn Model.check(self) {
   for person in @customers + [@staff] {
     visible = @read_by(person)
     tickets = ticket_ids(visible)
-    expect person.lists() == tickets
+    expect json.decode<List<Heading>>(person.get("/tickets").json_at("items"))
+      == tickets.map(id => @heading(in_ticket(visible, id)))
     for link in @every_ticket() { @check_link(person, link) }
     for status in ["open", "pending", "solved"] {
       expect person.lists("?status={status}")
