@@ -7,7 +7,7 @@
 - **May a customer share a message?** They may copy in customers of their own company, which a supervisor sets on the account. Being in a company gives no other access.
 - **May someone who was copied in learn that the question was answered?** Here they may, though the reply wasn't for them, since their ticket would otherwise stay open for ever. They don't learn who wrote it or what it says.
 - **May a customer learn how busy the desk is?** Here they may. Tickets, messages and files are numbered across the whole desk, so a gap between two ids counts the ones in between. It doesn't say whose they are, or which ticket they're in.
-- **May a ticket outgrow its limit of 1,000 messages?** Yes, by customers' questions, since refusing one because of hidden messages would break rule 2. So each customer in a ticket can add up to 1,000, and staff have to split it before they can reply. The whole thread is still loaded to show or split it. That works with 600,000 messages, but runs out of memory at 800,000, and so does any page of the staff's list that has the ticket. It takes some 800 customers to get there. A fixed total would rule it out, and would tell a customer that hidden messages exist.
+- **May a ticket outgrow its limit of 1,000 messages?** Yes, by customers' questions, since refusing one because of hidden messages would break rule 2. So each customer in a ticket can add up to 1,000, and staff have to split it before they can reply. At worst, some 50 customers' files or 100 customers' questions make it too large to load. `GET /tickets/:id` then gets 507, and a reply, note, merge or solve may get 500. It can still be listed, read a page at a time and split. A fixed total would rule it out, and would tell a customer that hidden messages exist.
 - **Can one message about three problems be split?** No, since a message belongs to exactly one ticket. An agent can write a reply for each problem, and split those off.
 
 ## Rules that must always hold

@@ -64,7 +64,7 @@ Any message may have `attachments`, a list of `{name, content}` with the content
 - A question is sent to its author and its `cc`, a reply to its `to`, and a note to no customer, whoever else is in the ticket. A reply answers exactly its recipients' waiting questions in that ticket, or those of them that are in `answers`.
 - No route, even one that's added later, saves a change to who can read a message. None saves a question as answered, unless the same transaction sent a reply that its author can read. This covers `storage.save`. The five other functions that may write are listed in src/main.stet, and their SQL is only tested.
 - No route, even one that's added later, writes anything until the same transaction has checked a caller's token again. That this check refuses a replaced token is only tested.
-- A ticket's subject, status and deadline, alone or in a list, and its participants, come from the messages that were loaded for that caller.
+- A ticket's subject, status and deadline, alone or in a list, and its participants, come from the messages that were loaded for that caller. A list loads just the few that decide those, and choosing them is only tested.
 
 The proofs stop at the SQL. They know which values a statement was given, and not which rows it finds or changes. They trust sign-in to say who is calling, and don't say that a valid request succeeds.
 
@@ -75,4 +75,4 @@ The proofs stop at the SQL. They know which values a statement was given, and no
 **Only tested:** that the SQL finds all of the messages that it should, pairs a file with its own message, and stores what it's given. The same goes for roles, who counts as a colleague, the queue and its order, which tickets a list has, which ticket a link leads to, quotas, retries and races. It's also only tested that a count, an order or a refusal gives no hidden message away, apart from the gaps in ids and the answered questions that NOTES.md describes. Nothing checks how long a reply takes.
 - Generated histories are compared with a plain model after every step: each person's lists, tickets, threads and old links, and the queue.
 - A customer is sent the same bytes whether or not their ticket has had a hidden merge, split, note, question, reply or solve, or been filled by a stranger. Every route is also searched for leaks between customers.
-- Scripts run the built server with its largest requests, with many calls at once on a ticket that 101 customers have filled, and as two racing copies.
+- Scripts run the built server with its largest requests, with many calls at once on a ticket that 101 customers have filled, with a ticket that's too large to load, and as two racing copies.

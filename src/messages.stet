@@ -145,16 +145,18 @@ fn reply(agent: Agent, edit tx: Tx, id: Int, new: NewReply) -> Created<Sent> {
 
   // It answers its recipients' questions in this ticket: the ones in `answers`, or else all.
   claim before storage.save(_, _, thread, after) {
-    storage.was_loaded(id, thread) and last send returned written and every i, message in thread {
-      after[i]
-        == if threads.is_unanswered(message)
-            and new.to.has(message.author_id)
-            and (new.answers is none or new.answers is some(named) and named.has(message.id)) {
-              Message { ..message, answered_by: written.id }
-            } else {
-              message
-            }
-    }
+    storage.was_loaded(id, :whole, thread)
+      and last send returned written
+      and every i, message in thread {
+        after[i]
+          == if threads.is_unanswered(message)
+              and new.to.has(message.author_id)
+              and (new.answers is none or new.answers is some(named) and named.has(message.id)) {
+                Message { ..message, answered_by: written.id }
+              } else {
+                message
+              }
+      }
   }
 
   messages = access.all_messages(agent)

@@ -23,15 +23,40 @@ pub fn check_room(messages: Int) {
 // waits, so a request isn't stopped because others are loading long threads too.
 pub const thread_limits = http.Options { cpu: 2s, time_limit: 30s }
 
-// Returns those of `messages` that are in this ticket, oldest first.
-fn load(edit tx: Tx, messages: sql.Rows<Messages>, ticket: Int) -> List<Message> {
+// Questions can make a thread too large for a request's memory. It still has to be listed and
+// split, so those load only the part that they need.
+pub type Part = whole | for_heading | for_split(MessageIds)
+
+fn rows_of(part: Part, thread: sql.Rows<Messages>) -> sql.Rows<Messages> {
+  match part {
+    :whole => thread
+    // The messages that decide its subject, its status and its deadline.
+    :for_heading => thread.where("""
+      id in (
+        (select min(message.id) from {thread}),
+        (select min(message.id) from {thread} where not message.is_solved),
+        (select message.id from {thread}
+          where message.kind = 'question' and message.answered_by is null
+          order by message.sent_at limit 1))
+      """)
+    // The chosen messages, and one that stays, if any does.
+    :for_split(chosen) => thread.where("""
+      id = any({chosen})
+        or id = (select min(message.id) from {thread} where message.id <> all({chosen}))
+      """)
+  }
+}
+
+// Returns those of `messages` that are in this part of a ticket, oldest first.
+fn load(edit tx: Tx, messages: sql.Rows<Messages>, ticket: Int, part: Part) -> List<Message> {
   claim if succeeds {
     every message in result { message.ticket_id == ticket }
   }
 
+  wanted = rows_of(part, messages.where("ticket_id = {ticket}"))
   thread = tx.all<Message>("""
     select id, ticket_id, kind, author_id, readers, sent_at, subject, answered_by, is_solved
-    from {messages} where ticket_id = {ticket} order by id
+    from {wanted} order by id
     """)
 
   if not thread.all(message => message.ticket_id == ticket) {
@@ -41,13 +66,18 @@ fn load(edit tx: Tx, messages: sql.Rows<Messages>, ticket: Int) -> List<Message>
   thread
 }
 
-// Returns the messages in this ticket that the user may read.
-pub fn load_to_show(edit tx: Tx, user: MaybeStaff<Login>, ticket: Int) -> List<Message> {
+// Returns the messages in this part of a ticket that the user may read.
+pub fn load_to_show(
+  edit tx: Tx,
+  user: MaybeStaff<Login>,
+  ticket: Int,
+  part: Part = :whole,
+) -> List<Message> {
   claim if succeeds and access.customer_id(user) is some(customer) {
     every message in result { message.readers.has(customer) }
   }
 
-  thread = load(edit tx, access.visible_messages(user), ticket)
+  thread = load(edit tx, access.visible_messages(user), ticket, part)
   for message in thread { access.check_reader(user, message.readers) }
   thread
 }
@@ -108,6 +138,7 @@ pub fn load_to_change(
   edit tx: Tx,
   messages: sql.Writable<Messages, sql.Everyone>,
   id: Int,
+  part: Part = :whole,
 ) -> List<Message> {
   claim if succeeds {
     every message in result { message.ticket_id == id }
@@ -117,14 +148,16 @@ pub fn load_to_change(
     fail error.conflict("that ticket has been merged into another", code: "merged")
   }
 
-  load(edit tx, messages.read_only(), id)
+  load(edit tx, messages.read_only(), id, part)
 }
 
 // ## Terms for a handler's claims
 
-// Whether it has loaded `thread` from this ticket.
-pub spec fn was_loaded(ticket: Int, thread: [Message]) -> Bool {
-  any load_to_change(_, _, id) returned found { id == ticket and found == thread }
+// Whether it has loaded `thread` as this part of a ticket.
+pub spec fn was_loaded(ticket: Int, part: Part, thread: [Message]) -> Bool {
+  any load_to_change(_, _, id, asked) returned found {
+    id == ticket and asked == part and found == thread
+  }
 }
 
 pub spec fn saved_once() -> Bool { save.calls.size == 1 and save returned _ }

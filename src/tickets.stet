@@ -56,8 +56,9 @@ data Ticket is Json {
 fn show_ticket(user: MaybeStaff<Login>, edit tx: Tx, id: Int) -> Ticket {
   // It's all built from the messages that the caller may read.
   claim if succeeds {
-    any storage.load_to_show(_, reader, _) returned thread {
+    any storage.load_to_show(_, reader, _, part) returned thread {
       identical(reader, user)
+        and part == :whole
         and is_heading_of(result.heading.value, thread)
         and if access.customer_id(user) is some(customer) {
           (every file in result.attachments { threads.can_read(customer, file.message_id, thread) })
@@ -98,17 +99,16 @@ fn list_tickets(
 ) -> Page<Heading> {
   claim if succeeds {
     every shown in result.items {
-      any storage.load_to_show(_, reader, _) returned thread {
-        identical(reader, user) and is_heading_of(shown, thread)
+      any storage.load_to_show(_, reader, _, part) returned thread {
+        identical(reader, user) and part == :for_heading and is_heading_of(shown, thread)
       }
     }
   }
 
   visible = access.visible_messages(user)
   page = tx.page<TicketId>(tickets_with(filter.status, visible), "id desc", paging.page())
-
-  // They're loaded one at a time, since a page of full tickets is too much to hold at once.
-  items = page.items.map(ticket => heading(storage.load_to_show(edit tx, user, ticket.id)))
+  items =
+    page.items.map(ticket => heading(storage.load_to_show(edit tx, user, ticket.id, :for_heading)))
   Page { items, next: page.next }
 }
 
@@ -133,7 +133,7 @@ fn tickets_with(status: Status?, messages: sql.Rows<Messages>) -> sql.Rows<Ticke
 fn solve(agent: Agent, edit tx: Tx, id: Int) {
   claim if succeeds { storage.saved_once() }
   claim before storage.save(_, _, thread, after) {
-    storage.was_loaded(id, thread)
+    storage.was_loaded(id, :whole, thread)
       and threads.status(thread) != :open
       and every i, message in thread { after[i] == Message { ..message, is_solved: true } }
   }
@@ -154,10 +154,12 @@ fn merge(agent: Agent, edit tx: Tx, id: Int, wanted: Merge) -> TicketId {
 
   // It saves all that it found in the two tickets, and changes nothing but where they are.
   claim before storage.save(_, _, both, _) {
-    any storage.load_to_change(_, _, from) returned source {
-      from == id and any storage.load_to_change(_, _, into) returned target {
-        into == wanted.into and both == source + target
-      }
+    any storage.load_to_change(_, _, from, from_part) returned source {
+      from == id
+        and from_part == :whole
+        and any storage.load_to_change(_, _, into, into_part) returned target {
+          into == wanted.into and into_part == :whole and both == source + target
+        }
     }
   }
 
@@ -187,7 +189,7 @@ fn split(agent: Agent, edit tx: Tx, id: Int, wanted: Split) -> Created<TicketId>
 
   // The chosen messages go to a new ticket, and nothing else changes.
   claim before storage.save(_, _, thread, after) {
-    storage.was_loaded(id, thread)
+    storage.was_loaded(id, :for_split(wanted.messages), thread)
       and last access.new_ticket returned made
       and every i, message in thread {
         after[i] == Message {
@@ -198,7 +200,7 @@ fn split(agent: Agent, edit tx: Tx, id: Int, wanted: Split) -> Created<TicketId>
   }
 
   messages = access.all_messages(agent)
-  thread = storage.load_to_change(edit tx, messages, id)
+  thread = storage.load_to_change(edit tx, messages, id, :for_split(wanted.messages))
   new_ticket = access.new_ticket(edit tx)
   parted = threads.split(thread, wanted.messages, new_ticket) catch why { fail refusal(why) }
   storage.save(edit tx, messages, thread, parted)

@@ -63,9 +63,9 @@ with server():
 
     # All that it takes to find, read and answer those questions still works.
     assert any(wait["ticket_id"] == huge for wait in every_item(ADMIN, "/queue"))
-    for token in [silent[0][1], gil]:
+    for token, subject in [(silent[0][1], "🌊" * 80), (gil, "Flood")]:
         assert len(timed(token, f"/tickets/{huge}/messages")["items"]) == 100
         for path in ["/tickets?status=open", "/tickets"]:
-            assert timed(token, path)["items"][0]["subject"] == "Flood"
+            assert timed(token, path)["items"][0]["subject"] == subject
     apart = timed(gil, f"/tickets/{huge}/split", {"messages": [last - i for i in range(999)]})["id"]
     timed(gil, f"/tickets/{apart}/replies", {"body": "It's dry", "to": everyone[-1:]})
