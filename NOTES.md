@@ -2,12 +2,14 @@
 
 ## Open questions about the spec
 - **How long does the desk have to reply?** The spec gives no figure. It's 24 hours of clock time for every message, with no business hours or priorities.
+- **Should a reply have to name the questions that it answers?** Here it needn't. With no `answers`, it also answers its recipients' questions that arrived, or were merged in, while it was being written. So a question that the agent never saw can leave the queue and lose its deadline. Requiring `answers` would stop that, and would break any client that leaves it out.
 - **Is a message still answered once a split parts it from its reply?** Here it is. If it went back to waiting, merging the two tickets again would cancel a deadline, and merging must never buy time.
 - **Who reads what's written after a merge?** Only those whom its author names. Taking the readers from the ticket would show one customer's next message to a stranger whose ticket was merged in.
 - **May a customer share a message?** They may copy in customers of their own company, which a supervisor sets on the account. Being in a company gives no other access.
 - **May someone who was copied in learn that the question was answered?** Here they may, though the reply wasn't for them, since their ticket would otherwise stay open for ever. They don't learn who wrote it or what it says.
 - **May a customer learn how busy the desk is?** Here they may. Tickets, messages and files are numbered across the whole desk, so a gap between two ids counts the ones in between. It doesn't say whose they are, or which ticket they're in.
 - **May a ticket outgrow its limit of 1,000 messages?** Yes, by customers' questions, since refusing one because of hidden messages would break rule 2. So each customer in a ticket can add up to 1,000, and staff have to split it before they can reply. At worst, some 50 customers' files or 100 customers' questions make it too large to load. `GET /tickets/:id` then gets 507, and a reply, note, merge or solve may get 500. It can still be listed, read a page at a time and split. A fixed total would rule it out, and would tell a customer that hidden messages exist.
+- **Should a note count towards a ticket's status?** Here it does if it was written while its ticket wasn't solved. So if a question reopens a ticket, and an agent adds a note and splits the question off, staff see `pending` until they solve it again, while the customer sees `solved`. Leaving notes out would need a rule for a ticket of notes alone.
 - **Can one message about three problems be split?** No, since a message belongs to exactly one ticket. An agent can write a reply for each problem, and split those off.
 
 ## Rules that must always hold
@@ -23,9 +25,10 @@
 - A ticket is `open` while a question waits, `solved` once all of its messages have been marked so, and otherwise `pending`. A later question or reply takes it out of `solved`, and a note doesn't.
 - A ticket's subject is the first 80 characters of the first line that has text, in the first message that the caller can read.
 - A customer's view has its own status and deadline, from the messages that they can read. So someone who was copied in sees that a question has been answered, even if the reply wasn't to them.
+- Customers are colleagues if their `company` is exactly the same text, even if that's only spaces. Those who have none have no colleagues.
 - A `cc` covers one message. It doesn't open earlier ones, and isn't carried over to later ones.
 - A customer sees who else a question was copied to, but not who else a reply went to. They see other people's ids, and never their names.
-- A reply with no `answers` also answers questions from its recipients that arrived, or were merged in, while it was being written. `"answers": []` answers none, and stops no clock.
+- A reply with `"answers": []` answers no question, and stops no clock.
 - If a ticket no longer has any message that the caller can read, reading it or following up on it reaches the ticket that now holds the last of those to leave. If it never had one, that's a 404.
 - Staff get 409 `merged` for any change to a ticket that's been merged away.
 - A split has to move at least one message and leave at least one. A ticket of notes alone has no participants, so nobody can be replied to there.
