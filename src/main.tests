@@ -412,6 +412,27 @@ test "a merge keeps the older deadline, though the other ticket has a later repl
   })
 }
 
+test "a reply that names no questions doesn't clear one that was merged in unseen" {
+  with_server(() => {
+    (ann, gil) = (customer("ann", none), agent("gil"))
+    (invoice, login) = (ann.open("Invoice wrong"), ann.open("Login"))
+    ticket = login.ticket_id
+    expect gil.merge(invoice.ticket_id, into: ticket) == 200
+
+    for body in [
+      `{"body":"Reset password","to":[2]}`,
+      `{"body":"Reset password","to":[2],"answers":null}`,
+    ] {
+      refusal = gil.post("/tickets/{ticket}/replies", body)
+      expect gil.deadline(ticket) == day_after(invoice)
+      expect refusal.status() == 400 and refusal.text_at("field") == "answers"
+    }
+
+    expect gil.reads(ticket) == ["Invoice wrong", "Login"]
+    expect queue_entries() == [(ann.id, ticket)] and helpers.queue()[0].unanswered == 2
+  })
+}
+
 test "a merge needs two tickets" {
   with_server(() => {
     (ticket, gil) = (customer("ann").open("No power").ticket_id, agent("gil"))
