@@ -159,6 +159,19 @@ fn reply(agent: Agent, edit tx: Tx, id: Int, new: NewReply) -> Created<Sent> {
       }
   }
 
+  // A question that the agent didn't name keeps the ticket open and due, even one that arrived or
+  // was merged in while they were writing.
+  claim before storage.save(_, _, thread, after) {
+    every message in thread {
+      if threads.is_unanswered(message)
+          and not (new.answers is some(named) and named.has(message.id)) {
+        threads.status(after) == :open
+          and threads.deadline(after) is some(due)
+          and due <= message.sent_at + 24h
+      }
+    }
+  }
+
   messages = access.all_messages(agent)
   thread = storage.load_to_change(edit tx, messages, id)
   readers = sorted_once_each(new.to)

@@ -158,21 +158,24 @@ fn Model.reply(edit self, ticket: Int, to: [Person], answers: Answers) {
     .filter(entry => entry.role == :asks and to_ids.has(entry.author))
     .map(entry => entry.sent.id)
 
-  named: List<Int>? = match answers {
-    :left_out => none
+  body = json.object().put("body", "Hi").put("to", to_ids)
+  named = match answers {
+    :left_out => {
+      reply = @staff.post(path, body.finish())
+      expect reply.status() == 400 and reply.text_at("field") == "answers"
+      return
+    }
     :of_recipients(bits) => chosen(theirs, bits)
     :of_any_message(bits) => chosen(@entries, bits).map(entry => entry.sent.id)
   }
 
-  answered = named else theirs
-  if not answered.all(id => theirs.has(id)) {
-    body = json.object().put("body", "Hi").put("to", to_ids).put("answers", answered).finish()
-    expect refusal(@staff.post(path, body)) == "not_answerable"
+  if not named.all(id => theirs.has(id)) {
+    expect refusal(@staff.post(path, body.put("answers", named).finish())) == "not_answerable"
     return
   }
 
   for edit entry in @entries {
-    if answered.has(entry.sent.id) { entry.is_waiting = false }
+    if named.has(entry.sent.id) { entry.is_waiting = false }
   }
 
   @write(@staff, path, :replies, to, named)
@@ -404,7 +407,7 @@ fn play(actions: [Action]) {
       :open(:ann, 0),
       :open(:bo, 0),
       :open(:cy, 0),
-      :reply(0, 1, :left_out),
+      :reply(0, 1, :of_recipients(1)),
       :merge(1, 2),
     ]
     for action in opening + actions {
@@ -436,5 +439,6 @@ test "it agrees when a customer's messages leave a ticket for two others" {
     :ask_by_link(:cy, 0),
     :change_by_old_link(0),
     :reply(1, 0b010, :left_out),
+    :reply(1, 0b010, :of_recipients(0b111111)),
   ])
 }
