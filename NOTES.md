@@ -2,7 +2,6 @@
 
 ## Open questions about the spec
 - **How long does the desk have to reply?** The spec gives no figure. It's 24 hours of clock time for every message, with no business hours or priorities.
-- **Should a reply have to name the questions that it answers?** Here it needn't. With no `answers`, it also answers its recipients' questions that arrived, or were merged in, while it was being written. So a question that the agent never saw can leave the queue and lose its deadline. Requiring `answers` would stop that, and would break any client that leaves it out.
 - **Is a message still answered once a split parts it from its reply?** Here it is. If it went back to waiting, merging the two tickets again would cancel a deadline, and merging must never buy time.
 - **Who reads what's written after a merge?** Only those whom its author names. Taking the readers from the ticket would show one customer's next message to a stranger whose ticket was merged in.
 - **May a customer share a message?** They may copy in customers of their own company, which a supervisor sets on the account. Being in a company gives no other access.
@@ -17,7 +16,7 @@
 2. As a customer, I learn nothing from internal notes or from messages that weren't for me: not their words, their files or who wrote them.
 3. Every message is in exactly one ticket. None is lost, doubled or reworded.
 4. A ticket's deadline comes from its oldest unanswered customer message, so merging or splitting never buys the desk more time.
-5. I'm waiting until an agent sends a reply that I can read. A note, a reply to someone else, a merge or a split doesn't count.
+5. My question waits, with its deadline and its place in the queue, until a reply that I can read names it, whatever is merged or split meanwhile. A note or a reply to someone else doesn't count.
 6. The supervisor's queue has everyone who is waiting, with the longest wait first.
 7. Once my token has been replaced, I can't start another change, even by finishing a request that I'd already begun to send.
 
@@ -28,7 +27,7 @@
 - Customers are colleagues if their `company` is exactly the same text, even if that's only spaces. Those who have none have no colleagues.
 - A `cc` covers one message. It doesn't open earlier ones, and isn't carried over to later ones.
 - A customer sees who else a question was copied to, but not who else a reply went to. They see other people's ids, and never their names.
-- A reply with `"answers": []` answers no question, and stops no clock.
+- A reply whose `answers` is missing or null gets 400 naming that field. `[]` answers no question, and stops no clock. Naming a question that's already answered is allowed.
 - If a ticket no longer has any message that the caller can read, reading it or following up on it reaches the ticket that now holds the last of those to leave. If it never had one, that's a 404.
 - Staff get 409 `merged` for any change to a ticket that's been merged away.
 - A split has to move at least one message and leave at least one. A ticket of notes alone has no participants, so nobody can be replied to there.

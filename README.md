@@ -23,7 +23,7 @@ On a new database, this merges two customers' tickets and parts them again:
     call $GIL /tickets/1/merge --json '{"into": 2}'
     call $GIL /tickets/2                # both customers, with Ann's deadline
     call $BO /tickets/2/messages        # only his own message
-    call $GIL /tickets/2/replies --json '{"body": "Try the fuse box", "to": [3]}'
+    call $GIL /tickets/2/replies --json '{"body": "Try the fuse box", "to": [3], "answers": [2]}'
     call $GIL /tickets/2/split --json '{"messages": [1]}'
     call $ADMIN_TOKEN /queue            # Ann is still waiting, now in ticket 3
 
@@ -37,7 +37,7 @@ A role is `customer`, `agent` or `supervisor`, and the last two are staff. A mes
 | `GET /accounts` | Staff | Lists accounts |
 | `POST /tickets` `{body, cc?}` | Customer | Opens a ticket. `cc` has the ids of colleagues who may read this message |
 | `POST /tickets/:id/messages` `{body, cc?}` | Customer | Follows up |
-| `POST /tickets/:id/replies` `{body, to, answers?}` | Staff | Replies to the participants in `to`. It answers the questions in `answers`, or else all of theirs in the ticket |
+| `POST /tickets/:id/replies` `{body, to, answers}` | Staff | Replies to the participants in `to`. It answers just those of their questions whose ids are in `answers` |
 | `POST /tickets/:id/notes` `{body}` | Staff | Adds an internal note |
 | `POST /tickets/:id/merge` `{into}` | Staff | Moves all of its messages to another ticket |
 | `POST /tickets/:id/split` `{messages}` | Staff | Moves some of them to a new ticket |
@@ -55,13 +55,13 @@ Any message may have `attachments`, a list of `{name, content}` with the content
 **Proved,** of the functions in src/threads.stet, for any list of messages:
 - A merge or a split keeps every message, and changes only the ticket of those that it should move. Every customer is a reader of exactly the messages that they were before.
 - A deadline is 24 hours after the oldest unanswered question, and there's none without one. A merged ticket is due no later than either of the two was, and a split leaves no question with more time.
-- A reply ends the wait for exactly those of its chosen questions whose authors can read it. Without `answers`, it chooses every question that its readers wrote, and no other.
+- A reply ends the wait for exactly those of its chosen questions whose authors can read it.
 - A ticket is open exactly when it has an unanswered question, and can be solved exactly when it hasn't.
 - A ticket's participants are its messages' readers. A customer is told of exactly those others who share a question with them.
 
 **Proved,** of the routes, whatever rows the database returns:
 - A merge saves all that it loaded from the two tickets, as one ticket. A split moves exactly the chosen messages to a new one. A solve marks all that it loaded, and only if none is waiting. None of them changes anything else in a message.
-- A question is sent to its author and its `cc`, a reply to its `to`, and a note to no customer, whoever else is in the ticket. A reply answers exactly its recipients' waiting questions in that ticket, or those of them that are in `answers`.
+- A question is sent to its author and its `cc`, a reply to its `to`, and a note to no customer, whoever else is in the ticket. A reply answers exactly those of its recipients' waiting questions in that ticket that are in `answers`. A waiting question that it doesn't name keeps the ticket open, and due within 24 hours of that question.
 - No route, even one that's added later, saves a change to who can read a message. None saves a question as answered, unless the same transaction sent a reply that its author can read. This covers `storage.save`. The five other functions that may write are listed in src/main.stet, and their SQL is only tested.
 - No route, even one that's added later, writes anything until the same transaction has checked a caller's token again. That this check refuses a replaced token is only tested.
 - A ticket's subject, status and deadline, alone or in a list, and its participants, come from the messages that were loaded for that caller. A list loads just the few that decide those, and choosing them is only tested.

@@ -3,7 +3,9 @@ import keys
 import tasks
 import server/scenarios { Reply, wait }
 import ./access { Role }
-import ./helpers { Person, add_person, admin, agent, customer, saying, with_server, with_token }
+import ./helpers {
+  Person, add_person, admin, agent, customer, replying, saying, with_server, with_token,
+}
 
 with scenarios
 with Keys, keys.KeyChecks = helpers.test_keys()
@@ -68,7 +70,7 @@ test "no route writes for someone who has been shut out" {
       (sue, "/accounts/{gil.id}/token", "\{}"),
       (ann, "/tickets", saying("Hello")),
       (ann, "/tickets/{ticket}/messages", saying("Hello")),
-      (gil, "/tickets/{ticket}/replies", saying("Hello", "to", [ann])),
+      (gil, "/tickets/{ticket}/replies", replying("Hello", [ann], [])),
       (gil, "/tickets/{ticket}/notes", saying("Hello")),
       (gil, "/tickets/{ticket}/merge", "\{\"into\":{other}}"),
       (gil, "/tickets/{ticket}/split", "\{\"messages\":[{reply.id}]}"),

@@ -43,9 +43,9 @@ pub fn agent(name: Str) -> Person { add_person(name, "agent") }
 pub fn Person.get(self, path: Str) -> Reply { @client.get(path) }
 pub fn Person.post(self, path: Str, body: Str) -> Reply { @client.post(path, body) }
 
-pub fn saying(body: Str, field: Str = "cc", people: [Person] = []) -> Text {
-  if people.is_empty() { return json.object().put("body", body).finish() }
-  json.object().put("body", body).put(field, people.map(person => person.id)).finish()
+pub fn saying(body: Str, cc: [Person] = []) -> Text {
+  if cc.is_empty() { return json.object().put("body", body).finish() }
+  json.object().put("body", body).put("cc", cc.map(person => person.id)).finish()
 }
 
 pub data Sent { id: Int, ticket_id: Int }
@@ -56,15 +56,39 @@ pub fn sent(reply: Reply) -> Sent {
 }
 
 pub fn Person.open(self, body: Str, cc: [Person] = []) -> Sent {
-  sent(@post("/tickets", saying(body, "cc", cc)))
+  sent(@post("/tickets", saying(body, cc)))
 }
 
 pub fn Person.ask(self, ticket: Int, body: Str, cc: [Person] = []) -> Sent {
-  sent(@post("/tickets/{ticket}/messages", saying(body, "cc", cc)))
+  sent(@post("/tickets/{ticket}/messages", saying(body, cc)))
 }
 
+pub fn replying(body: Str, to: [Person], answers: [Sent]) -> Text {
+  json.object()
+    .put("body", body)
+    .put("to", to.map(person => person.id))
+    .put("answers", answers.map(question => question.id))
+    .finish()
+}
+
+pub fn Person.answer(self, ticket: Int, questions: [Sent], to: [Person]) -> Sent {
+  sent(@post("/tickets/{ticket}/replies", replying("Here you are", to, questions)))
+}
+
+data Listed is Json { id: Int, kind: Text, author_id: Int }
+
+// What these customers have asked, on the first page of a ticket's thread.
+pub fn Person.finds_questions(self, ticket: Int, authors: [Person]) -> List<Sent> {
+  items = @get("/tickets/{ticket}/messages").json_at("items")
+  thread = json.try_decode<List<Listed>>(items) else panic("a thread is a list of messages")
+  thread
+    .filter(item => item.kind == "question" and authors.any(author => author.id == item.author_id))
+    .map(item => Sent { id: item.id, ticket_id: ticket })
+}
+
+// Reads the thread, and answers the questions that it finds from those in `to`.
 pub fn Person.reply(self, ticket: Int, body: Str, to: [Person]) -> Sent {
-  sent(@post("/tickets/{ticket}/replies", saying(body, "to", to)))
+  sent(@post("/tickets/{ticket}/replies", replying(body, to, @finds_questions(ticket, to))))
 }
 
 pub fn Person.note(self, ticket: Int, body: Str) -> Sent {

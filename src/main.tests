@@ -7,7 +7,7 @@ import server/scenarios { anonymous, becomes_true, move_clock }
 import server/test_db
 import ./helpers {
   Person, Sent, add_person, admin, agent, customer, database_refuses, day_after, queue_entries,
-  saying, sent, with_file, with_server, with_token,
+  replying, saying, sent, with_file, with_server, with_token,
 }
 
 with scenarios
@@ -63,7 +63,7 @@ test "a question needs a customer, some words and a cc of customers" {
       expect ann.post("/tickets", saying(body)).status() == 400
     }
 
-    expect ann.post("/tickets", saying("Hello", "cc", [gil])).status() == 400
+    expect ann.post("/tickets", saying("Hello", cc: [gil])).status() == 400
     expect ann.post("/tickets", `{"body":"Hello","cc":[99]}`).status() == 400
     expect test_db.rows("select id from ticket").is_empty()
   })
@@ -73,9 +73,9 @@ test "a customer can't put a message in a stranger's list by copying them in" {
   with_server(() => {
     (ann, bo) =
       (customer("ann", each(some("Acme"), none)), customer("bo", each(some("Bolt"), none)))
-    expect ann.post("/tickets", saying("Click here", "cc", [bo])).status() == 400
+    expect ann.post("/tickets", saying("Click here", cc: [bo])).status() == 400
     ticket = ann.open("Hello", cc: [ann]).ticket_id
-    expect ann.post("/tickets/{ticket}/messages", saying("Click here", "cc", [bo])).status() == 400
+    expect ann.post("/tickets/{ticket}/messages", saying("Click here", cc: [bo])).status() == 400
     expect bo.lists().is_empty()
   })
 }
@@ -190,11 +190,6 @@ test "only a reply that the author can read stops the clock" {
   })
 }
 
-fn answering(to: Person, questions: [Sent]) -> Text {
-  ids = questions.map(question => question.id)
-  json.object().put("body", "Here you are").put("to", [to.id]).put("answers", ids).finish()
-}
-
 test "a reply can answer some questions and leave the rest waiting" {
   with_server(() => {
     (ann, gil) = (customer("ann"), agent("gil"))
@@ -202,9 +197,9 @@ test "a reply can answer some questions and leave the rest waiting" {
     ticket = first.ticket_id
     move_clock(1h)
     second = ann.ask(ticket, "And no sound")
-    _ = sent(gil.post("/tickets/{ticket}/replies", answering(ann, [])))
+    _ = gil.answer(ticket, [], to: [ann])
     expect gil.deadline(ticket) == day_after(first)
-    _ = sent(gil.post("/tickets/{ticket}/replies", answering(ann, [first])))
+    _ = gil.answer(ticket, [first], to: [ann])
     expect gil.deadline(ticket) == day_after(second)
   })
 }
@@ -214,12 +209,12 @@ test "a reply has to name participants, and their own questions in this ticket" 
     (ann, bo, cy, gil) = (customer("ann"), customer("bo"), customer("cy"), agent("gil"))
     (first, other) = (ann.open("No power", cc: [bo]), ann.open("No sound"))
     replies = "/tickets/{first.ticket_id}/replies"
-    expect ann.post(replies, saying("Fixed", "to", [ann])).status() == 403
-    expect gil.post(replies, saying("Fixed")).status() == 400
-    expect gil.post(replies, `{"body":"Fixed","to":[]}`).status() == 400
-    expect gil.post(replies, saying("Fixed", "to", [ann, cy])).status() == 409
-    expect gil.post(replies, answering(bo, [first])).status() == 409
-    expect gil.post(replies, answering(ann, [other])).status() == 409
+    expect ann.post(replies, replying("Fixed", [ann], [])).status() == 403
+    expect gil.post(replies, `{"body":"Fixed","answers":[]}`).status() == 400
+    expect gil.post(replies, replying("Fixed", [], [])).status() == 400
+    expect gil.post(replies, replying("Fixed", [ann, cy], [])).status() == 409
+    expect gil.post(replies, replying("Fixed", [bo], [first])).status() == 409
+    expect gil.post(replies, replying("Fixed", [ann], [other])).status() == 409
     expect gil.reads(first.ticket_id) == ["No power"]
   })
 }
@@ -265,7 +260,7 @@ test "the database refuses an answer that was written before its question" {
     ticket = ann.open("No power").ticket_id
     earlier = gil.reply(ticket, "Plug it in", to: [ann])
     again = ann.ask(ticket, "Still none")
-    later = sent(gil.post("/tickets/{ticket}/replies", answering(ann, [])))
+    later = gil.answer(ticket, [], to: [ann])
     for reply in [earlier, later] {
       expect database_refuses("update message set answered_by = {reply.id} where id = {again.id}")
         == (reply == earlier)
@@ -283,7 +278,9 @@ test "a reply answers a question whose time is later than its own" {
     """
 
   test_db.run(main, database.Migrations.steps, inserts: [from_tomorrow], () => {
-    _ = sent(agent("gil").post("/tickets/1/replies", `{"body":"Plug it in","to":[2]}`))
+    _ = sent(
+      agent("gil").post("/tickets/1/replies", `{"body":"Plug it in","to":[2],"answers":[1]}`)
+    )
     expect queue_entries().is_empty()
   })
 }
@@ -304,22 +301,26 @@ test "a deadline goes by when questions were sent, and not by their ids" {
   })
 }
 
-test "a question that's sent during a reply is only answered if it came first" {
+test "a question that's sent or merged in during a reply is still waiting" {
   set_time_limit(120s)
   with_server(() => {
-    (ann, gil) = (customer("ann"), agent("gil"))
-    ticket = ann.open("No power").ticket_id
-    (again, reply) = simulate(
+    (ann, gil, hal) = (customer("ann"), agent("gil"), agent("hal"))
+    (other, first) = (ann.open("No sound"), ann.open("No power"))
+    ticket = first.ticket_id
+    (again, _) = simulate(
       only: [],
       () => tasks.all(
         () => ann.ask(ticket, "Hello?"),
-        () => gil.reply(ticket, "Plug it in", to: [ann]),
+        () => tasks.all(
+          () => hal.merge(other.ticket_id, into: ticket),
+          () => gil.answer(ticket, [first], to: [ann]),
+        ),
       ),
     )
 
-    // The reply may have been started without it, even if it has the lower id.
-    due = gil.deadline(ticket)
-    expect due == day_after(again) or (due is none and again.id < reply.id)
+    expect gil.deadline(ticket) == day_after(other)
+    _ = gil.answer(ticket, [other], to: [ann])
+    expect gil.deadline(ticket) == day_after(again)
   })
 }
 
@@ -572,7 +573,7 @@ test "staff can't change a ticket that's been merged away" {
     expect gil.merge(gone, into: target) == 409 and gil.merge(target, into: gone) == 409
     expect gil.solve(gone) == 409 and gil.try_split(gone, [first]).status() == 409
     expect gil.post("/tickets/{gone}/notes", saying("Hm")).status() == 409
-    expect gil.post("/tickets/{gone}/replies", saying("Hi", "to", [ann])).contains(`"merged"`)
+    expect gil.post("/tickets/{gone}/replies", replying("Hi", [ann], [])).contains(`"merged"`)
   })
 }
 
@@ -691,7 +692,7 @@ test "a full ticket takes nothing from staff until it's split" {
 
     last = ann.ask(full, "The thousandth")
     expect gil.post("/tickets/{full}/notes", saying("One more")).status() == 409
-    expect gil.post("/tickets/{full}/replies", saying("One more", "to", [ann])).status() == 409
+    expect gil.post("/tickets/{full}/replies", replying("One more", [ann], [])).status() == 409
     expect gil.merge(other, into: full) == 409 and gil.lists() == [other, full]
     _ = gil.split(full, [last])
     expect gil.merge(other, into: full) == 200
@@ -750,7 +751,9 @@ test "a request can't name more messages than a ticket holds" {
     _ = ann.ask(first.ticket_id, "Two")
     too_many = List.filled(1001, first)
     expect gil.try_split(first.ticket_id, too_many).status() == 400
-    expect gil.post("/tickets/{first.ticket_id}/replies", answering(ann, too_many)).status() == 400
+    expect gil.post("/tickets/{first.ticket_id}/replies", replying("Fixed", [ann], too_many))
+        .status()
+      == 400
   })
 }
 

@@ -126,14 +126,9 @@ fn use_quota(edit tx: Tx, customer: Customer, new: NewQuestion) {
 
 type Recipients = List<Int> where 1 <= it.size <= 100
 
-// `to` has no default, since a merge or a split may have changed who's in the ticket while the
-// agent was writing. Without `answers`, it answers all that those customers have asked there.
-data NewReply is Json {
-  body: Body,
-  to: Recipients,
-  answers: MessageIds? = none,
-  attachments: Files = [],
-}
+// `to` and `answers` have no default, since the ticket may have gained customers and questions
+// while the agent was writing.
+data NewReply is Json { body: Body, to: Recipients, answers: MessageIds, attachments: Files = [] }
 
 fn reply(agent: Agent, edit tx: Tx, id: Int, new: NewReply) -> Created<Sent> {
   claim if succeeds { sent_once() and storage.saved_once() }
@@ -143,7 +138,7 @@ fn reply(agent: Agent, edit tx: Tx, id: Int, new: NewReply) -> Created<Sent> {
       and every reader: Int { draft.readers.has(reader) == new.to.has(reader) }
   }
 
-  // It answers its recipients' questions in this ticket: the ones in `answers`, or else all.
+  // It answers those of its recipients' questions in this ticket that are in `answers`.
   claim before storage.save(_, _, thread, after) {
     storage.was_loaded(id, :whole, thread)
       and last send returned written
@@ -151,7 +146,7 @@ fn reply(agent: Agent, edit tx: Tx, id: Int, new: NewReply) -> Created<Sent> {
         after[i]
           == if threads.is_unanswered(message)
               and new.to.has(message.author_id)
-              and (new.answers is none or new.answers is some(named) and named.has(message.id)) {
+              and new.answers.has(message.id) {
                 Message { ..message, answered_by: written.id }
               } else {
                 message
@@ -163,8 +158,7 @@ fn reply(agent: Agent, edit tx: Tx, id: Int, new: NewReply) -> Created<Sent> {
   // was merged in while they were writing.
   claim before storage.save(_, _, thread, after) {
     every message in thread {
-      if threads.is_unanswered(message)
-          and not (new.answers is some(named) and named.has(message.id)) {
+      if threads.is_unanswered(message) and not new.answers.has(message.id) {
         threads.status(after) == :open
           and threads.deadline(after) is some(due)
           and due <= message.sent_at + 24h
@@ -179,9 +173,7 @@ fn reply(agent: Agent, edit tx: Tx, id: Int, new: NewReply) -> Created<Sent> {
     fail error.conflict("to can only name this ticket's participants", code: "not_a_participant")
   }
 
-  answerable = threads.answerable(thread, readers)
-  questions = new.answers else answerable
-  if not Set.of(answerable).has_all(Set.of(questions)) {
+  if not Set.of(threads.answerable(thread, readers)).has_all(Set.of(new.answers)) {
     fail error.conflict(
       "answers can only name questions in this ticket, from the customers in to",
       code: "not_answerable",
@@ -191,7 +183,7 @@ fn reply(agent: Agent, edit tx: Tx, id: Int, new: NewReply) -> Created<Sent> {
   storage.check_room(thread.size + 1)
   draft = Draft { ticket_id: id, kind: :reply, author_id: agent.id, readers, body: new.body }
   sent = send(edit tx, messages, draft, new.attachments)
-  storage.save(edit tx, messages, thread, threads.answer(thread, sent.id, readers, questions))
+  storage.save(edit tx, messages, thread, threads.answer(thread, sent.id, readers, new.answers))
   Created(sent)
 }
 

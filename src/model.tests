@@ -4,7 +4,9 @@
 import json { Json }
 import keys
 import server/scenarios { Reply, kill, move_clock, start }
-import ./helpers { Person, Sent, Wait, agent, customer, day_after, queue, saying, with_server }
+import ./helpers {
+  Person, Sent, Wait, agent, customer, day_after, queue, replying, saying, with_server,
+}
 
 with scenarios
 with Keys, keys.KeyChecks = helpers.test_keys()
@@ -190,7 +192,7 @@ fn refusal(reply: Reply) -> Text {
 fn Model.try_every_change(self, gone: Int) {
   first = @entries[0]
   for reply in [
-    @staff.post("/tickets/{gone}/replies", saying("Hi", "to", @customers)),
+    @staff.post("/tickets/{gone}/replies", replying("Hi", @customers, [])),
     @staff.post("/tickets/{gone}/notes", saying("Hm")),
     @staff.post("/tickets/{gone}/solve", ""),
     @staff.post("/tickets/{gone}/merge", "\{\"into\":{first.ticket}}"),

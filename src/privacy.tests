@@ -5,7 +5,9 @@ import server/access_test { Customer }
 import server/scenarios { Reply }
 import server/two_worlds
 import ./attachments { File }
-import ./helpers { Person, Sent, admin, agent, customer, saying, sent, with_file, with_server }
+import ./helpers {
+  Person, Sent, admin, agent, customer, replying, saying, sent, with_file, with_server,
+}
 import ./threads { Kind }
 
 with scenarios
@@ -98,23 +100,28 @@ test "a customer can't tell that a note, a stranger's question or its reply is i
   kind = each(Kind.all)
   two_worlds.run(with_server, worlds => {
     desk = strangers_in_one_ticket()
-    if kind == :reply { _ = desk.ann.ask(desk.ticket, "Still none") }
+    beside_bo = if kind == :reply { desk.ann.ask(desk.ticket, "Still none") } else { desk.bos }
     _ = worlds.secretly_either(
       owner: desk.gil.client,
       outsiders: [desk.bo.client],
-      () => desk.write_past_bo(kind, desk.ticket),
-      () => desk.write_past_bo(kind, desk.elsewhere.ticket_id),
+      () => desk.write_past_bo(kind, beside_bo),
+      () => desk.write_past_bo(kind, desk.elsewhere),
     )
 
     desk.bo_tries_staff_routes()
   })
 }
 
-fn Strangers.write_past_bo(self, kind: Kind, ticket: Int) -> Reply {
+// Writes in the ticket that `question` was sent to. A reply answers it.
+fn Strangers.write_past_bo(self, kind: Kind, question: Sent) -> Reply {
+  ticket = question.ticket_id
   body = json.object().put("body", "Hush").put("attachments", [File { name: "a.txt", content: [] }])
   succeeded(match kind {
     :question => @ann.post("/tickets/{ticket}/messages", body.finish())
-    :reply => @gil.post("/tickets/{ticket}/replies", body.put("to", [@ann.id]).finish())
+    :reply => @gil.post(
+      "/tickets/{ticket}/replies",
+      body.put("to", [@ann.id]).put("answers", [question.id]).finish(),
+    )
     :note => @gil.post("/tickets/{ticket}/notes", body.finish())
   })
 }
@@ -170,8 +177,10 @@ test "a customer can't tell that a reply to them also went to a stranger" {
     _ = worlds.secretly_either(
       owner: desk.gil.client,
       outsiders: [desk.bo.client],
-      () => succeeded(desk.gil.post(replies, saying("It's back", "to", [desk.ann, desk.bo]))),
-      () => succeeded(desk.gil.post(replies, saying("It's back", "to", [desk.bo]))),
+      () => succeeded(
+        desk.gil.post(replies, replying("It's back", [desk.ann, desk.bo], [desk.anns, desk.bos]))
+      ),
+      () => succeeded(desk.gil.post(replies, replying("It's back", [desk.bo], [desk.bos]))),
     )
 
     desk.bo_tries_staff_routes()
@@ -187,8 +196,8 @@ test "someone who was copied in can't tell who answered the question, or with wh
     _ = worlds.secretly_either(
       owner: ann.client,
       outsiders: [bo.client],
-      () => succeeded(gil.post(replies, saying("Plug it in", "to", [ann]))),
-      () => succeeded(hal.post(replies, saying("Bo has pulled the plug", "to", [ann]))),
+      () => succeeded(gil.post(replies, replying("Plug it in", [ann], [question]))),
+      () => succeeded(hal.post(replies, replying("Bo has pulled the plug", [ann], [question]))),
     )
   })
 }
@@ -205,7 +214,7 @@ test "a customer can't tell that a stranger's messages have filled their ticket"
 
     _ = ann.ask(anns.ticket_id, "Any news?")
     expect ann.post("/tickets/{bos}/notes", saying("Hello")).status() == 403
-    expect ann.post("/tickets/{bos}/replies", saying("Hello", "to", [bo])).status() == 403
+    expect ann.post("/tickets/{bos}/replies", replying("Hello", [bo], [])).status() == 403
     expect ann.try_split(anns.ticket_id, [anns]).status() == 403 and ann.solve(bos) == 403
   })
 }

@@ -188,15 +188,6 @@ pub fn answer(thread: [Message], reply: Int, readers: [Int], questions: [Int]) -
   })
 }
 
-// A reply that leaves out `answers` stops the clock for all of its readers, and for nobody else,
-// even someone who copied one of them in.
-pub proof fn plain_reply_answers_its_readers(thread: [Message], reply: Int, readers: [Int]) {
-  claim every i, message in thread {
-    is_unanswered(answer(thread, reply, readers, answerable(thread, readers))[i])
-      == (is_unanswered(message) and not readers.has(message.author_id))
-  }
-}
-
 // ## Merging and splitting
 
 pub spec fn can_read(customer: Int, id: Int, messages: [Message]) -> Bool {

@@ -22,5 +22,5 @@ with server():
 
     for person, _ in customers:
         apart = timed(gil, f"{ticket}/split", {"messages": asked[person]})["id"]
-        ok(gil, f"/tickets/{apart}/replies", {"body": "It's back", "to": [person]})
+        ok(gil, f"/tickets/{apart}/replies", {"body": "It's back", "to": [person], "answers": asked[person]})
     assert [(e["ticket_id"], e["unanswered"]) for e in every_item(ADMIN, "/queue")] == [(first["ticket_id"], 1)]

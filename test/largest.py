@@ -35,7 +35,7 @@ with server():
     timed(gil, f"/tickets/{apart}/merge", {"into": first["ticket_id"]})
     assert timed(ann, f"/tickets/{apart}") == before
 
-    timed(gil, f"{ticket}/replies", {"body": body, "to": [ann_id] + colleagues[:99]})
+    timed(gil, f"{ticket}/replies", {"body": body, "to": [ann_id] + colleagues[:99], "answers": [first["id"]] + moved})
     timed(gil, f"{ticket}/solve", {})
     assert timed(gil, ticket)["status"] == "solved"
     assert call(gil, f"{ticket}/notes", {"body": "One too many"})[0] == 409

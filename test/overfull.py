@@ -45,13 +45,15 @@ with server():
     at_once(200, ADMIN, "/queue")
     at_once(409, ann, f"{ticket}/messages", {"body": "Hello?"})
     at_once(409, gil, f"{ticket}/notes", {"body": "Hm"})
-    at_once(409, gil, f"{ticket}/replies", {"body": "It's back", "to": everyone[:100]})
+    oldest = [first["id"] + i for i in range(1000)]
+    at_once(409, gil, f"{ticket}/replies", {"body": "It's back", "to": everyone[:100], "answers": oldest})
     at_once(409, gil, f"{ticket}/solve", {})
     at_once(409, gil, f"{ticket}/merge", {"into": full})
     at_once(409, gil, f"/tickets/{full}/merge", {"into": crowded})
 
-    apart = timed(gil, f"{ticket}/split", {"messages": [last - i for i in range(999)]})["id"]
-    timed(gil, f"/tickets/{apart}/replies", {"body": "It's back", "to": everyone[-1:]})
+    newest = [last - i for i in range(999)]
+    apart = timed(gil, f"{ticket}/split", {"messages": newest})["id"]
+    timed(gil, f"/tickets/{apart}/replies", {"body": "It's back", "to": everyone[-1:], "answers": newest})
     assert ok(gil, f"/tickets/{apart}")["status"] == "pending"
 
     # This one is too large for a request's memory. Each question has the longest subject, and is
@@ -67,5 +69,6 @@ with server():
         assert len(timed(token, f"/tickets/{huge}/messages")["items"]) == 100
         for path in ["/tickets?status=open", "/tickets"]:
             assert timed(token, path)["items"][0]["subject"] == subject
-    apart = timed(gil, f"/tickets/{huge}/split", {"messages": [last - i for i in range(999)]})["id"]
-    timed(gil, f"/tickets/{apart}/replies", {"body": "It's dry", "to": everyone[-1:]})
+    newest = [last - i for i in range(999)]
+    apart = timed(gil, f"/tickets/{huge}/split", {"messages": newest})["id"]
+    timed(gil, f"/tickets/{apart}/replies", {"body": "It's dry", "to": everyone[-1:], "answers": newest})
