@@ -19,6 +19,7 @@
 5. My question waits, with its deadline and its place in the queue, until a reply that I can read names it, whatever is merged or split meanwhile. A note or a reply to someone else doesn't count.
 6. The supervisor's queue has everyone who is waiting, with the longest wait first.
 7. Once my token has been replaced, I can't start another change, even by finishing a request that I'd already begun to send.
+8. Staff see a question as waiting exactly when the queue counts it.
 
 ## Other rules
 - A ticket is `open` while a question waits, `solved` once all of its messages have been marked so, and otherwise `pending`. A later question or reply takes it out of `solved`, and a note doesn't.

@@ -23,6 +23,7 @@ On a new database, this merges two customers' tickets and parts them again:
     call $GIL /tickets/1/merge --json '{"into": 2}'
     call $GIL /tickets/2                # both customers, with Ann's deadline
     call $BO /tickets/2/messages        # only his own message
+    call $GIL /tickets/2/messages       # questions 1 and 2 are waiting
     call $GIL /tickets/2/replies --json '{"body": "Try the fuse box", "to": [3], "answers": [2]}'
     call $GIL /tickets/2/split --json '{"messages": [1]}'
     call $ADMIN_TOKEN /queue            # Ann is still waiting, now in ticket 3
@@ -44,7 +45,7 @@ A role is `customer`, `agent` or `supervisor`, and the last two are staff. A mes
 | `POST /tickets/:id/solve` | Staff | Marks it solved, unless someone is waiting |
 | `GET /tickets?status=` | Signed in | Lists tickets, newest first: all, or those that are `open`, `pending` or `solved` |
 | `GET /tickets/:id` | Signed in | Shows its subject, status, deadline, participants and attachments |
-| `GET /tickets/:id/messages` | Signed in | Shows its thread, oldest first |
+| `GET /tickets/:id/messages` | Signed in | Shows its thread, oldest first. For staff, each message has `is_waiting`, which is true for an unanswered question |
 | `GET /attachments/:id` | Signed in | Downloads a file |
 | `GET /queue` | Supervisor | Lists each waiting customer in each ticket, longest wait first |
 | `GET /healthz` | Anyone | Says that the server is up |
@@ -62,6 +63,7 @@ Any message may have `attachments`, a list of `{name, content}` with the content
 **Proved,** of the routes, whatever rows the database returns:
 - A merge saves all that it loaded from the two tickets, as one ticket. A split moves exactly the chosen messages to a new one. A solve marks all that it loaded, and only if none is waiting. None of them changes anything else in a message.
 - A question is sent to its author and its `cc`, a reply to its `to`, and a note to no customer, whoever else is in the ticket. A reply answers exactly those of its recipients' waiting questions in that ticket that are in `answers`. A waiting question that it doesn't name keeps the ticket open, and due within 24 hours of that question.
+- A thread marks exactly its unanswered questions as waiting for staff, and has no such mark for a customer. That the queue counts the same ones is only tested.
 - No route, even one that's added later, saves a change to who can read a message. None saves a question as answered, unless the same transaction sent a reply that its author can read. This covers `storage.save`. The five other functions that may write are listed in src/main.stet, and their SQL is only tested.
 - No route, even one that's added later, writes anything until the same transaction has checked a caller's token again. That this check refuses a replaced token is only tested.
 - A ticket's subject, status and deadline, alone or in a list, and its participants, come from the messages that were loaded for that caller. A list loads just the few that decide those, and choosing them is only tested.

@@ -430,6 +430,7 @@ test "a reply that names no questions doesn't clear one that was merged in unsee
     }
 
     expect gil.reads(ticket) == ["Invoice wrong", "Login"]
+    expect gil.sees_waiting(ticket) == [invoice.id, login.id]
     expect queue_entries() == [(ann.id, ticket)] and helpers.queue()[0].unanswered == 2
   })
 }
@@ -637,6 +638,78 @@ test "the queue's pages skip nobody when waits began at the same time" {
 
   test_db.run(main, database.Migrations.steps, inserts: [tied], () => {
     expect queue_entries() == [(2, 1), (3, 1), (2, 2), (3, 2), (2, 3), (3, 3)]
+  })
+}
+
+// ## Which questions are waiting
+
+data Flagged is json.Json { id: Int, is_waiting: Bool }
+
+// The ids of the messages that staff see as waiting. It fails if any lacks the field.
+fn Person.sees_waiting(self, ticket: Int) -> List<Int> {
+  thread = json.decode<List<Flagged>>(@get("/tickets/{ticket}/messages").json_at("items"))
+  thread.filter(message => message.is_waiting).map(message => message.id)
+}
+
+// The queue's entry for someone who has just this question waiting in a ticket.
+fn Person.waits_for(self, question: Sent, ticket: Int) -> helpers.Wait {
+  helpers.Wait {
+    customer_id: @id,
+    ticket_id: ticket,
+    waiting_since: day_after(question) - 24h,
+    deadline: day_after(question),
+    unanswered: 1,
+    is_overdue: false,
+  }
+}
+
+test "staff see a question as waiting until a reply names it" {
+  with_server(() => {
+    (ann, gil) = (customer("ann", none), agent("gil"))
+    (invoice, login) = (ann.open("Invoice wrong"), ann.open("Login"))
+    ticket = login.ticket_id
+    expect gil.merge(invoice.ticket_id, into: ticket) == 200
+    expect gil.sees_waiting(ticket) == [invoice.id, login.id]
+
+    _ = gil.answer(ticket, [login], to: [ann])
+    expect gil.sees_waiting(ticket) == [invoice.id]
+    expect gil.status(ticket) == "open" and gil.deadline(ticket) == day_after(invoice)
+    expect helpers.queue() == [ann.waits_for(invoice, ticket)]
+    refusal = gil.post("/tickets/{ticket}/solve", "")
+    expect refusal.status() == 409 and refusal.text_at("code") == "still_waiting"
+
+    _ = gil.note(ticket, "Asking accounts")
+    _ = gil.answer(ticket, [], to: [ann])
+    _ = gil.answer(ticket, [login], to: [ann])
+    expect gil.reads(ticket).size == 6 and gil.sees_waiting(ticket) == [invoice.id]
+    expect ann.reads(ticket).size == 5
+    for field in ["is_waiting", "answered_by"] {
+      expect not ann.get("/tickets/{ticket}/messages").contains(field)
+    }
+
+    apart = gil.split(ticket, [login])
+    expect gil.sees_waiting(apart).is_empty()
+    expect gil.status(apart) == "pending" and gil.deadline(apart) is none
+    _ = gil.answer(ticket, [invoice], to: [ann])
+    expect gil.status(ticket) == "pending" and gil.deadline(ticket) is none
+    expect queue_entries().is_empty()
+  })
+}
+
+test "a follow-up that's sent after the agent read the thread is still waiting" {
+  with_server(() => {
+    (ann, bo, gil) = (customer("ann", none), customer("bo", none), agent("gil"))
+    (anns, bos) = (ann.open("No power"), bo.open("It's dark"))
+    ticket = bos.ticket_id
+    expect gil.merge(anns.ticket_id, into: ticket) == 200
+    expect gil.sees_waiting(ticket) == [anns.id, bos.id]
+
+    again = bo.ask(ticket, "And cold")
+    _ = gil.answer(ticket, [anns, bos], to: [ann, bo])
+    expect gil.sees_waiting(ticket) == [again.id]
+    expect helpers.queue() == [bo.waits_for(again, ticket)]
+    expect ann.status(ticket) == "pending"
+    for person in [bo, gil] { expect person.status(ticket) == "open" }
   })
 }
 

@@ -222,7 +222,14 @@ fn StoredMessage.shown_to(self, user: MaybeStaff<Login>) -> StoredMessage {
   StoredMessage { ..self, readers: threads.readers_shown_to(customer, @kind, @readers) }
 }
 
-data ShownMessage is Json { message: Flat<StoredMessage>, attachments: List<Attachment> }
+// `answered_by` is never shown, since it may be a reply that the caller can't read.
+data ThreadRow is Row { message: StoredMessage, answered_by: Int? }
+
+data ShownMessage is Json {
+  message: Flat<StoredMessage>,
+  attachments: List<Attachment>,
+  is_waiting: Bool?,  // It's left out for a customer.
+}
 
 fn list_messages(
   user: MaybeStaff<Login>,
@@ -232,27 +239,48 @@ fn list_messages(
 ) -> Page<ShownMessage> {
   // A customer is only shown messages that they can read, and each with its own files.
   claim if succeeds and access.customer_id(user) is some(customer) {
-    last Tx.page<StoredMessage> returned stored
+    last Tx.page<ThreadRow> returned stored
       and result.items.size == stored.items.size
-      and every i, message in stored.items {
-        message.readers.has(customer)
+      and every i, found in stored.items {
+        found.message.readers.has(customer)
           and result.items[i].message.value == StoredMessage {
-            ..message,
-            readers: threads.readers_shown_to(customer, message.kind, message.readers),
+            ..found.message,
+            readers: threads.readers_shown_to(customer, found.message.kind, found.message.readers),
           }
-          and every file in result.items[i].attachments { file.message_id == message.id }
+          and every file in result.items[i].attachments { file.message_id == found.message.id }
+      }
+  }
+
+  // Staff are told which messages are unanswered questions, and customers aren't.
+  claim if succeeds {
+    last Tx.page<ThreadRow> returned stored
+      and result.items.size == stored.items.size
+      and every i, found in stored.items {
+        if access.customer_id(user) is none {
+          result.items[i].message.value == found.message
+            and result.items[i].is_waiting
+              == some(found.message.kind == :question and found.answered_by is none)
+        } else {
+          result.items[i].is_waiting is none
+        }
       }
   }
 
   visible = access.visible_messages(user)
   ticket_id = storage.follow_ticket(edit tx, visible, id)
-  page = tx.page<StoredMessage>(visible.where("ticket_id = {ticket_id}"), "id", paging.page())
-  for message in page.items { access.check_reader(user, message.readers) }
+  page = tx.page<ThreadRow>(visible.where("ticket_id = {ticket_id}"), "id", paging.page())
+  for found in page.items { access.check_reader(user, found.message.readers) }
 
-  files = attachments.list(edit tx, visible, page.items.map(message => message.id))
-  items = page.items.map(message => ShownMessage {
-    message: Flat(message.shown_to(user)),
-    attachments: files.filter(file => file.message_id == message.id),
+  files = attachments.list(edit tx, visible, page.items.map(found => found.message.id))
+  is_staff = access.customer_id(user) is none
+  items = page.items.map(found => ShownMessage {
+    message: Flat(found.message.shown_to(user)),
+    attachments: files.filter(file => file.message_id == found.message.id),
+    is_waiting: if is_staff {
+      threads.awaits_reply(found.message.kind, found.answered_by)
+    } else {
+      none
+    },
   })
 
   Page { items, next: page.next }

@@ -296,6 +296,7 @@ data ShownMessage is Json {
   readers: List<Int>,
   body: Text,
   attachments: List<Named>,
+  is_waiting: Bool?,
 }
 
 fn Model.name_of(self, entry: Entry) -> Text {
@@ -311,6 +312,7 @@ fn Model.shown_to(self, person: Person, entry: Entry) -> ShownMessage {
     readers: if sees_others { entry.readers } else { [person.id] },
     body: @name_of(entry),
     attachments: [Named { name: @name_of(entry) }],
+    is_waiting: if person.id == @staff.id { entry.is_waiting } else { none },
   }
 }
 

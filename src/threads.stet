@@ -99,7 +99,11 @@ pub spec fn is_unanswered(message: Message) -> Bool {
   message.kind == :question and message.answered_by is none
 }
 
-fn Message.is_waiting(self) -> Bool { @kind == :question and @answered_by is none }
+pub fn awaits_reply(kind: Kind, answered_by: Int?) -> Bool {
+  kind == :question and answered_by is none
+}
+
+fn Message.is_waiting(self) -> Bool { awaits_reply(@kind, @answered_by) }
 
 pub fn reply_due(sent_at: Moment) -> Moment { sent_at + time_to_reply }
 

@@ -7,7 +7,7 @@ from desk import ADMIN, PORT, add_person, call, every_item, ok, server
 STEPS = 60
 statuses = collections.Counter()
 readers = {}  # By the id of each message that was accepted.
-questions = set()
+questions, answered = set(), set()
 
 
 def send(rng, token, path, body=None):
@@ -41,9 +41,11 @@ def act_as_agent(seed, token):
         elif action == "split":
             send(rng, token, f"/tickets/{ticket}/split", {"messages": [message["id"]]})
         else:
-            reply = {"body": "Looking", "to": message["readers"], "answers": []}
+            answers = [message["id"]] if message["is_waiting"] and rng.random() < 0.5 else []
+            reply = {"body": "Looking", "to": message["readers"], "answers": answers}
             if sent := send(rng, token, f"/tickets/{ticket}/replies", reply):
                 readers[sent["id"]] = message["readers"]
+                answered.update(answers)
 
 
 def messages_read_by(token):
@@ -68,7 +70,8 @@ with server(PORT), server(PORT + 1):
         expected = sorted(message for message, allowed in readers.items() if person in allowed)
         assert sorted(message["id"] for message in messages_read_by(token)) == expected
 
-    # No reply answered anything, so every question is still in the queue.
-    waiting = collections.Counter((m["ticket_id"], m["author_id"]) for m in everything if m["id"] in questions)
+    # Just the questions that no reply named are waiting, both in their threads and in the queue.
+    assert {m["id"] for m in everything if m["is_waiting"]} == questions - answered
+    waiting = collections.Counter((m["ticket_id"], m["author_id"]) for m in everything if m["is_waiting"])
     queue = {(e["ticket_id"], e["customer_id"]): e["unanswered"] for e in every_item(ADMIN, "/queue")}
     assert queue == waiting
