@@ -1,14 +1,21 @@
-// What becomes of a token once it's been replaced.
+// What becomes of a token once it's been replaced, and who counts as a colleague.
+import json
 import keys
 import tasks
+import server/db { Schema }
 import server/scenarios { Reply, wait }
+import server/test_db
 import ./access { Role }
+import ./database
 import ./helpers {
   Person, add_person, admin, agent, customer, replying, saying, with_server, with_token,
 }
+import ./main
 
 with scenarios
 with Keys, keys.KeyChecks = helpers.test_keys()
+
+// ## Tokens
 
 test "the admin's token is a setting, so no request replaces it" {
   with_server(() => {
@@ -95,5 +102,65 @@ test "when two supervisors shut each other out at once, only one does" {
       () => tasks.map_index(2, i => pair[i].post("/accounts/{pair[1 - i].id}/token", "").status()),
     )
     expect statuses.sorted() == [201, 401]
+  })
+}
+
+// ## Names and companies
+
+fn try_adding(name: Str, company: Str) -> Reply {
+  account = json.object().put("name", name).put("role", "customer").put("company", company)
+  admin().post("/accounts", account.finish())
+}
+
+fn refused_field(reply: Reply) -> Text {
+  expect reply.status() == 400
+  reply.text_at("field")
+}
+
+fn Person.can_copy_in(self, other: Person, path: Str = "/tickets") -> Bool {
+  reply = @post(path, saying("Hello", cc: [other]))
+  if reply.status() == 201 { return true }
+  expect reply.status() == 400 and reply.text_at("code") == "not_a_colleague"
+  false
+}
+
+test "a blank name or company adds no account" {
+  with_server(() => {
+    before = admin().get("/accounts").body
+    for name in [" ", "\u{3000}"] { expect refused_field(try_adding(name, "Acme")) == "name" }
+    for company in [" ", "\u{a0}"] { expect refused_field(try_adding("Cy", company)) == "company" }
+    expect admin().get("/accounts").body == before
+    expect admin().post("/accounts", `{"name":"Cy","role":"customer","company":null}`).status()
+      == 201
+  })
+}
+
+test "companies are compared exactly" {
+  with_server(() => {
+    (ann, bo) = (customer("ann", "Acme Ltd"), customer("bo", "Acme Ltd"))
+    cy = customer("cy", " Acme Ltd")
+    expect ann.can_copy_in(bo) and bo.can_copy_in(ann)
+    expect not cy.can_copy_in(ann) and not cy.can_copy_in(bo)
+  })
+}
+
+test "customers who were stored with a blank company keep their messages, but are strangers" {
+  blank: Sql = """
+    insert into account (name, role, company, token_hash) values
+      (' ', 'customer', ' ', sha256('the stored token of account 2')),
+      ('bo', 'customer', ' ', sha256('the stored token of account 3'));
+    insert into ticket values (default);
+    insert into message (ticket_id, kind, author_id, readers, body)
+    values (1, 'question', 2, array[2, 3], 'No power')
+    """
+
+  test_db.run(main.main, database.Migrations.steps[..26], inserts: [blank], () => {
+    ann = Person { id: 2, client: with_token("ann", "the stored token of account 2") }
+    bo = Person { id: 3, client: with_token("bo", "the stored token of account 3") }
+    for person in [ann, bo] { expect person.reads(1) == ["No power"] }
+    expect admin().get("/accounts").json_at("items.1")
+      == `{"id":2,"name":" ","role":"customer","company":" "}`
+    expect admin().get("/queue").text_at("items.0.customer_name") == " "
+    expect not ann.can_copy_in(bo)
   })
 }
