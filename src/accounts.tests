@@ -164,3 +164,45 @@ test "customers who were stored with a blank company keep their messages, but ar
     expect not ann.can_copy_in(bo)
   })
 }
+
+// Every kind of space: alone, with others, and before, inside and after a word.
+fn spellings() -> List<Text> {
+  spaces = helpers.every_space().map(space => "{space}")
+  var found: List<Text> = ["", "A", spaces.join("")]
+  for space in spaces {
+    found.append([space, " {space}", "{space}A", "A{space}A", "A{space}"])
+  }
+
+  found
+}
+
+test "a name or a company is stored as it's given if it has a word, and is refused otherwise" {
+  set_time_limit(120s)
+  with_server(() => {
+    for text in spellings() {
+      if text.contains("A") {
+        id = try_adding(text, text).int_at("id")
+        expect test_db.rows(
+          "select id from account where id = {id} and name = {text} and company = {text}"
+        ).size == 1
+      } else {
+        expect refused_field(try_adding(text, "Acme")) == "name"
+        expect refused_field(try_adding("Cy", text)) == "company"
+      }
+    }
+  })
+}
+
+test "customers whose stored company is the same are colleagues exactly if it has a word" {
+  set_time_limit(120s)
+  with_server(() => {
+    (ann, bo) = (customer("ann"), customer("bo"))
+    for text in spellings() {
+      expect not helpers.database_refuses("update account set company = {text}")
+      ticket = ann.open("Hello", cc: [ann]).ticket_id
+      for path in ["/tickets", "/tickets/{ticket}/messages"] {
+        expect ann.can_copy_in(bo, path) == text.contains("A")
+      }
+    }
+  })
+}

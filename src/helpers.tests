@@ -191,3 +191,7 @@ pub fn Person.file_names(self, ticket: Int) -> List<Text> {
   shown = @get("/tickets/{ticket}")
   List.filled_by(shown.int_at("attachments.size"), i => shown.text_at("attachments.{i}.name"))
 }
+
+pub fn every_space() -> List<Char> {
+  List.filled_by(0x10000, code => Char.of(u32(code))).filter_map(c => c).filter(c => c.is_space())
+}

@@ -140,11 +140,9 @@ test "a line with just a no-break space isn't a ticket's subject" {
 }
 
 test "a subject is the first line that has text, whatever kind of space comes before it" {
-  spaces =
-    List.filled_by(0x10000, code => Char.of(u32(code))).filter_map(c => c).filter(c => c.is_space())
   with_server(() => {
     ann = customer("ann")
-    for space in spaces {
+    for space in helpers.every_space() {
       expect ann.post("/tickets", saying("{space}")).status() == 400
       for line in ["No power", "é".repeat(81)] {
         ticket = ann.open("{space}\r\n{space}{line}\r\nThanks").ticket_id
