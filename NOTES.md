@@ -20,12 +20,14 @@
 6. The supervisor's queue has everyone who is waiting, with the longest wait first.
 7. Once my token has been replaced, I can't start another change, even by finishing a request that I'd already begun to send.
 8. Staff see a question as waiting exactly when the queue counts it.
+9. A blank company never makes anyone my colleague.
 
 ## Other rules
 - A ticket is `open` while a question waits, `solved` once all of its messages have been marked so, and otherwise `pending`. A later question or reply takes it out of `solved`, and a note doesn't.
 - A ticket's subject is the first 80 characters of the first line that has text, in the first message that the caller can read.
 - A customer's view has its own status and deadline, from the messages that they can read. So someone who was copied in sees that a question has been answered, even if the reply wasn't to them.
-- Customers are colleagues if their `company` is exactly the same text, even if that's only spaces. Those who have none have no colleagues.
+- Customers are colleagues if their `company` is exactly the same text. Those who have none, or whose stored one is blank, have no colleagues.
+- A blank `body`, `name` or `company` gets 400 naming the field. Blank means empty or only spaces, including Unicode's. An account that's already stored with one still works, and is listed as it was stored.
 - A `cc` covers one message. It doesn't open earlier ones, and isn't carried over to later ones.
 - A customer sees who else a question was copied to, but not who else a reply went to. They see other people's ids, and never their names.
 - A reply whose `answers` is missing or null gets 400 naming that field. `[]` answers no question, and stops no clock. Naming a question that's already answered is allowed.
@@ -35,6 +37,6 @@
 - In the queue, waits that began at the same instant go by ticket and then by customer.
 - Messages, files and accounts can't be edited or deleted. To shut someone out, replace their token. A read that they began a second or two earlier may still be answered.
 - The admin's only token is ADMIN_TOKEN, so asking for another gets 409 `admin_token`. To replace it, change that setting and restart every copy.
-- A body has up to 64 KiB, and can't be blank. A message has up to 100 ids in `cc` or `to`, and 10 files, in a request of up to 16 MiB.
+- A body has up to 64 KiB. A message has up to 100 ids in `cc` or `to`, and 10 files, in a request of up to 16 MiB.
 - A note, a reply or a merge that would leave a ticket with over 1,000 messages gets 409 until it's split. A customer's question only gets that 409 if they can already read 1,000 there. A split takes up to 1,000 at a time.
 - A customer can store 1 GiB, counting an extra KiB for each message and file, and then gets 413.

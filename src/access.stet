@@ -11,6 +11,7 @@ import server/http { MaybeStaff, SignedIn, Staff }
 import server/row
 import server/tables
 import server/verbs
+import ./words
 
 // ## Callers
 
@@ -118,17 +119,21 @@ pub fn own_account(customer: Customer) -> sql.Writable<Accounts, sql.Everyone> {
   Accounts.rows().where("id = {customer.id}")
 }
 
+data Colleague is Row { id: Int, company: Text }
+
 // Whether each of `ids` is the customer, or another customer of their company. It doesn't say which
 // of the rest exist.
 pub fn are_colleagues(edit tx: Tx, customer: Customer, ids: [Int]) -> Bool {
   if ids.is_empty() { return true }
-  found = tx.all<Int>("""
-    select id from {Accounts.rows()}
+  found = tx.all<Colleague>("""
+    select id, company from {Accounts.rows()}
     where id = any({ids}) and role = 'customer'
       and company = (select company from {own_account(customer)})
     """)
 
-  ids.all(id => id == customer.id or found.has(id))
+  // An older account may have a blank company, which counts as none.
+  colleagues = found.filter(other => not words.is_blank(other.company)).map(other => other.id)
+  ids.all(id => id == customer.id or colleagues.has(id))
 }
 
 // ## Tickets and messages

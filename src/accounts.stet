@@ -9,6 +9,7 @@ import server/owned
 import server/row
 import server/verbs { Verbs }
 import ./access { Agent, Login, Role, Supervisor }
+import ./words
 
 pub fn add_routes(edit router: http.Router<Login>) {
   router.read("GET /accounts", list_accounts)
@@ -24,7 +25,7 @@ fn list_accounts(agent: Agent, paging: owned.Wanted<100>) -> Page<Account> {
   db.page<Account>(access.accounts_to_look_up(agent), "id", paging.page())
 }
 
-type Name = Text where 1 <= it.char_count() <= 100
+type Name = Text where 1 <= it.char_count() <= 100 and not words.is_blank(it)
 
 // Customers of one company may copy each other in on a message.
 data NewAccount is Json { name: Name, role: Role, company: Name? = none }

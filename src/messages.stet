@@ -4,7 +4,6 @@ import error
 import format { Flat }
 import json { Json }
 import sql { Row }
-import unicode
 import server/db { Page, Tx }
 import server/http { Created, MaybeStaff }
 import server/owned
@@ -14,6 +13,7 @@ import ./access { Agent, Customer, Login, Messages }
 import ./attachments { Attachment, Files }
 import ./storage { MessageIds }
 import ./threads { Kind, Message }
+import ./words
 
 pub fn add_routes(edit router: http.Router<Login>) {
   router.query("GET /tickets/:id/messages", list_messages)
@@ -27,7 +27,7 @@ pub fn add_routes(edit router: http.Router<Login>) {
 
 // ## Writing
 
-type Body = Text where it.size <= 65_536 and not unicode.trim(it).is_empty()
+type Body = Text where it.size <= 65_536 and not words.is_blank(it)
 type CustomerIds = List<Int> where it.size <= 100
 
 data Draft {
