@@ -1,15 +1,7 @@
 # Notes
 
 ## Open questions about the spec
-- **How long does the desk have to reply?** The spec gives no figure. It's 24 hours of clock time for every message, with no business hours or priorities.
-- **Is a message still answered once a split parts it from its reply?** Here it is. If it went back to waiting, merging the two tickets again would cancel a deadline, and merging must never buy time.
-- **Who reads what's written after a merge?** Only those whom its author names. Taking the readers from the ticket would show one customer's next message to a stranger whose ticket was merged in.
-- **May a customer share a message?** They may copy in customers of their own company, which a supervisor sets on the account. Being in a company gives no other access.
-- **May someone who was copied in learn that the question was answered?** Here they may, though the reply wasn't for them, since their ticket would otherwise stay open for ever. They don't learn who wrote it or what it says.
-- **May a customer learn how busy the desk is?** Here they may. Tickets, messages and files are numbered across the whole desk, so a gap between two ids counts the ones in between. It doesn't say whose they are, or which ticket they're in.
-- **May a ticket outgrow its limit of 1,000 messages?** Yes, by customers' questions, since refusing one because of hidden messages would break rule 2. So each customer in a ticket can add up to 1,000, and staff have to split it before they can reply. At worst, some 50 customers' files or 100 customers' questions make it too large to load. `GET /tickets/:id` then gets 507, and a reply, note, merge or solve may get 500. It can still be listed, read a page at a time and split. A fixed total would rule it out, and would tell a customer that hidden messages exist.
-- **Should a note count towards a ticket's status?** Here it does if it was written while its ticket wasn't solved. So if a question reopens a ticket, and an agent adds a note and splits the question off, staff see `pending` until they solve it again, while the customer sees `solved`. Leaving notes out would need a rule for a ticket of notes alone.
-- **Can one message about three problems be split?** No, since a message belongs to exactly one ticket. An agent can write a reply for each problem, and split those off.
+None.
 
 ## Rules that must always hold
 1. A merge or a split never lets me read a message that I couldn't read before, or takes away one that I could.
@@ -23,9 +15,15 @@
 9. A blank company never makes anyone my colleague.
 
 ## Other rules
+- The desk has 24 hours of clock time to answer each question, with no business hours or priorities.
+- A question stays answered when it's split from its reply.
+- One message can't be divided between tickets. If it's about three problems, an agent can write a reply for each, and split those off.
 - A ticket is `open` while a question waits, `solved` once all of its messages have been marked so, and otherwise `pending`. A later question or reply takes it out of `solved`, and a note doesn't.
+- A note counts towards the status that staff see, if it was written while its ticket wasn't solved. So if a question reopens a ticket, and an agent adds a note and splits the question off, staff see `pending` until they solve it again, while the customer sees `solved`.
 - A ticket's subject is the first 80 characters of the first line that has text, in the first message that the caller can read.
-- A customer's view has its own status and deadline, from the messages that they can read. So someone who was copied in sees that a question has been answered, even if the reply wasn't to them.
+- A customer's view has its own status and deadline, from the messages that they can read. So someone who was copied in sees that a question has been answered, even if the reply wasn't to them. They don't learn who wrote it or what it says.
+- Tickets, messages and files are numbered across the whole desk, so gaps in ids may show a customer how busy it is. They don't say whose those are, or which ticket they're in.
+- The customers who read a message are those whom its author names, whoever else is in the ticket. A customer reads their own, and may only `cc` colleagues. Being in a company gives no other access.
 - Customers are colleagues if their `company` is exactly the same text. Those who have none, or whose stored one is blank, have no colleagues.
 - A blank `body`, `name` or `company` gets 400 naming the field. Blank means empty or only spaces, including Unicode's. An account that's already stored with one still works, and is listed as it was stored.
 - A `cc` covers one message. It doesn't open earlier ones, and isn't carried over to later ones.
@@ -39,4 +37,5 @@
 - The admin's only token is ADMIN_TOKEN, so asking for another gets 409 `admin_token`. To replace it, change that setting and restart every copy.
 - A body has up to 64 KiB. A message has up to 100 ids in `cc` or `to`, and 10 files, in a request of up to 16 MiB.
 - A note, a reply or a merge that would leave a ticket with over 1,000 messages gets 409 until it's split. A customer's question only gets that 409 if they can already read 1,000 there. A split takes up to 1,000 at a time.
+- Questions may take a ticket past 1,000 messages, since refusing one because of hidden messages would break rule 2. **Such a ticket can become too large to load,** at worst with some 50 customers' files or 100 customers' questions. `GET /tickets/:id` then gets 507, and a reply, note, merge or solve may get 500. It can still be listed, read a page at a time and split.
 - A customer can store 1 GiB, counting an extra KiB for each message and file, and then gets 413.
