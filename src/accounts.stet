@@ -25,7 +25,8 @@ fn list_accounts(agent: Agent, paging: owned.Wanted<100>) -> Page<Account> {
   db.page<Account>(access.accounts_to_look_up(agent), "id", paging.page())
 }
 
-type Name = Text where 1 <= it.char_count() <= 100 and not words.is_blank(it)
+type ShortText = Text where 1 <= it.char_count() <= 100
+type Name = ShortText where not words.is_blank(it), "can't be blank"
 
 // Customers of one company may copy each other in on a message.
 data NewAccount is Json { name: Name, role: Role, company: Name? = none }

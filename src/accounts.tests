@@ -135,6 +135,14 @@ test "a blank name or company adds no account" {
   })
 }
 
+test "a name that's refused says why" {
+  with_server(() => {
+    expect try_adding(" ", "Acme").text_at("error") == "name: can't be blank"
+    expect try_adding("a".repeat(101), "Acme").text_at("error")
+      == "name: must have 1 to 100 characters"
+  })
+}
+
 test "companies are compared exactly" {
   with_server(() => {
     (ann, bo) = (customer("ann", "Acme Ltd"), customer("bo", "Acme Ltd"))
