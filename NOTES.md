@@ -6,18 +6,25 @@ None.
 ## Rules that must always hold
 1. A merge or a split never lets me read a message that I couldn't read before, or takes away one that I could.
 2. As a customer, I learn nothing from internal notes or from messages that weren't for me: not their words, their files or who wrote them.
-3. Every message is in exactly one ticket. None is lost, doubled or reworded.
+3. Every message is in exactly one ticket. None is lost, doubled or reworded. An excerpt is a message of its own, and doesn't double its original.
 4. A ticket's deadline comes from its oldest unanswered customer message, so merging or splitting never buys the desk more time.
 5. My question waits, with its deadline and its place in the queue, until a reply that I can read names it, whatever is merged or split meanwhile. A note or a reply to someone else doesn't count.
 6. The supervisor's queue has everyone who is waiting, with the longest wait first.
 7. Once my token has been replaced, I can't start another change, even by finishing a request that I'd already begun to send.
 8. Staff see a question as waiting exactly when the queue counts it.
 9. A blank company never makes anyone my colleague.
+10. An excerpt has only words and files of my question, exactly as I sent them, and is read by exactly those who can read that question.
+11. Each excerpt waits from when I sent the original until a reply that I can read names that excerpt. Dividing never ends a wait or buys time.
 
 ## Other rules
 - The desk has 24 hours of clock time to answer each question, with no business hours or priorities.
 - A question stays answered when it's split from its reply.
-- One message can't be divided between tickets. If it's about three problems, an agent can write a reply for each, and split those off.
+- Dividing a question leaves it as it was, and opens a ticket for each excerpt. An excerpt is a question with the original's author, readers and time. It starts out waiting even if the original was answered or solved, so it may be overdue at once. Each is answered separately.
+- A quote is one unbroken stretch of the original's body, character for character, and not all of it apart from blank text at either end. Otherwise it gets 400 `not_a_quote`. Quotes may overlap.
+- An excerpt has its own copy of each chosen file, once and in the original's order. Parts may share a file, and one that isn't the original's gets 400 `not_its_file`.
+- Dividing a message that isn't in the ticket gets 409 `not_in_ticket`, and a reply, a note or an excerpt 409 `not_divisible`.
+- A request has 1 to 10 parts. Wherever they are now, an original has at most 10 excerpts (409 `too_many_excerpts`), and no two with exactly the same text (409 `already_divided`).
+- In a thread, an excerpt stands directly after the place that its original has, or would have there. Excerpts of one original go by id. Pages and subjects follow that order, and messages that move together leave in it. A ticket's files go by their own ids.
 - A ticket is `open` while a question waits, `solved` once all of its messages have been marked so, and otherwise `pending`. A later question or reply takes it out of `solved`, and a note doesn't.
 - A note counts towards the status that staff see, if it was written while its ticket wasn't solved. So if a question reopens a ticket, and an agent adds a note and splits the question off, staff see `pending` until they solve it again, while the customer sees `solved`.
 - A ticket's subject is the first 80 characters of the first line that has text, in the first message that the caller can read.
@@ -25,7 +32,7 @@ None.
 - Tickets, messages and files are numbered across the whole desk, so gaps in ids may show a customer how busy it is. They don't say whose those are, or which ticket they're in.
 - The customers who read a message are those whom its author names, whoever else is in the ticket. A customer reads their own, and may only `cc` colleagues. Being in a company gives no other access.
 - Customers are colleagues if their `company` is exactly the same text. Those who have none, or whose stored one is blank, have no colleagues.
-- A blank `body`, `name` or `company` gets 400 naming the field. Blank means empty or only spaces, including Unicode's. An account that's already stored with one still works, and is listed as it was stored.
+- A blank `body`, `quote`, `name` or `company` gets 400 naming the field. Blank means empty or only spaces, including Unicode's. An account that's already stored with one still works, and is listed as it was stored.
 - A `cc` covers one message. It doesn't open earlier ones, and isn't carried over to later ones.
 - A customer sees who else a question was copied to, but not who else a reply went to. They see other people's ids, and never their names.
 - A reply whose `answers` is missing or null gets 400 naming that field. `[]` answers no question, and stops no clock. Naming a question that's already answered is allowed.
@@ -37,5 +44,5 @@ None.
 - The admin's only token is ADMIN_TOKEN, so asking for another gets 409 `admin_token`. To replace it, change that setting and restart every copy.
 - A body has up to 64 KiB. A message has up to 100 ids in `cc` or `to`, and 10 files, in a request of up to 16 MiB.
 - A note, a reply or a merge that would leave a ticket with over 1,000 messages gets 409 until it's split. A customer's question only gets that 409 if they can already read 1,000 there. A split takes up to 1,000 at a time.
-- Questions may take a ticket past 1,000 messages, since refusing one because of hidden messages would break rule 2. **Such a ticket can become too large to load,** at worst with some 50 customers' files or 100 customers' questions. `GET /tickets/:id` then gets 507, and a reply, note, merge or solve may get 500. It can still be listed, read a page at a time and split.
-- A customer can store 1 GiB, counting an extra KiB for each message and file, and then gets 413.
+- Questions may take a ticket past 1,000 messages, since refusing one because of hidden messages would break rule 2. **Such a ticket can become too large to load,** at worst with some 50 customers' files or 100 customers' questions. `GET /tickets/:id` then gets 507, and a reply, note, merge or solve may get 500. It can still be listed, read a page at a time, split and divided.
+- A customer can store 1 GiB, counting an extra KiB for each message and file, and then gets 413. Excerpts and their files don't count.
