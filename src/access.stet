@@ -153,7 +153,7 @@ pub type Messages {}
 
 Messages is tables.Shared {
   name = "message"
-  fixed = ["kind", "author_id", "readers", "body", "sent_at"]
+  fixed = ["kind", "author_id", "readers", "body", "sent_at", "excerpt_of", "divided_by"]
 }
 
 pub fn visible_messages(user: MaybeStaff<Login>) -> sql.Rows<Messages> {

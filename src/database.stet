@@ -178,5 +178,41 @@ pub Migrations is db.Schema {
       "mend_subjects",
       "update message set subject = subject_of(body) where subject <> subject_of(subject)",
     ),
+    // An excerpt is a question that an agent has quoted from another, its original.
+    db.step(
+      "add_excerpt_of",
+      """
+        alter table message
+          add excerpt_of bigint references message,
+          add divided_by bigint references account
+        """,
+    ),
+    db.step(
+      "index_message_by_original",
+      """
+        create index concurrently if not exists message_by_original on message (excerpt_of)
+          where excerpt_of is not null
+        """,
+    ),
+    db_rules.on_insert(
+      "excerpt_matches_original",
+      "message",
+      """
+        new.excerpt_of is null or (new.kind = 'question' and exists (
+          select 1 from message original
+          where original.id = new.excerpt_of
+            and original.kind = 'question' and original.excerpt_of is null
+            and original.author_id = new.author_id and original.readers = new.readers
+            and original.sent_at = new.sent_at and strpos(original.body, new.body) > 0))
+        """,
+    ),
+    db_rules.on_update(
+      "excerpt_is_final",
+      "message",
+      """
+        new.excerpt_of is not distinct from old.excerpt_of
+          and new.divided_by is not distinct from old.divided_by
+        """,
+    ),
   ]
 }
