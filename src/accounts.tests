@@ -8,7 +8,8 @@ import server/test_db
 import ./access { Role }
 import ./database
 import ./helpers {
-  Person, add_person, admin, agent, customer, replying, saying, with_server, with_token,
+  Person, add_person, admin, agent, customer, dividing, quoting, replying, saying, with_server,
+  with_token,
 }
 import ./main
 
@@ -67,10 +68,11 @@ test "a supervisor who is shut out can't take their account back" {
 
 test "no route writes for someone who has been shut out" {
   set_time_limit(120s)
-  route = each(0..9)
+  route = each(0..10)
   with_server(() => {
     (ann, gil, sue) = (customer("ann"), agent("gil"), add_person("sue", "supervisor"))
-    (ticket, other) = (ann.open("One").ticket_id, ann.open("Two").ticket_id)
+    question = ann.open("One")
+    (ticket, other) = (question.ticket_id, ann.open("Two").ticket_id)
     reply = gil.reply(ticket, "Done", to: [ann])
     writes: List<(Person, Text, Text)> = [
       (sue, "/accounts", `{"name":"eve","role":"supervisor"}`),
@@ -82,6 +84,7 @@ test "no route writes for someone who has been shut out" {
       (gil, "/tickets/{ticket}/merge", "\{\"into\":{other}}"),
       (gil, "/tickets/{ticket}/split", "\{\"messages\":[{reply.id}]}"),
       (gil, "/tickets/{ticket}/solve", "\{}"),
+      (gil, "/tickets/{ticket}/divide", dividing(question, quoting(["O"]))),
     ]
 
     (person, path, body) = writes[route]

@@ -49,6 +49,7 @@ pub fn saying(body: Str, cc: [Person] = []) -> Text {
 }
 
 pub data Sent { id: Int, ticket_id: Int }
+pub Sent is Json
 
 pub fn sent(reply: Reply) -> Sent {
   expect reply.status() == 201
@@ -108,6 +109,29 @@ pub fn Person.try_split(self, ticket: Int, chosen: [Sent]) -> Reply {
 
 pub fn Person.split(self, ticket: Int, chosen: [Sent]) -> Int {
   @try_split(ticket, chosen).int_at("id")
+}
+
+pub data Part { quote: Text }
+Part is Json
+
+pub fn quoting(quotes: [Str]) -> List<Part> { quotes.map(quote => Part { quote }) }
+
+pub fn dividing(question: Sent, parts: [Part]) -> Text {
+  json.object().put("question", question.id).put("parts", parts).finish()
+}
+
+pub fn Person.try_divide(self, ticket: Int, question: Sent, parts: [Part]) -> Reply {
+  @post("/tickets/{ticket}/divide", dividing(question, parts))
+}
+
+pub fn excerpts_in(reply: Reply) -> List<Sent> {
+  expect reply.status() == 201
+  json.try_decode<List<Sent>>(reply.json_at("excerpts")) else panic("it lists the excerpts")
+}
+
+// Makes one excerpt of a question that's still in the ticket that it was sent to.
+pub fn Person.quote(self, question: Sent, quote: Str) -> Sent {
+  excerpts_in(@try_divide(question.ticket_id, question, quoting([quote])))[0]
 }
 
 pub fn Person.status(self, ticket: Int) -> Text { @get("/tickets/{ticket}").text_at("status") }

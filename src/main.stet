@@ -12,6 +12,7 @@ import ./access { Login, Role }
 import ./accounts
 import ./attachments
 import ./database
+import ./excerpts
 import ./messages
 import ./queue
 import ./storage
@@ -38,6 +39,7 @@ claim never uses Db.write except [
   storage.save,
   messages.send,
   messages.use_quota,
+  excerpts.add,
   access.new_ticket,
   accounts.add_account,
   accounts.replace_token,
@@ -75,6 +77,7 @@ fn add_routes(edit router: http.Router<Login>) {
   messages.add_routes(edit router)
   attachments.add_routes(edit router)
   tickets.add_routes(edit router)
+  excerpts.add_routes(edit router)
   queue.add_routes(edit router)
   router.health("/healthz", () => true)
 }

@@ -17,7 +17,7 @@ import ./words
 
 pub fn add_routes(edit router: http.Router<Login>) {
   router.query("GET /tickets/:id/messages", list_messages)
-  router.with(http.Options { ..storage.thread_limits, max_body: 16 << 20 }, group => {
+  router.with(storage.writing_limits, group => {
     group.change("POST /tickets", open_ticket)
     group.change("POST /tickets/:id/messages", follow_up)
     group.change("POST /tickets/:id/replies", reply)

@@ -6,7 +6,7 @@ import server/scenarios { Reply }
 import server/two_worlds
 import ./attachments { File }
 import ./helpers {
-  Person, Sent, admin, agent, customer, replying, saying, sent, with_file, with_server,
+  Person, Sent, admin, agent, customer, quoting, replying, saying, sent, with_file, with_server,
 }
 import ./threads { Kind }
 
@@ -21,12 +21,13 @@ fn set_up_customer(name: Str) -> Customer {
   _ = gil.note(ticket, "Only for the desk's eyes")
   apart = gil.split(ticket, [person.ask(ticket, "More from {name}")])
   expect gil.merge(apart, into: person.open("Again from {name}").ticket_id) == 200
+  _ = gil.quote(person.open("Two things from {name}"), "things from {name}")
   Customer {
     people: [person.client],
     staff: [admin(), gil.client],
     staff_only: [
       "/accounts/*", "/queue", "/tickets/:id/replies", "/tickets/:id/notes", "/tickets/:id/solve",
-      "/tickets/:id/merge", "/tickets/:id/split",
+      "/tickets/:id/merge", "/tickets/:id/split", "/tickets/:id/divide",
     ],
   }
 }

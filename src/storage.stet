@@ -23,6 +23,9 @@ pub fn check_room(messages: Int) {
 // waits, so a request isn't stopped because others are loading long threads too.
 pub const thread_limits = http.Options { cpu: 2s, time_limit: 30s }
 
+// For routes that add messages, whose requests hold their words and their files.
+pub const writing_limits = http.Options { ..thread_limits, max_body: 16 << 20 }
+
 // Questions can make a thread too large for a request's memory. It still has to be listed and
 // split, so those load only the part that they need.
 pub type Part = whole | for_heading | for_split(MessageIds)
@@ -132,8 +135,15 @@ pub fn follow_ticket(edit tx: Tx, messages: sql.Rows<Messages>, id: Int) -> Int 
     """))
 }
 
-// Loads a ticket for staff to change. If it's been merged away, that fails with 409, since the
-// ticket that took its place has messages that the agent hasn't seen.
+// Staff get 409 for changing a ticket that's been merged away, since the one that took its place
+// has messages that they haven't seen.
+pub fn check_not_merged(edit tx: Tx, messages: sql.Rows<Messages>, id: Int) {
+  if follow_ticket(edit tx, messages, id) != id {
+    fail error.conflict("that ticket has been merged into another", code: "merged")
+  }
+}
+
+// Loads a ticket for staff to change.
 pub fn load_to_change(
   edit tx: Tx,
   messages: sql.Writable<Messages, sql.Everyone>,
@@ -144,10 +154,7 @@ pub fn load_to_change(
     every message in result { message.ticket_id == id }
   }
 
-  if follow_ticket(edit tx, messages.read_only(), id) != id {
-    fail error.conflict("that ticket has been merged into another", code: "merged")
-  }
-
+  check_not_merged(edit tx, messages.read_only(), id)
   load(edit tx, messages.read_only(), id, part)
 }
 

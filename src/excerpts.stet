@@ -1,0 +1,110 @@
+// Dividing a question. Each further problem in it is quoted into a ticket of its own, as a new
+// question that's called an excerpt. The original stays as it was.
+import error
+import json { Json }
+import sql { Row }
+import unicode
+import server/db { Tx }
+import server/http { Created }
+import server/row
+import server/verbs { Verbs }
+import ./access { Agent, Login }
+import ./storage
+import ./threads { Kind }
+import ./words
+
+pub fn add_routes(edit router: http.Router<Login>) {
+  router.with(storage.writing_limits, group => group.change("POST /tickets/:id/divide", divide))
+}
+
+// ## The rules
+
+const max_excerpts = 10
+
+type Quote = Text where not words.is_blank(it), "can't be blank"
+data Part is Json { quote: Quote }
+
+// The message that an agent wants to divide.
+data Original is Row {
+  kind: Kind,
+  excerpt_of: Int?,
+  body: Text,
+  quoted: List<Text>,  // The bodies of its excerpts, wherever they are now.
+}
+
+type BadDivision = not_divisible | not_a_quote | already_divided | too_many_excerpts
+
+fn check_parts(original: Original, parts: [Part]) {
+  if original.kind != :question or original.excerpt_of is not none {
+    fail BadDivision.not_divisible
+  }
+
+  for i, part in parts {
+    is_whole = unicode.trim(part.quote) == unicode.trim(original.body)
+    if is_whole or not original.body.contains(part.quote) { fail BadDivision.not_a_quote }
+    if original.quoted.has(part.quote) or parts[..i].any(other => other.quote == part.quote) {
+      fail BadDivision.already_divided
+    }
+  }
+
+  if original.quoted.size + parts.size > max_excerpts { fail BadDivision.too_many_excerpts }
+}
+
+fn refusal(why: BadDivision) -> error.Error {
+  match why {
+    :not_divisible =>
+      error.conflict("a reply, a note or an excerpt can't be divided", code: "not_divisible")
+    :not_a_quote => error.bad_request(
+      "a quote has to be an exact stretch of the question, and not all of it",
+      code: "not_a_quote",
+    )
+    :already_divided =>
+      error.conflict("two excerpts would have the same text", code: "already_divided")
+    :too_many_excerpts =>
+      error.conflict("a question can have at most 10 excerpts", code: "too_many_excerpts")
+  }
+}
+
+// ## Dividing
+
+type Parts = List<Part> where 1 <= it.size <= max_excerpts
+data Division is Json { question: Int, parts: Parts }
+
+data Excerpt is Json, Row { id: Int, ticket_id: Int }
+data Divided is Json { excerpts: List<Excerpt> }
+
+fn divide(agent: Agent, edit tx: Tx, id: Int, wanted: Division) -> Created<Divided> {
+  original = load_original(edit tx, agent, id, wanted.question)
+  check_parts(original, wanted.parts) catch why { fail refusal(why) }
+
+  var excerpts = List<Excerpt>()
+  for part in wanted.parts {
+    ticket = access.new_ticket(edit tx)
+    excerpts.push(add(edit tx, agent, wanted.question, part, ticket))
+  }
+
+  Created(Divided { excerpts })
+}
+
+// It doesn't load the thread, so the ticket may be of any size.
+fn load_original(edit tx: Tx, agent: Agent, ticket: Int, id: Int) -> Original {
+  messages = access.all_messages(agent).read_only()
+  storage.check_not_merged(edit tx, messages, ticket)
+  tx.one<Original>("""
+    select kind, excerpt_of, body,
+      array(select excerpt.body from {messages} excerpt where excerpt.excerpt_of = {id}) as quoted
+    from {messages} where id = {id} and ticket_id = {ticket}
+    """)
+    else fail error.conflict("that message isn't in this ticket", code: "not_in_ticket")
+}
+
+fn add(edit tx: Tx, agent: Agent, original: Int, part: Part, ticket: Int) -> Excerpt {
+  messages = access.all_messages(agent)
+  row.required(tx.execute_one<Excerpt>("""
+    insert into {messages}
+      (ticket_id, kind, author_id, readers, sent_at, body, excerpt_of, divided_by)
+    select {ticket}, kind, author_id, readers, sent_at, {part.quote}, id, {agent.id}
+    from {messages.read_only()} where id = {original}
+    returning id, ticket_id
+    """))
+}

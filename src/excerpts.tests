@@ -1,0 +1,252 @@
+import keys
+import tasks
+import server/db { Schema }
+import server/scenarios { Reply, becomes_true, move_clock }
+import server/test_db
+import ./database
+import ./helpers {
+  Person, Sent, admin, agent, customer, day_after, excerpts_in, queue_entries, quoting, replying,
+  sent, with_server,
+}
+import ./main
+
+with scenarios
+with Keys, keys.KeyChecks = helpers.test_keys()
+
+const three_problems: Str = "Hi team,\nI can't log in.\nThe invoice is wrong.\nExport hangs."
+
+// Ann has written about three problems and copied Al in, and then Bo, a stranger, about another.
+// Gil has quoted the invoice and the export into tickets of their own.
+data Desk {
+  ann: Person,
+  al: Person,
+  bo: Person,
+  gil: Person,
+  original: Sent,
+  bos: Sent,
+  invoice: Sent,
+  export: Sent,
+}
+
+fn divided_desk() -> Desk {
+  (ann, al, bo, gil) = (customer("ann"), customer("al"), customer("bo", none), agent("gil"))
+  original = ann.open(three_problems, cc: [al])
+  bos = bo.open("Billing is down")
+  move_clock(5h)
+  parts = quoting(["The invoice is wrong.", "Export hangs."])
+  [invoice, export] =
+    excerpts_in(gil.try_divide(original.ticket_id, original, parts)) else panic("two excerpts")
+
+  Desk { ann, al, bo, gil, original, bos, invoice, export }
+}
+
+fn refused(reply: Reply) -> Text { "{reply.status()} {reply.text_at("code")}" }
+
+fn refused_field(reply: Reply) -> Text {
+  expect reply.status() == 400
+  reply.text_at("field")
+}
+
+fn with_key(person: Person, key: Str) -> Person {
+  Person { id: person.id, client: person.client.with_header("idempotency-key", key) }
+}
+
+// ## Waiting
+
+test "each excerpt has a ticket of its own, with the original's readers and deadline" {
+  with_server(() => {
+    Desk { ann, al, bo, gil, original, bos, invoice, export } = divided_desk()
+    expect gil.sees(invoice.ticket_id, "subject") == `"The invoice is wrong."`
+    expect gil.sees(invoice.ticket_id, "participants") == "[{ann.id},{al.id}]"
+    expect al.reads(export.ticket_id) == ["Export hangs."]
+    expect ann.reads(original.ticket_id) == [three_problems]
+    expect bo.get("/tickets/{invoice.ticket_id}").status() == 404
+
+    anns = [original, invoice, export].map(question => question.ticket_id)
+    for ticket in anns {
+      expect gil.status(ticket) == "open" and gil.deadline(ticket) == day_after(original)
+    }
+
+    expect queue_entries() == anns.map(ticket => (ann.id, ticket)) + [(bo.id, bos.ticket_id)]
+    expect helpers.queue().all(wait => wait.unanswered == 1)
+  })
+}
+
+// Answers the original and solves its ticket, and then answers the export.
+fn Desk.answer_two(self) -> (Sent, Sent) {
+  first = @gil.answer(@original.ticket_id, [@original], to: [@ann])
+  expect @gil.solve(@original.ticket_id) == 204
+  (first, @gil.answer(@export.ticket_id, [@export], to: [@ann]))
+}
+
+test "an excerpt waits until a reply names that excerpt" {
+  with_server(() => {
+    Desk { ann, bo, gil, original, bos, invoice, export, .. } = divided_desk()
+    _ = gil.answer(original.ticket_id, [original], to: [ann])
+    expect gil.solve(original.ticket_id) == 204
+    expect queue_entries()
+      == [(ann.id, invoice.ticket_id), (ann.id, export.ticket_id), (bo.id, bos.ticket_id)]
+
+    replies = "/tickets/{invoice.ticket_id}/replies"
+    expect refused(gil.post(replies, replying("Done", [ann], [original]))) == "409 not_answerable"
+    _ = gil.answer(export.ticket_id, [export], to: [ann])
+    expect gil.status(export.ticket_id) == "pending"
+    expect queue_entries() == [(ann.id, invoice.ticket_id), (bo.id, bos.ticket_id)]
+  })
+}
+
+test "when two agents recover the same problem from a solved ticket at once, only one does" {
+  set_time_limit(120s)
+  with_server(() => {
+    (ann, gil) = (customer("ann"), agent("gil"))
+    question = ann.open(" Printer jams. Refund due.\n")
+    ticket = question.ticket_id
+    _ = gil.answer(ticket, [question], to: [ann])
+    expect gil.solve(ticket) == 204
+    expect refused(gil.try_divide(ticket, question, quoting(["Printer jams. Refund due."])))
+      == "400 not_a_quote"
+
+    (agents, parts) = ([with_key(gil, "a"), with_key(agent("hal"), "b")], quoting(["Refund due."]))
+    replies = simulate(
+      only: [],
+      () => tasks.map_index(2, i => agents[i].try_divide(ticket, question, parts)),
+    )
+    winner = if replies[0].status() == 201 { 0 } else { 1 }
+    expect refused(replies[1 - winner]) == "409 already_divided"
+    made = excerpts_in(replies[winner])
+    expect excerpts_in(agents[winner].try_divide(ticket, question, parts)) == made
+
+    refund = made[0].ticket_id
+    expect gil.lists() == [refund, ticket] and gil.status(ticket) == "solved"
+    expect gil.status(refund) == "open" and gil.deadline(refund) == day_after(question)
+  })
+}
+
+test "a retry doesn't divide twice, even after a crash" {
+  set_time_limit(120s)
+  with_server(() => {
+    (ann, gil) = (customer("ann"), with_key(agent("gil"), "k"))
+    (question, parts) = (ann.open("One Two Three"), quoting(["Two", "Three"]))
+    ticket = question.ticket_id
+    _ = simulate(() => gil.try_divide(ticket, question, parts))
+    expect becomes_true(2m, () => gil.try_divide(ticket, question, parts).end is :status(201))
+    expect ann.lists().flat_map(listed => ann.reads(listed)) == ["Three", "Two", "One Two Three"]
+  })
+}
+
+// ## Refusals
+
+// Merges every ticket into the original's.
+fn Desk.gather(self) -> Int {
+  for (source, target) in [(@invoice, @bos), (@export, @original), (@bos, @original)] {
+    expect @gil.merge(source.ticket_id, into: target.ticket_id) == 200
+  }
+
+  @original.ticket_id
+}
+
+// The queue, and everyone's list and threads.
+fn Desk.views(self) -> List<Text> {
+  var views: List<Text> = [admin().get("/queue").body]
+  for person in [@ann, @al, @bo, @gil] {
+    views.push(person.get("/tickets").body)
+    for ticket in person.lists() { views.push(person.get("/tickets/{ticket}/messages").body) }
+  }
+
+  views
+}
+
+test "a division that's refused stores nothing" {
+  with_server(() => {
+    desk = divided_desk()
+    Desk { ann, gil, original, bos, invoice, .. } = desk
+    (reply, _) = desk.answer_two()
+    ticket = desk.gather()
+    (note, elsewhere) = (gil.note(ticket, "Here it is"), ann.open("No sound"))
+    (before, login) = (desk.views(), "I can't log in.")
+
+    for quote in ["the invoice is wrong.", "Hi team, Export hangs.", three_problems, "Hi\0"] {
+      expect refused(gil.try_divide(ticket, original, quoting([quote]))) == "400 not_a_quote"
+    }
+
+    for again in ["Export hangs.", login] {
+      expect refused(gil.try_divide(ticket, original, quoting([login, again])))
+        == "409 already_divided"
+    }
+
+    for (message, quote) in [(invoice, "invoice"), (reply, "Here"), (note, "Here")] {
+      expect refused(gil.try_divide(ticket, message, quoting([quote]))) == "409 not_divisible"
+    }
+
+    for message in [elsewhere, Sent { id: 99, ticket_id: ticket }] {
+      expect refused(gil.try_divide(ticket, message, quoting(["No"]))) == "409 not_in_ticket"
+    }
+
+    expect refused_field(gil.try_divide(ticket, original, [])) == "parts"
+    expect refused_field(gil.try_divide(ticket, original, quoting(["\n"]))) == "parts[0].quote"
+    expect refused(gil.try_divide(bos.ticket_id, bos, quoting(["Billing"]))) == "409 merged"
+    expect gil.try_divide(99, original, quoting([login])).status() == 404
+    expect ann.try_divide(ticket, original, quoting([login])).status() == 403
+    expect desk.views() == before and test_db.rows("select id from ticket").size == 5
+  })
+}
+
+test "no kind of space makes a quote, or makes the whole question into one" {
+  with_server(() => {
+    (ann, gil) = (customer("ann"), agent("gil"))
+    for space in helpers.every_space() {
+      question = ann.open("{space}é{space}b{space}")
+      ticket = question.ticket_id
+      expect refused_field(gil.try_divide(ticket, question, quoting(["{space}"])))
+        == "parts[0].quote"
+      for quote in ["é{space}b", "{space}é{space}b", "é{space}b{space}", "e\u{301}{space}"] {
+        expect refused(gil.try_divide(ticket, question, quoting([quote]))) == "400 not_a_quote"
+      }
+
+      // These overlap, and differ only by a space, which is kept.
+      for quote in ["{space}é", "é{space}"] {
+        expect ann.reads(gil.quote(question, quote).ticket_id) == [quote]
+      }
+    }
+  })
+}
+
+// ## Limits
+
+test "a question has at most ten excerpts" {
+  with_server(() => {
+    (question, gil) = (customer("ann").open("abcdefghijkl"), agent("gil"))
+    ticket = question.ticket_id
+    parts = quoting(["a", "b", "c", "d", "e", "f", "g", "h", "i", "j", "k"])
+    expect refused_field(gil.try_divide(ticket, question, parts)) == "parts"
+    expect excerpts_in(gil.try_divide(ticket, question, parts[..10])).size == 10
+    expect refused(gil.try_divide(ticket, question, parts[10..])) == "409 too_many_excerpts"
+  })
+}
+
+test "a question from before the upgrade is divided, though its ticket and its quota are full" {
+  set_time_limit(120s)
+  full: Sql = """
+    insert into account (name, role, stored_bytes) values ('ann', 'customer', 1 << 30);
+    insert into ticket values (default);
+    insert into message (ticket_id, kind, author_id, readers, body, sent_at)
+    values (1, 'question', 2, array[2], 'No power. No water.', now() - interval '29 hours');
+    insert into message (ticket_id, kind, author_id, readers, body)
+    select 1, 'note', 1, '\{}', 'Hm' from generate_series(1, 999)
+    """
+
+  // The rows are added an hour before the scene begins.
+  test_db.run(main.main, database.Migrations.steps[..26], inserts: [full], () => {
+    (gil, question) = (agent("gil"), Sent { id: 1, ticket_id: 1 })
+    sent_at = day_after(question) - 24h
+    expect gil.get("/tickets/1/messages").json_at("items.0")
+      == `{"id":1,"ticket_id":1,"kind":"question","author_id":2,"readers":[2],"sent_at":`
+        + json.encode(sent_at)
+        + `,"body":"No power. No water.","attachments":[],"is_waiting":true}`
+
+    water = gil.quote(question, "No water.")
+    expect queue_entries() == [(2, 1), (2, water.ticket_id)]
+    expect helpers.queue().all(wait => wait.waiting_since == sent_at and wait.is_overdue)
+    expect test_db.rows("select id from account where stored_bytes = 1 << 30").size == 1
+  })
+}
