@@ -31,6 +31,21 @@ pub fn attach(
   }
 }
 
+// Gives a message its own copy of each of these files, in the order that they were attached. The
+// database does the copying, so their size doesn't count against a request's memory.
+pub fn attach_copies(
+  edit tx: Tx,
+  messages: sql.Writable<Messages, sql.Everyone>,
+  message_id: Int,
+  ids: [Int],
+) {
+  files = access.attachments_of(messages.read_only())
+  tx.execute("""
+    insert into {files} (message_id, name, content)
+    select {message_id}, name, content from {files.read_only()} where id = any({ids}) order by id
+    """)
+}
+
 pub data Attachment { id: Int, message_id: Int, name: Text, size: Int }
 pub Attachment is Json
 Attachment is Row

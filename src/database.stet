@@ -214,5 +214,17 @@ pub Migrations is db.Schema {
           and new.divided_by is not distinct from old.divided_by
         """,
     ),
+    db_rules.on_insert(
+      "excerpt_has_original_files",
+      "attachment",
+      """
+        not exists (
+          select 1 from message
+          where message.id = new.message_id and message.excerpt_of is not null and not exists (
+            select 1 from attachment original
+            where original.message_id = message.excerpt_of
+              and original.name = new.name and original.content = new.content))
+        """,
+    ),
   ]
 }

@@ -1,7 +1,9 @@
 // What the database refuses of an excerpt, whichever program writes it.
 import keys
 import server/scenarios
-import ./helpers { Sent, agent, customer, database_refuses, day_after, with_server }
+import ./helpers {
+  Sent, agent, customer, database_refuses, day_after, sent, with_file, with_server,
+}
 
 with scenarios
 with Keys, keys.KeyChecks = helpers.test_keys()
@@ -39,5 +41,21 @@ test "the database keeps an excerpt to its question's words, author, readers and
     expect Excerpt { ..good, of: Sent { id: 3, ticket_id: 1 } }.is_refused()
     expect database_refuses("update message set excerpt_of = null")
     expect database_refuses("update message set divided_by = null")
+  })
+}
+
+test "the database keeps an excerpt to its question's files" {
+  with_server(() => {
+    ann = customer("ann")
+    question = sent(ann.post("/tickets", with_file("No power. No water.", "tap.jpg", "dry")))
+    _ = sent(ann.post("/tickets", with_file("No sound", "radio.jpg", "off")))
+    excerpt = agent("gil").quote(question, "No water.")
+    (name, content) = (each("tap.jpg", "radio.jpg"), each("dry", "off"))
+    is_refused = database_refuses("""
+      insert into attachment (message_id, name, content)
+      values ({excerpt.id}, {name}, {content.bytes})
+      """)
+
+    expect is_refused == (name != "tap.jpg" or content != "dry")
   })
 }

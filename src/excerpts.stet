@@ -9,6 +9,7 @@ import server/http { Created }
 import server/row
 import server/verbs { Verbs }
 import ./access { Agent, Login }
+import ./attachments
 import ./storage
 import ./threads { Kind }
 import ./words
@@ -22,17 +23,18 @@ pub fn add_routes(edit router: http.Router<Login>) {
 const max_excerpts = 10
 
 type Quote = Text where not words.is_blank(it), "can't be blank"
-data Part is Json { quote: Quote }
+data Part is Json { quote: Quote, attachments: List<Int> = [] }
 
 // The message that an agent wants to divide.
 data Original is Row {
   kind: Kind,
   excerpt_of: Int?,
   body: Text,
+  file_ids: List<Int>,
   quoted: List<Text>,  // The bodies of its excerpts, wherever they are now.
 }
 
-type BadDivision = not_divisible | not_a_quote | already_divided | too_many_excerpts
+type BadDivision = not_divisible | not_a_quote | not_its_file | already_divided | too_many_excerpts
 
 fn check_parts(original: Original, parts: [Part]) {
   if original.kind != :question or original.excerpt_of is not none {
@@ -42,6 +44,7 @@ fn check_parts(original: Original, parts: [Part]) {
   for i, part in parts {
     is_whole = unicode.trim(part.quote) == unicode.trim(original.body)
     if is_whole or not original.body.contains(part.quote) { fail BadDivision.not_a_quote }
+    if not part.attachments.all(id => original.file_ids.has(id)) { fail BadDivision.not_its_file }
     if original.quoted.has(part.quote) or parts[..i].any(other => other.quote == part.quote) {
       fail BadDivision.already_divided
     }
@@ -58,6 +61,7 @@ fn refusal(why: BadDivision) -> error.Error {
       "a quote has to be an exact stretch of the question, and not all of it",
       code: "not_a_quote",
     )
+    :not_its_file => error.bad_request("a file isn't that question's", code: "not_its_file")
     :already_divided =>
       error.conflict("two excerpts would have the same text", code: "already_divided")
     :too_many_excerpts =>
@@ -92,6 +96,8 @@ fn load_original(edit tx: Tx, agent: Agent, ticket: Int, id: Int) -> Original {
   storage.check_not_merged(edit tx, messages, ticket)
   tx.one<Original>("""
     select kind, excerpt_of, body,
+      array(select attachment.id from {access.attachments_of(messages)}
+        where attachment.message_id = {id}) as file_ids,
       array(select excerpt.body from {messages} excerpt where excerpt.excerpt_of = {id}) as quoted
     from {messages} where id = {id} and ticket_id = {ticket}
     """)
@@ -100,11 +106,14 @@ fn load_original(edit tx: Tx, agent: Agent, ticket: Int, id: Int) -> Original {
 
 fn add(edit tx: Tx, agent: Agent, original: Int, part: Part, ticket: Int) -> Excerpt {
   messages = access.all_messages(agent)
-  row.required(tx.execute_one<Excerpt>("""
+  excerpt = row.required(tx.execute_one<Excerpt>("""
     insert into {messages}
       (ticket_id, kind, author_id, readers, sent_at, body, excerpt_of, divided_by)
     select {ticket}, kind, author_id, readers, sent_at, {part.quote}, id, {agent.id}
     from {messages.read_only()} where id = {original}
     returning id, ticket_id
     """))
+
+  attachments.attach_copies(edit tx, messages, excerpt.id, part.attachments)
+  excerpt
 }

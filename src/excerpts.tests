@@ -3,10 +3,11 @@ import tasks
 import server/db { Schema }
 import server/scenarios { Reply, becomes_true, move_clock }
 import server/test_db
+import ./attachments { Attachment, File }
 import ./database
 import ./helpers {
-  Person, Sent, admin, agent, customer, day_after, excerpts_in, queue_entries, quoting, replying,
-  sent, with_server,
+  Part, Person, Sent, admin, agent, customer, day_after, excerpts_in, queue_entries, quoting,
+  replying, sent, with_server,
 }
 import ./main
 
@@ -28,12 +29,28 @@ data Desk {
   export: Sent,
 }
 
+fn Person.open_with(self, body: Str, files: [File], cc: [Int] = []) -> Sent {
+  question = json.object().put("body", body).put("cc", cc).put("attachments", files)
+  sent(@post("/tickets", question.finish()))
+}
+
+fn Person.files(self, ticket: Int) -> List<Attachment> {
+  json.decode<List<Attachment>>(@sees(ticket, "attachments"))
+}
+
+const invoice_file = 1
+
 fn divided_desk() -> Desk {
   (ann, al, bo, gil) = (customer("ann"), customer("al"), customer("bo", none), agent("gil"))
-  original = ann.open(three_problems, cc: [al])
+  original =
+    ann.open_with(three_problems, [File { name: "invoice.pdf", content: [0, 255] }], cc: [al.id])
   bos = bo.open("Billing is down")
   move_clock(5h)
-  parts = quoting(["The invoice is wrong.", "Export hangs."])
+  parts = [
+    Part { quote: "The invoice is wrong.", attachments: [invoice_file] },
+    Part { quote: "Export hangs." },
+  ]
+
   [invoice, export] =
     excerpts_in(gil.try_divide(original.ticket_id, original, parts)) else panic("two excerpts")
 
@@ -134,6 +151,39 @@ test "a retry doesn't divide twice, even after a crash" {
   })
 }
 
+// ## Files
+
+test "an excerpt has its own copy of a chosen file, for the same readers" {
+  with_server(() => {
+    Desk { al, bo, gil, original, invoice, export, .. } = divided_desk()
+    first = Attachment { id: invoice_file, message_id: original.id, name: "invoice.pdf", size: 2 }
+    expect gil.files(original.ticket_id) == [first]
+    expect gil.files(invoice.ticket_id) == [Attachment { ..first, id: 2, message_id: invoice.id }]
+    expect gil.files(export.ticket_id).is_empty()
+    expect al.get("/attachments/2").bytes() == [0, 255] and bo.get("/attachments/2").status() == 404
+  })
+}
+
+test "parts may share files, which come once each, in the original's order, and use no quota" {
+  with_server(() => {
+    (ann, gil) = (customer("ann"), agent("gil"))
+    files = ["c", "a", "b"].map(name => File { name, content: name.bytes })
+    question = ann.open_with("One Two", files)
+    quota = test_db.rows("select stored_bytes from account order by id")
+    made = excerpts_in(gil.try_divide(question.ticket_id, question, [
+      Part { quote: "One", attachments: List.filled(11, 3) + [1] },
+      Part { quote: "Two", attachments: [3, 2, 1] },
+    ]))
+
+    expect made.map(excerpt => ann.file_names(excerpt.ticket_id).join("")) == ["cb", "cab"]
+    for file in made.flat_map(excerpt => ann.files(excerpt.ticket_id)) {
+      expect ann.get("/attachments/{file.id}").bytes() == file.name.bytes
+    }
+
+    expect test_db.rows("select stored_bytes from account order by id") == quota
+  })
+}
+
 // ## Refusals
 
 // Merges every ticket into the original's.
@@ -167,6 +217,12 @@ test "a division that's refused stores nothing" {
 
     for quote in ["the invoice is wrong.", "Hi team, Export hangs.", three_problems, "Hi\0"] {
       expect refused(gil.try_divide(ticket, original, quoting([quote]))) == "400 not_a_quote"
+    }
+
+    // The first is the invoice's copy, which is in this ticket too.
+    for file in [2, 99] {
+      part = Part { quote: login, attachments: [invoice_file, file] }
+      expect refused(gil.try_divide(ticket, original, [part])) == "400 not_its_file"
     }
 
     for again in ["Export hangs.", login] {

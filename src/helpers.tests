@@ -111,7 +111,7 @@ pub fn Person.split(self, ticket: Int, chosen: [Sent]) -> Int {
   @try_split(ticket, chosen).int_at("id")
 }
 
-pub data Part { quote: Text }
+pub data Part { quote: Text, attachments: List<Int>? = none }
 Part is Json
 
 pub fn quoting(quotes: [Str]) -> List<Part> { quotes.map(quote => Part { quote }) }
