@@ -226,5 +226,21 @@ pub Migrations is db.Schema {
               and original.name = new.name and original.content = new.content))
         """,
     ),
+    // A thread is in order of place, which for most messages is their id. An excerpt's is its
+    // original's id, with its own in 19 digits after the point, since a bigint has no more.
+    db.step(
+      "create_place_of",
+      """
+        create function place_of(id bigint, excerpt_of bigint) returns numeric immutable
+          return coalesce(excerpt_of + id * 1e-19, id)
+        """,
+    ),
+    db.step(
+      "index_message_by_place",
+      """
+        create index concurrently if not exists message_by_place
+          on message (ticket_id, place_of(id, excerpt_of))
+        """,
+    ),
   ]
 }

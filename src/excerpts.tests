@@ -184,7 +184,30 @@ test "parts may share files, which come once each, in the original's order, and 
   })
 }
 
-// ## Refusals
+// ## Order
+
+fn ids(messages: [Sent]) -> List<Int> { messages.map(message => message.id) }
+
+test "an excerpt stands where its original would, and gives a stranger's ticket its heading" {
+  with_server(() => {
+    Desk { bo, gil, original, bos, invoice, .. } = divided_desk()
+    ticket = bos.ticket_id
+    bos_view = bo.get("/tickets/{ticket}").body
+    expect gil.merge(invoice.ticket_id, into: ticket) == 200
+    for limit in [1, 100] {
+      expect gil.pages_through(ticket, limit) == ids([invoice, bos])
+    }
+
+    expect gil.sees(ticket, "subject") == `"The invoice is wrong."`
+    expect gil.deadline(ticket) == day_after(original)
+    for field in ["id", "subject", "deadline"] {
+      expect gil.get("/tickets").json_at("items.1.{field}") == gil.sees(ticket, field)
+    }
+
+    expect bo.reads(ticket) == ["Billing is down"] and bo.get("/tickets/{ticket}").body == bos_view
+    expect bo.get("/attachments/{gil.files(ticket)[0].id}").status() == 404
+  })
+}
 
 // Merges every ticket into the original's.
 fn Desk.gather(self) -> Int {
@@ -194,6 +217,55 @@ fn Desk.gather(self) -> Int {
 
   @original.ticket_id
 }
+
+test "excerpts that are merged back follow their original, and are still answered separately" {
+  with_server(() => {
+    desk = divided_desk()
+    Desk { ann, al, bo, gil, original, bos, invoice, export } = desk
+    (first, second) = desk.answer_two()
+    ticket = desk.gather()
+    for limit in [1, 2, 100] {
+      expect gil.pages_through(ticket, limit)
+        == ids([original, invoice, export, bos, first, second])
+      expect ann.pages_through(ticket, limit) == ids([original, invoice, export, first, second])
+      expect al.pages_through(ticket, limit) == ids([original, invoice, export])
+      expect bo.pages_through(ticket, limit) == ids([bos])
+    }
+
+    _ = gil.answer(ticket, [original, export], to: [ann])
+    expect gil.sees_waiting(ticket) == ids([invoice, bos])
+    expect gil.deadline(gil.split(ticket, [invoice])) == day_after(original)
+  })
+}
+
+test "the order holds where ids gain a digit, and for the largest" {
+  last_id = each(6, 7, 8, 96, Int.max_value() - 5)
+  with_server(() => {
+    (ann, gil) = (customer("ann"), agent("gil"))
+    expect not helpers.database_refuses("select setval('message_id_seq', {last_id})")
+    first = ann.open("One Two Three")
+    ticket = first.ticket_id
+    second = ann.ask(ticket, "Four Five")
+    (five, three, two) =
+      (gil.quote(second, "Five"), gil.quote(first, "Three"), gil.quote(first, "Two"))
+    for excerpt in [two, three, five] { expect gil.merge(excerpt.ticket_id, into: ticket) == 200 }
+    expect ann.pages_through(ticket, 1) == ids([first, three, two, second, five])
+  })
+}
+
+test "a page's next from before the upgrade still works" {
+  with_server(() => {
+    (ann, gil) = (customer("ann"), agent("gil"))
+    first = ann.open("One Two")
+    _ = ann.ask(1, "Three")
+    old_next = "g3x4h6u87GHB2PNBMRuT9rvsAA"  // What the last build gave after message 1.
+    expect ann.get("/tickets/1/messages?limit=1").text_at("next") == old_next
+    expect gil.merge(gil.quote(first, "Two").ticket_id, into: 1) == 200
+    expect ann.get("/tickets/1/messages?after={old_next}").text_at("items.0.body") == "Two"
+  })
+}
+
+// ## Refusals
 
 // The queue, and everyone's list and threads.
 fn Desk.views(self) -> List<Text> {

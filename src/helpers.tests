@@ -163,6 +163,24 @@ pub fn Person.reads(self, ticket: Int) -> List<Text> {
   List.filled_by(page.int_at("items.size"), i => page.text_at("items.{i}.body"))
 }
 
+// The ids of the messages that they see in a ticket, read in pages of this size.
+pub fn Person.pages_through(self, ticket: Int, limit: Int) -> List<Int> {
+  var ids = List<Int>(), after = ""
+  loop {
+    page = json.parse(@get("/tickets/{ticket}/messages?limit={limit}&after={after}").body)
+    for item in page.at("items").items() { ids.push(item.at("id").int()) }
+    after = page.at("next").opt_text() else return ids
+  }
+}
+
+data Flagged is Json { id: Int, is_waiting: Bool }
+
+// The ids of the messages that staff see as waiting. It fails if any lacks the field.
+pub fn Person.sees_waiting(self, ticket: Int) -> List<Int> {
+  thread = json.decode<List<Flagged>>(@get("/tickets/{ticket}/messages").json_at("items"))
+  thread.filter(message => message.is_waiting).map(message => message.id)
+}
+
 // Sends a statement straight to the database, as another program might.
 pub fn database_refuses(statement: sql.Statement) -> Bool {
   with db.Pool = db.new_pool(), db.Db = test_db.of_scene() {

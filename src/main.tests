@@ -641,14 +641,6 @@ test "the queue's pages skip nobody when waits began at the same time" {
 
 // ## Which questions are waiting
 
-data Flagged is json.Json { id: Int, is_waiting: Bool }
-
-// The ids of the messages that staff see as waiting. It fails if any lacks the field.
-fn Person.sees_waiting(self, ticket: Int) -> List<Int> {
-  thread = json.decode<List<Flagged>>(@get("/tickets/{ticket}/messages").json_at("items"))
-  thread.filter(message => message.is_waiting).map(message => message.id)
-}
-
 // The queue's entry for someone who has just this question waiting in a ticket.
 fn Person.waits_for(self, question: Sent, ticket: Int) -> helpers.Wait {
   helpers.Wait {

@@ -207,7 +207,7 @@ fn add_note(agent: Agent, edit tx: Tx, id: Int, new: NewNote) -> Created<Sent> {
 
 // ## Reading
 
-data StoredMessage is Json, Row {
+data StoredMessage is Json {
   id: Int,
   ticket_id: Int,
   kind: Kind,
@@ -217,13 +217,27 @@ data StoredMessage is Json, Row {
   body: Text,
 }
 
+StoredMessage is Row { id as "message_id" }
+
 fn StoredMessage.shown_to(self, user: MaybeStaff<Login>) -> StoredMessage {
   customer = access.customer_id(user) else return self
   StoredMessage { ..self, readers: threads.readers_shown_to(customer, @kind, @readers) }
 }
 
 // `answered_by` is never shown, since it may be a reply that the caller can't read.
-data ThreadRow is Row { message: StoredMessage, answered_by: Int? }
+data ThreadRow { message: StoredMessage, answered_by: Int?, place: Text }
+
+// A page's `next` is tied to its column's name. Calling the place `id` keeps one that was handed
+// out before there were excerpts working.
+ThreadRow is Row { place as "id" }
+
+fn thread_rows(messages: sql.Rows<Messages>, ticket: Int) -> sql.Rows<ThreadRow> {
+  """
+    select place_of(id, excerpt_of) as id, id as message_id, ticket_id, kind, author_id, readers,
+      sent_at, body, answered_by
+    from {messages} where ticket_id = {ticket}
+    """
+}
 
 data ShownMessage is Json {
   message: Flat<StoredMessage>,
@@ -268,7 +282,7 @@ fn list_messages(
 
   visible = access.visible_messages(user)
   ticket_id = storage.follow_ticket(edit tx, visible, id)
-  page = tx.page<ThreadRow>(visible.where("ticket_id = {ticket_id}"), "id", paging.page())
+  page = tx.page<ThreadRow>(thread_rows(visible, ticket_id), "id", paging.page())
   for found in page.items { access.check_reader(user, found.message.readers) }
 
   files = attachments.list(edit tx, visible, page.items.map(found => found.message.id))

@@ -36,7 +36,7 @@ fn rows_of(part: Part, thread: sql.Rows<Messages>) -> sql.Rows<Messages> {
     // The messages that decide its subject, its status and its deadline.
     :for_heading => thread.where("""
       id in (
-        (select min(message.id) from {thread}),
+        (select message.id from {thread} order by place_of(message.id, message.excerpt_of) limit 1),
         (select min(message.id) from {thread} where not message.is_solved),
         (select message.id from {thread}
           where message.kind = 'question' and message.answered_by is null
@@ -50,7 +50,7 @@ fn rows_of(part: Part, thread: sql.Rows<Messages>) -> sql.Rows<Messages> {
   }
 }
 
-// Returns those of `messages` that are in this part of a ticket, oldest first.
+// Returns those of `messages` that are in this part of a ticket, in the thread's order.
 fn load(edit tx: Tx, messages: sql.Rows<Messages>, ticket: Int, part: Part) -> List<Message> {
   claim if succeeds {
     every message in result { message.ticket_id == ticket }
@@ -59,7 +59,7 @@ fn load(edit tx: Tx, messages: sql.Rows<Messages>, ticket: Int, part: Part) -> L
   wanted = rows_of(part, messages.where("ticket_id = {ticket}"))
   thread = tx.all<Message>("""
     select id, ticket_id, kind, author_id, readers, sent_at, subject, answered_by, is_solved
-    from {wanted} order by id
+    from {wanted} order by place_of(id, excerpt_of)
     """)
 
   if not thread.all(message => message.ticket_id == ticket) {
