@@ -5,10 +5,10 @@ import json { Json }
 import sql { Row }
 import unicode
 import server/db { Tx }
-import server/http { Created }
+import server/http { Created, MaybeStaff }
 import server/row
 import server/verbs { Verbs }
-import ./access { Agent, Login }
+import ./access { Agent, Login, Messages }
 import ./attachments
 import ./storage
 import ./threads { Kind }
@@ -74,7 +74,10 @@ fn refusal(why: BadDivision) -> error.Error {
 type Parts = List<Part> where 1 <= it.size <= max_excerpts
 data Division is Json { question: Int, parts: Parts }
 
-data Excerpt is Json, Row { id: Int, ticket_id: Int }
+pub data Excerpt { id: Int, ticket_id: Int }
+pub Excerpt is Json
+Excerpt is Row
+
 data Divided is Json { excerpts: List<Excerpt> }
 
 fn divide(agent: Agent, edit tx: Tx, id: Int, wanted: Division) -> Created<Divided> {
@@ -116,4 +119,23 @@ fn add(edit tx: Tx, agent: Agent, original: Int, part: Part, ticket: Int) -> Exc
 
   attachments.attach_copies(edit tx, messages, excerpt.id, part.attachments)
   excerpt
+}
+
+// ## Finding them
+
+pub data Found { excerpt: Excerpt, excerpt_of: Int?, readers: List<Int> }
+Found is Row
+
+// Returns those of `messages` that are excerpts of these originals, by id.
+pub fn find(edit tx: Tx, messages: sql.Rows<Messages>, originals: [Int]) -> List<Found> {
+  tx.all<Found>("""
+    select id, ticket_id, excerpt_of, readers
+    from {messages} where excerpt_of = any({originals}) order by id
+    """)
+}
+
+// Returns none for a message that hasn't been divided.
+pub fn of_original(found: [Found], original: Int) -> List<Excerpt>? {
+  own = found.filter(one => one.excerpt_of == original)
+  if own.is_empty() { none } else { own.map(one => one.excerpt) }
 }

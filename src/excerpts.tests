@@ -265,6 +265,39 @@ test "a page's next from before the upgrade still works" {
   })
 }
 
+// ## In a thread
+
+// Which of the fields about excerpts a ticket's first message has, each with its JSON.
+fn Person.sees_links(self, ticket: Int) -> List<Text> {
+  page = @get("/tickets/{ticket}/messages?limit=1")
+  ["excerpt_of", "divided_by", "excerpts"]
+    .filter(field => page.contains(field))
+    .map(field => "{field} {page.json_at("items.0.{field}")}")
+}
+
+test "an excerpt names its original, and only staff see who made it" {
+  with_server(() => {
+    Desk { ann, bo, gil, original, bos, invoice, .. } = divided_desk()
+    expect ann.sees_links(invoice.ticket_id) == ["excerpt_of {original.id}"]
+    expect gil.sees_links(invoice.ticket_id) == ["excerpt_of {original.id}", "divided_by {gil.id}"]
+    for person in [bo, gil] { expect person.sees_links(bos.ticket_id).is_empty() }
+  })
+}
+
+test "an original says where each of its excerpts is now" {
+  with_server(() => {
+    Desk { ann, al, bo, gil, original, bos, invoice, export } = divided_desk()
+    expect gil.merge(invoice.ticket_id, into: bos.ticket_id) == 200
+    listed = json.encode([Sent { ..invoice, ticket_id: bos.ticket_id }, export])
+    for person in [ann, al, gil] {
+      expect person.sees_links(original.ticket_id) == ["excerpts {listed}"]
+    }
+
+    expect gil.merge(bos.ticket_id, into: original.ticket_id) == 200
+    expect bo.sees_links(original.ticket_id).is_empty()
+  })
+}
+
 // ## Refusals
 
 // The queue, and everyone's list and threads.

@@ -11,6 +11,7 @@ import server/row
 import server/verbs { Verbs }
 import ./access { Agent, Customer, Login, Messages }
 import ./attachments { Attachment, Files }
+import ./excerpts { Excerpt }
 import ./storage { MessageIds }
 import ./threads { Kind, Message }
 import ./words
@@ -215,13 +216,19 @@ data StoredMessage is Json {
   readers: List<Int>,
   sent_at: Moment,
   body: Text,
+  excerpt_of: Int?,
+  divided_by: Int?,
 }
 
 StoredMessage is Row { id as "message_id" }
 
 fn StoredMessage.shown_to(self, user: MaybeStaff<Login>) -> StoredMessage {
   customer = access.customer_id(user) else return self
-  StoredMessage { ..self, readers: threads.readers_shown_to(customer, @kind, @readers) }
+  StoredMessage {
+    ..self,
+    readers: threads.readers_shown_to(customer, @kind, @readers),
+    divided_by: none,
+  }
 }
 
 // `answered_by` is never shown, since it may be a reply that the caller can't read.
@@ -234,7 +241,7 @@ ThreadRow is Row { place as "id" }
 fn thread_rows(messages: sql.Rows<Messages>, ticket: Int) -> sql.Rows<ThreadRow> {
   """
     select place_of(id, excerpt_of) as id, id as message_id, ticket_id, kind, author_id, readers,
-      sent_at, body, answered_by
+      sent_at, body, excerpt_of, divided_by, answered_by
     from {messages} where ticket_id = {ticket}
     """
 }
@@ -243,6 +250,7 @@ data ShownMessage is Json {
   message: Flat<StoredMessage>,
   attachments: List<Attachment>,
   is_waiting: Bool?,  // It's left out for a customer.
+  excerpts: List<Excerpt>?,
 }
 
 fn list_messages(
@@ -260,6 +268,7 @@ fn list_messages(
           and result.items[i].message.value == StoredMessage {
             ..found.message,
             readers: threads.readers_shown_to(customer, found.message.kind, found.message.readers),
+            divided_by: none,
           }
           and every file in result.items[i].attachments { file.message_id == found.message.id }
       }
@@ -285,7 +294,11 @@ fn list_messages(
   page = tx.page<ThreadRow>(thread_rows(visible, ticket_id), "id", paging.page())
   for found in page.items { access.check_reader(user, found.message.readers) }
 
-  files = attachments.list(edit tx, visible, page.items.map(found => found.message.id))
+  ids = page.items.map(found => found.message.id)
+  quoted = excerpts.find(edit tx, visible, ids)
+  for found in quoted { access.check_reader(user, found.readers) }
+
+  files = attachments.list(edit tx, visible, ids)
   is_staff = access.customer_id(user) is none
   items = page.items.map(found => ShownMessage {
     message: Flat(found.message.shown_to(user)),
@@ -295,6 +308,7 @@ fn list_messages(
     } else {
       none
     },
+    excerpts: excerpts.of_original(quoted, found.message.id),
   })
 
   Page { items, next: page.next }
