@@ -5,7 +5,8 @@ import json { Json }
 import keys
 import server/scenarios { Reply, kill, move_clock, start }
 import ./helpers {
-  Person, Sent, Wait, agent, customer, day_after, queue, replying, saying, with_server,
+  Part, Person, Sent, Wait, excerpts_in, quoting, agent, customer, day_after, queue, replying,
+  saying, with_server,
 }
 
 with scenarios
@@ -15,15 +16,20 @@ with Keys, keys.KeyChecks = helpers.test_keys()
 
 type Role = asks | replies | notes
 
+data Named is Json { id: Int, name: Text }
+
 data Entry {
   sent: Sent,  // Its ticket is the one that it was sent to.
   ticket: Int,
   role: Role,
   author: Int,
   readers: List<Int>,
+  body: Text,
+  files: List<Named>,
   due: Moment,  // A day after it was sent.
   is_waiting: Bool,
   is_solved: Bool = false,
+  excerpt_of: Int? = none,
 }
 
 data Move { sent: Sent, from: Int }
@@ -31,7 +37,7 @@ data Move { sent: Sent, from: Int }
 data Model {
   customers: List<Person>,
   staff: Person,
-  entries: List<Entry> = [],
+  entries: List<Entry> = [],  // In the order that they'd have in one thread.
   moves: List<Move> = [],
 }
 
@@ -72,6 +78,11 @@ fn Model.lands_on(self, person: Person, link: Int) -> Int? {
   landing
 }
 
+// Files are numbered across the whole desk.
+fn Model.new_file(self, name: Str) -> Named {
+  Named { id: @entries.sum(entry => entry.files.size) + 1, name }
+}
+
 fn Model.move(edit self, moved: [Sent], to: Int) {
   for edit entry in @entries {
     if moved.has(entry.sent) {
@@ -90,6 +101,10 @@ type Bits = Int where 0 <= it < 64  // Bit i chooses the ith of a list.
 // What a reply names in `answers`.
 type Answers = left_out | of_recipients(Bits) | of_any_message(Bits)
 
+// Every message that isn't an excerpt has a body like "7 abc ".
+type Words = number | a | ab | bc | all_but_spaces | other_case
+type Enclosing = no_file | its_files | first_file_of_all
+
 type Action =
   | open(Who, cc: Bits)
   | ask(Who, Pick, cc: Bits)
@@ -99,6 +114,7 @@ type Action =
   | solve(Pick)
   | merge(Pick, into: Pick)
   | split(Pick, Bits)
+  | divide(Pick, message: Pick, first: (Words, Enclosing), second: (Words, Enclosing)?)
   | change_by_old_link(link: Pick)  // One that's been merged away.
   | restart
 
@@ -118,7 +134,7 @@ fn pick(entries: [Entry], n: Pick) -> Int {
 
 data File is Json { name: Text, content: Text = "AA==" }
 
-// Each message has one file, and both are named by its place in the model.
+// Each message has one file, and both are named by how many messages came before.
 fn Model.write(
   edit self,
   author: Person,
@@ -129,7 +145,7 @@ fn Model.write(
 ) {
   name = "{@entries.size}"
   ids = others.map(person => person.id)
-  var body = json.object().put("body", name).put("attachments", [File { name }])
+  var body = json.object().put("body", "{name} abc ").put("attachments", [File { name }])
   if role != :notes {
     body = body.put(if role == :asks { "cc" } else { "to" }, ids)
   }
@@ -149,6 +165,8 @@ fn Model.write(
     role,
     author: author.id,
     readers,
+    body: "{name} abc ",
+    files: [@new_file(name)],
     due,
     is_waiting,
   })
@@ -183,6 +201,73 @@ fn Model.reply(edit self, ticket: Int, to: [Person], answers: Answers) {
   @write(@staff, path, :replies, to, named)
 }
 
+fn Entry.part(self, words: Words, enclosing: Enclosing) -> Part {
+  quote = match words {
+    :number => @body.cut(' ').0
+    :a => " a"
+    :ab => "ab"
+    :bc => "bc "
+    :all_but_spaces => @body.trim()
+    :other_case => "AB"
+  }
+
+  attachments: List<Int> = match enclosing {
+    :no_file => []
+    :its_files => @files.map(file => file.id)
+    :first_file_of_all => [1]
+  }
+
+  Part { quote, attachments }
+}
+
+// Any one of them may be given.
+fn Model.reasons_not_to_divide(self, original: Entry, parts: [Part]) -> List<Text> {
+  var reasons = List<Text>()
+  if original.role != :asks or original.excerpt_of is not none { reasons.push("409 not_divisible") }
+  for part in parts {
+    (before, after) = original.body.cut_text(part.quote)
+    if after is none or "{before}{after else ""}".is_blank() { reasons.push("400 not_a_quote") }
+
+    if part.attachments is some(ids) and ids.any(id => original.files.all(file => file.id != id)) {
+      reasons.push("400 not_its_file")
+    }
+  }
+
+  earlier = @entries.filter(entry => entry.excerpt_of == original.sent.id)
+  texts = earlier.map(entry => entry.body) + parts.map(part => part.quote)
+  if Set.of(texts).size < texts.size { reasons.push("409 already_divided") }
+  reasons
+}
+
+fn Model.divide(edit self, original: Entry, parts: [Part]) {
+  reply = @staff.try_divide(original.ticket, original.sent, parts)
+  reasons = @reasons_not_to_divide(original, parts)
+  if not reasons.is_empty() {
+    expect reasons.has("{reply.status()} {reply.text_at("code")}")
+    return
+  }
+
+  (id, made) = (original.sent.id, excerpts_in(reply))
+  expect made.size == parts.size
+  for i, sent in made {
+    expect not @every_ticket().has(sent.ticket_id)
+    files = original.files.filter(file => parts[i].attachments is some(ids) and ids.has(file.id))
+    last = @entries.find_last_where(entry => entry.sent.id == id or entry.excerpt_of == id)
+      else panic("the original is there")
+
+    @entries.insert(last + 1, Entry {
+      ..original,
+      sent,
+      ticket: sent.ticket_id,
+      body: parts[i].quote,
+      files: files.map(file => @new_file(file.name)),
+      is_waiting: true,
+      is_solved: false,
+      excerpt_of: id,
+    })
+  }
+}
+
 fn refusal(reply: Reply) -> Text {
   expect reply.status() == 409
   reply.text_at("code")
@@ -198,6 +283,7 @@ fn Model.try_every_change(self, gone: Int) {
     @staff.post("/tickets/{gone}/merge", "\{\"into\":{first.ticket}}"),
     @staff.post("/tickets/{first.ticket}/merge", "\{\"into\":{gone}}"),
     @staff.try_split(gone, [first.sent]),
+    @staff.try_divide(gone, first.sent, quoting(["c"])),
   ] {
     expect refusal(reply) == "merged"
   }
@@ -265,6 +351,12 @@ fn Model.act(edit self, action: Action) {
       expect not @every_ticket().has(new_ticket)
       @move(moved, new_ticket)
     }
+    :divide(n, m, first, second) => {
+      thread = in_ticket(@entries, pick(@entries, n))
+      original = thread[m % thread.size]
+      parts = [some(first), second].filter_map(part => part)
+      @divide(original, parts.map(((words, enclosing)) => original.part(words, enclosing)))
+    }
     :change_by_old_link(n) => {
       gone = @every_ticket().filter(id => not ticket_ids(@entries).has(id))
       @try_every_change(gone[n % gone.size])
@@ -277,8 +369,6 @@ fn Model.act(edit self, action: Action) {
 }
 
 // ## What everyone should see
-
-data Named is Json { name: Text }
 
 data Shown is Json {
   id: Int,
@@ -297,22 +387,32 @@ data ShownMessage is Json {
   body: Text,
   attachments: List<Named>,
   is_waiting: Bool?,
-}
-
-fn Model.name_of(self, entry: Entry) -> Text {
-  "{@entries.find(entry) else panic("it came from there")}"
+  excerpt_of: Int?,
+  divided_by: Int?,
+  excerpts: List<Sent>?,
 }
 
 fn Model.shown_to(self, person: Person, entry: Entry) -> ShownMessage {
   sees_others = person.id == @staff.id or entry.role == :asks
+  excerpts = @entries
+    .filter(other => other.excerpt_of == entry.sent.id)
+    .map(other => Sent { id: other.sent.id, ticket_id: other.ticket })
+
   ShownMessage {
     id: entry.sent.id,
     ticket_id: entry.ticket,
     author_id: entry.author,
     readers: if sees_others { entry.readers } else { [person.id] },
-    body: @name_of(entry),
-    attachments: [Named { name: @name_of(entry) }],
+    body: entry.body,
+    attachments: entry.files,
     is_waiting: if person.id == @staff.id { entry.is_waiting } else { none },
+    excerpt_of: entry.excerpt_of,
+    divided_by: if person.id == @staff.id and entry.excerpt_of is not none {
+      @staff.id
+    } else {
+      none
+    },
+    excerpts: if excerpts.is_empty() { none } else { excerpts },
   }
 }
 
@@ -324,7 +424,6 @@ fn Model.check_link(self, person: Person, link: Int) {
   }
 
   thread = in_ticket(@read_by(person), ticket)
-  names = thread.map(entry => @name_of(entry))
   expect json.decode<List<ShownMessage>>(messages.json_at("items"))
     == thread.map(entry => @shown_to(person, entry))
 
@@ -335,20 +434,20 @@ fn Model.check_link(self, person: Person, link: Int) {
 
   expect json.decode<Shown>(shown.body) == Shown {
     id: ticket,
-    subject: names[0],
+    subject: thread[0].body.trim_start(),
     status: status_of(thread),
     deadline: thread.first_where(entry => entry.is_waiting).map(entry => entry.due),
     participants,
-    attachments: names.map(name => Named { name }),
+    attachments: thread.flat_map(entry => entry.files).sorted_by(file => file.id),
   }
 }
 
 data Heading is Json { id: Int, subject: Text, status: Text, deadline: Moment? }
 
-fn Model.heading(self, thread: [Entry]) -> Heading {
+fn heading(thread: [Entry]) -> Heading {
   Heading {
     id: thread[0].ticket,
-    subject: @name_of(thread[0]),
+    subject: thread[0].body.trim_start(),
     status: status_of(thread),
     deadline: thread.first_where(entry => entry.is_waiting).map(entry => entry.due),
   }
@@ -359,7 +458,7 @@ fn Model.check(self) {
     visible = @read_by(person)
     tickets = ticket_ids(visible)
     expect json.decode<List<Heading>>(person.get("/tickets").json_at("items"))
-      == tickets.map(id => @heading(in_ticket(visible, id)))
+      == tickets.map(id => heading(in_ticket(visible, id)))
     for link in @every_ticket() { @check_link(person, link) }
     for status in ["open", "pending", "solved"] {
       expect person.lists("?status={status}")
@@ -373,7 +472,7 @@ fn Model.check(self) {
 // The entries are in the order that they were sent, so the first to wait has waited longest.
 fn Model.expected_queue(self) -> List<Wait> {
   waiting = @entries.filter(entry => entry.is_waiting)
-  waiting.filter_map(entry => {
+  waits = waiting.filter_map(entry => {
     theirs = in_ticket(waiting, entry.ticket).filter(other => other.author == entry.author)
     if entry != theirs[0] { return none }
     Wait {
@@ -385,14 +484,17 @@ fn Model.expected_queue(self) -> List<Wait> {
       is_overdue: Clock.now() > entry.due,
     }
   })
+
+  waits.sorted_by(wait => (wait.waiting_since, wait.ticket_id))
 }
 
-// Each entry has one file, so they're numbered alike.
 fn Model.check_downloads(self) {
   for person in @customers + [@staff] {
-    for i, entry in @entries {
-      expect person.get("/attachments/{i + 1}").status()
-        == if @read_by(person).has(entry) { 200 } else { 404 }
+    for entry in @entries {
+      for file in entry.files {
+        expect person.get("/attachments/{file.id}").status()
+          == if @read_by(person).has(entry) { 200 } else { 404 }
+      }
     }
   }
 }
@@ -444,5 +546,23 @@ test "it agrees when a customer's messages leave a ticket for two others" {
     :change_by_old_link(0),
     :reply(1, 0b010, :left_out),
     :reply(1, 0b010, :of_recipients(0b111111)),
+  ])
+}
+
+test "it agrees when excerpts are merged, split and answered" {
+  set_time_limit(5m)
+  play([
+    :divide(1, 1, (:ab, :its_files), (:a, :no_file)),  // Bo's, which is waiting.
+    :divide(3, 0, (:bc, :first_file_of_all), none),    // Ann's, which was answered.
+    :merge(0, 1),
+    :divide(0, 0, (:number, :no_file), none),
+    :divide(3, 1, (:number, :no_file), (:a, :its_files)),
+    :merge(0, 3),
+    :merge(0, 2),
+    :reply(1, 0b010, :of_recipients(0b011)),
+    :split(1, 0b010010),
+    :reply(0, 0b011, :of_recipients(0b11)),
+    :solve(2),
+    :divide(2, 1, (:number, :its_files), none),
   ])
 }
