@@ -6,7 +6,8 @@ import server/scenarios { Reply }
 import server/two_worlds
 import ./attachments { File }
 import ./helpers {
-  Person, Sent, admin, agent, customer, quoting, replying, saying, sent, with_file, with_server,
+  Part, Person, Sent, admin, agent, customer, quoting, replying, saying, sent, with_file,
+  with_server,
 }
 import ./threads { Kind }
 
@@ -15,13 +16,16 @@ with Keys, keys.KeyChecks = helpers.test_keys()
 
 fn set_up_customer(name: Str) -> Customer {
   (person, gil) = (customer(name, company: name), agent("gil"))
-  ticket = sent(person.post("/tickets", with_file("From {name}", "{name}.txt", name))).ticket_id
-  _ = person.get("/attachments/{person.get("/tickets/{ticket}").int_at("attachments.0.id")}")
+  question = sent(person.post("/tickets", with_file("From {name}", "{name}.txt", name)))
+  ticket = question.ticket_id
+  file = person.get("/tickets/{ticket}").int_at("attachments.0.id")
+  _ = person.get("/attachments/{file}")
   _ = gil.reply(ticket, "Dear {name}", to: [person])
   _ = gil.note(ticket, "Only for the desk's eyes")
   apart = gil.split(ticket, [person.ask(ticket, "More from {name}")])
   expect gil.merge(apart, into: person.open("Again from {name}").ticket_id) == 200
-  _ = gil.quote(person.open("Two things from {name}"), "things from {name}")
+  parts = ["From", name].map(quote => Part { quote, attachments: [file, file] })
+  _ = succeeded(gil.try_divide(ticket, question, parts))
   Customer {
     people: [person.client],
     staff: [admin(), gil.client],
@@ -35,6 +39,11 @@ fn set_up_customer(name: Str) -> Customer {
 test "each route keeps customers apart" {
   set_time_limit(5m)
   access_test.run(with_server, set_up_customer)
+}
+
+// two_worlds can't make up this request unless the scene has sent it.
+fn Person.tries_dividing(self, ticket: Int) {
+  expect @try_divide(ticket, Sent { id: 1, ticket_id: 1 }, quoting(["power"])).status() == 403
 }
 
 test "a customer can't tell that a stranger's messages were merged into their ticket" {
@@ -51,6 +60,7 @@ test "a customer can't tell that a stranger's messages were merged into their ti
 
     expect bo.solve(bos) == 403
       and bo.post("/tickets/{bos}/split", `{"messages":[1]}`).status() == 403
+    bo.tries_dividing(bos)
   })
 }
 
@@ -86,6 +96,7 @@ fn strangers_in_one_ticket() -> Strangers {
 fn Strangers.bo_tries_staff_routes(self) {
   expect @bo.post("/tickets/{@ticket}/notes", saying("Hello")).status() == 403
   expect @bo.try_split(@ticket, [@anns]).status() == 403
+  @bo.tries_dividing(@ticket)
 }
 
 fn succeeded(take reply: Reply) -> Reply {
@@ -157,6 +168,23 @@ test "a customer can't tell that a stranger's message was split off with theirs"
   })
 }
 
+test "a customer can't tell that a stranger's question in their ticket was divided" {
+  set_time_limit(5m)
+  two_worlds.run(with_server, worlds => {
+    desk = strangers_in_one_ticket()
+    _ = worlds.secretly_either(
+      owner: desk.gil.client,
+      outsiders: [desk.bo.client],
+      () => succeeded(desk.gil.try_divide(desk.ticket, desk.anns, quoting(["No"]))),
+      () => succeeded(desk.gil.try_divide(desk.elsewhere.ticket_id, desk.elsewhere, quoting([
+        "No",
+      ]))),
+    )
+
+    desk.bo_tries_staff_routes()
+  })
+}
+
 test "a customer can't tell that a stranger's part of their ticket was solved" {
   set_time_limit(5m)
   two_worlds.run(with_server, worlds => {
@@ -217,5 +245,6 @@ test "a customer can't tell that a stranger's messages have filled their ticket"
     expect ann.post("/tickets/{bos}/notes", saying("Hello")).status() == 403
     expect ann.post("/tickets/{bos}/replies", replying("Hello", [bo], [])).status() == 403
     expect ann.try_split(anns.ticket_id, [anns]).status() == 403 and ann.solve(bos) == 403
+    ann.tries_dividing(bos)
   })
 }
