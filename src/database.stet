@@ -194,16 +194,23 @@ pub Migrations is db.Schema {
           where excerpt_of is not null
         """,
     ),
-    db_rules.on_insert(
+    // This and the rule on an excerpt's files are plain triggers, since db_rules would copy every
+    // new body and file to check it at the commit. An original never changes, so they needn't wait.
+    db.step(
       "excerpt_matches_original",
-      "message",
       """
-        new.excerpt_of is null or (new.kind = 'question' and exists (
-          select 1 from message original
-          where original.id = new.excerpt_of
-            and original.kind = 'question' and original.excerpt_of is null
-            and original.author_id = new.author_id and original.readers = new.readers
-            and original.sent_at = new.sent_at and strpos(original.body, new.body) > 0))
+        create function check_excerpt() returns trigger language plpgsql as $$ begin
+          if new.kind <> 'question' or not exists (
+            select 1 from message original
+            where original.id = new.excerpt_of
+              and original.kind = 'question' and original.excerpt_of is null
+              and original.author_id = new.author_id and original.readers = new.readers
+              and original.sent_at = new.sent_at and strpos(original.body, new.body) > 0)
+          then raise 'an excerpt has to match its original'; end if;
+          return new;
+        end $$;
+        create trigger excerpt_matches_original before insert on message
+          for each row when (new.excerpt_of is not null) execute function check_excerpt()
         """,
     ),
     db_rules.on_update(
@@ -214,16 +221,21 @@ pub Migrations is db.Schema {
           and new.divided_by is not distinct from old.divided_by
         """,
     ),
-    db_rules.on_insert(
+    db.step(
       "excerpt_has_original_files",
-      "attachment",
       """
-        not exists (
-          select 1 from message
-          where message.id = new.message_id and message.excerpt_of is not null and not exists (
-            select 1 from attachment original
-            where original.message_id = message.excerpt_of
-              and original.name = new.name and original.content = new.content))
+        create function check_excerpt_file() returns trigger language plpgsql as $$ begin
+          if exists (
+            select 1 from message
+            where message.id = new.message_id and message.excerpt_of is not null and not exists (
+              select 1 from attachment original
+              where original.message_id = message.excerpt_of
+                and original.name = new.name and original.content = new.content))
+          then raise 'an excerpt can only have files of its original'; end if;
+          return new;
+        end $$;
+        create trigger excerpt_has_original_files before insert on attachment
+          for each row execute function check_excerpt_file()
         """,
     ),
     // A thread is in order of place, which for most messages is their id. An excerpt's is its

@@ -128,9 +128,11 @@ Found is Row
 
 // Returns those of `messages` that are excerpts of these originals, by id.
 pub fn find(edit tx: Tx, messages: sql.Rows<Messages>, originals: [Int]) -> List<Found> {
+  // Without the range, Postgres scans the whole table until it has statistics for that column.
   tx.all<Found>("""
-    select id, ticket_id, excerpt_of, readers
-    from {messages} where excerpt_of = any({originals}) order by id
+    select id, ticket_id, excerpt_of, readers from {messages}
+    where excerpt_of = any({originals}) and excerpt_of between {originals.min()} and {originals.max()}
+    order by id
     """)
 }
 

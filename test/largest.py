@@ -40,3 +40,17 @@ with server():
     assert timed(gil, ticket)["status"] == "solved"
     assert call(gil, f"{ticket}/notes", {"body": "One too many"})[0] == 409
     assert sum(1 for _ in every_item(gil, f"{ticket}/messages")) == 1000
+
+    # The largest division, in that full ticket: ten of the longest quotes, each with the largest file.
+    # Its id is repeated until the request is nearly 16 MiB.
+    parts = [{"quote": body[i:], "attachments": [1] * 425_000} for i in range(1, 11)]
+    made = timed(gil, f"{ticket}/divide", {"question": first["id"], "parts": parts})["excerpts"]
+    for part, excerpt in zip(parts, made, strict=True):
+        [shown] = ok(ann, f"/tickets/{excerpt['ticket_id']}/messages")["items"]
+        [copy] = shown["attachments"]
+        assert shown["body"] == part["quote"] and ok(ann, f"/attachments/{copy['id']}") == content
+
+    # The largest page, on which every message has ten excerpts.
+    for question in moved[:99]:
+        ok(gil, f"{ticket}/divide", {"question": question, "parts": [{"quote": body[:i]} for i in range(1, 11)]})
+    assert [len(shown["excerpts"]) for shown in timed(ann, f"{ticket}/messages")["items"]] == [10] * 100

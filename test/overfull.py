@@ -63,7 +63,7 @@ with server():
     huge, last = first["ticket_id"], first["id"] + 101 * 999
     add_questions(huge, everyone, f"{[person for person, _ in silent]} || author", "🌊" * 80)
 
-    # All that it takes to find, read and answer those questions still works.
+    # All that it takes to find, read, answer and divide those questions still works.
     assert any(wait["ticket_id"] == huge for wait in every_item(ADMIN, "/queue"))
     for token, subject in [(silent[0][1], "🌊" * 80), (gil, "Flood")]:
         assert len(timed(token, f"/tickets/{huge}/messages")["items"]) == 100
@@ -72,3 +72,5 @@ with server():
     newest = [last - i for i in range(999)]
     apart = timed(gil, f"/tickets/{huge}/split", {"messages": newest})["id"]
     timed(gil, f"/tickets/{apart}/replies", {"body": "It's dry", "to": everyone[-1:], "answers": newest})
+    [excerpt] = timed(gil, f"/tickets/{huge}/divide", {"question": last - 999, "parts": [{"quote": "🌊"}]})["excerpts"]
+    assert ok(silent[0][1], f"/tickets/{excerpt['ticket_id']}")["subject"] == "🌊"

@@ -27,6 +27,16 @@ def act_as_customer(seed, person, token):
         questions.add(sent["id"])
 
 
+def divide(rng, token, message, quote):
+    """Returns whether it made an excerpt."""
+    division = {"question": message["id"], "parts": [{"quote": quote}]}
+    if made := send(rng, token, f"/tickets/{message['ticket_id']}/divide", division):
+        [excerpt] = made["excerpts"]
+        readers[excerpt["id"]] = message["readers"]
+        questions.add(excerpt["id"])
+    return made is not None
+
+
 def act_as_agent(seed, token):
     rng = random.Random(seed)
     for _ in range(STEPS):
@@ -35,11 +45,13 @@ def act_as_agent(seed, token):
             continue
         ticket, other = rng.sample(tickets, 2)
         message = rng.choice(send(rng, token, f"/tickets/{ticket}/messages")["items"])
-        action = rng.choice(["merge", "split", "reply"])
+        action = rng.choice(["merge", "split", "divide", "reply"])
         if action == "merge":
             send(rng, token, f"/tickets/{ticket}/merge", {"into": other})
         elif action == "split":
             send(rng, token, f"/tickets/{ticket}/split", {"messages": [message["id"]]})
+        elif action == "divide":
+            divide(rng, token, message, rng.choice(message["body"]))
         else:
             answers = [message["id"]] if message["is_waiting"] and rng.random() < 0.5 else []
             reply = {"body": "Looking", "to": message["readers"], "answers": answers}
@@ -62,6 +74,16 @@ with server(PORT), server(PORT + 1):
     print(dict(statuses))
     for job in jobs:
         job.result()
+
+    # Twelve calls race to divide one question. Only one gets a quote, and only ten get a place.
+    person, token = customers[0]
+    for quotes, winners in [("a" * 12, 1), ("abcdefghijkl", 10)]:
+        question = ok(token, "/tickets", {"body": "abcdefghijkl"}) | {"readers": [person]}
+        with ThreadPoolExecutor(12) as pool:
+            made = pool.map(lambda i: divide(random.Random(i), agents[i % 6], question, quotes[i]), range(12))
+        assert sum(made) == winners
+        readers[question["id"]] = [person]
+        questions.add(question["id"])
 
     # Each message is in one ticket, and has the readers that it was sent with.
     everything = messages_read_by(ADMIN)
