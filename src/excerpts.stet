@@ -4,7 +4,7 @@ import error
 import json { Json }
 import sql { Row }
 import unicode
-import server/db { Tx }
+import server/db { Db, Tx }
 import server/http { Created, MaybeStaff }
 import server/row
 import server/verbs { Verbs }
@@ -36,7 +36,26 @@ data Original is Row {
 
 type BadDivision = not_divisible | not_a_quote | not_its_file | already_divided | too_many_excerpts
 
+spec fn is_taken_from(original: Original, part: Part) -> Bool {
+  original.body.contains(part.quote)
+    and unicode.trim(part.quote) != unicode.trim(original.body)
+    and every id in part.attachments { original.file_ids.has(id) }
+}
+
+spec fn can_divide(original: Original, parts: [Part]) -> Bool {
+  original.kind == :question
+    and original.excerpt_of is none
+    and original.quoted.size + parts.size <= 10
+    and every i, part in parts {
+      is_taken_from(original, part)
+        and not original.quoted.has(part.quote)
+        and every j in 0..i { parts[j].quote != part.quote }
+    }
+}
+
 fn check_parts(original: Original, parts: [Part]) {
+  claim succeeds == can_divide(original, parts)
+
   if original.kind != :question or original.excerpt_of is not none {
     fail BadDivision.not_divisible
   }
@@ -81,6 +100,29 @@ Excerpt is Row
 data Divided is Json { excerpts: List<Excerpt> }
 
 fn divide(agent: Agent, edit tx: Tx, id: Int, wanted: Division) -> Created<Divided> {
+  // It only adds, so it ends no wait, and uses no quota.
+  claim never uses Db.write except [access.new_ticket, add]
+
+  // An excerpt has only words and files of its question, and goes into a ticket that was just
+  // opened.
+  claim before add(_, _, question, part, ticket) {
+    question == wanted.question
+      and last access.new_ticket returned opened
+      and opened == ticket
+      and last load_original(_, _, id, question) returned original
+      and is_taken_from(original, part)
+      and can_divide(original, wanted.parts)
+  }
+
+  // The answer has an excerpt for each part, in their order.
+  claim if succeeds {
+    result.value.excerpts.size == wanted.parts.size and every i, part in wanted.parts {
+      any add(_, _, _, added, _) returned excerpt {
+        added == part and excerpt == result.value.excerpts[i]
+      }
+    }
+  }
+
   original = load_original(edit tx, agent, id, wanted.question)
   check_parts(original, wanted.parts) catch why { fail refusal(why) }
 
@@ -138,6 +180,14 @@ pub fn find(edit tx: Tx, messages: sql.Rows<Messages>, originals: [Int]) -> List
 
 // Returns none for a message that hasn't been divided.
 pub fn of_original(found: [Found], original: Int) -> List<Excerpt>? {
+  claim (result is none) == every one in found { one.excerpt_of != original }
+  claim if result is some(listed) {
+    every excerpt: Excerpt {
+      listed.has(excerpt)
+        == any one in found { one.excerpt == excerpt and one.excerpt_of == original }
+    }
+  }
+
   own = found.filter(one => one.excerpt_of == original)
   if own.is_empty() { none } else { own.map(one => one.excerpt) }
 }

@@ -274,6 +274,21 @@ fn list_messages(
       }
   }
 
+  // A message only lists its own excerpts to a customer, and only those that they can read.
+  claim if succeeds and access.customer_id(user) is some(customer) {
+    last excerpts.find returned stored and every shown in result.items {
+      if shown.excerpts is some(listed) {
+        every excerpt in listed {
+          any found in stored {
+            found.excerpt == excerpt
+              and found.excerpt_of == shown.message.value.id
+              and found.readers.has(customer)
+          }
+        }
+      }
+    }
+  }
+
   // Staff are told which messages are unanswered questions, and customers aren't.
   claim if succeeds {
     last Tx.page<ThreadRow> returned stored
