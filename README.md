@@ -1,6 +1,6 @@
 # Ticket Merge and Split
 
-A help desk service on Postgres. Agents merge tickets and split them, and each message keeps the readers that it was sent with. A ticket's subject, participants, attachments, status and deadline aren't stored: they're rebuilt for each caller from the messages there that they may read.
+A help desk service on Postgres. Agents merge tickets, split them, and divide a question that's about several problems. Each message keeps the readers that it was sent with. A ticket's subject, participants, attachments, status and deadline aren't stored: they're rebuilt for each caller from the messages there that they may read.
 
 ## Running it
 Build it with `stet release`, and give it a database on Postgres 14 or later. It makes its own tables, and listens on 127.0.0.1:8080 unless you set HOST or PORT. Several copies can share a database.
@@ -9,7 +9,7 @@ Build it with `stet release`, and give it a database on Postgres 14 or later. It
     export ADMIN_TOKEN=$(openssl rand -hex 16)    # signs in as the first supervisor
     out/main &
 
-On a new database, this merges two customers' tickets and parts them again:
+On a new database, this merges two customers' tickets, parts them again, and divides a question:
 
     call() { t=$1 p=$2; shift 2; curl -s "127.0.0.1:8080$p" -H "Authorization: Bearer $t" "$@"; echo; }
     token() { call $ADMIN_TOKEN /accounts/$1/token -X POST | cut -d'"' -f4; }
@@ -18,7 +18,7 @@ On a new database, this merges two customers' tickets and parts them again:
     call $ADMIN_TOKEN /accounts --json '{"name": "Gil", "role": "agent"}'
     ANN=$(token 2) BO=$(token 3) GIL=$(token 4)
 
-    call $ANN /tickets --json '{"body": "No power"}'
+    call $ANN /tickets --json '{"body": "No power. No water."}'
     call $BO /tickets --json '{"body": "The lights are out"}'
     call $GIL /tickets/1/merge --json '{"into": 2}'
     call $GIL /tickets/2                # both customers, with Ann's deadline
@@ -27,6 +27,10 @@ On a new database, this merges two customers' tickets and parts them again:
     call $GIL /tickets/2/replies --json '{"body": "Try the fuse box", "to": [3], "answers": [2]}'
     call $GIL /tickets/2/split --json '{"messages": [1]}'
     call $ADMIN_TOKEN /queue            # Ann is still waiting, now in ticket 3
+
+    call $GIL /tickets/3/divide --json '{"question": 1, "parts": [{"quote": "No water."}]}'
+    call $ANN /tickets/4/messages       # an excerpt of her question
+    call $ADMIN_TOKEN /queue            # she waits in tickets 3 and 4, both since she wrote
 
 ## Routes
 A role is `customer`, `agent` or `supervisor`, and the last two are staff. A message's `kind` is `question` (anything that a customer writes), `reply` or `note`. A `?` marks an optional field.
@@ -42,10 +46,11 @@ A role is `customer`, `agent` or `supervisor`, and the last two are staff. A mes
 | `POST /tickets/:id/notes` `{body}` | Staff | Adds an internal note |
 | `POST /tickets/:id/merge` `{into}` | Staff | Moves all of its messages to another ticket |
 | `POST /tickets/:id/split` `{messages}` | Staff | Moves some of them to a new ticket |
+| `POST /tickets/:id/divide` `{question, parts}` | Staff | Quotes a question into new tickets, one for each of 1 to 10 parts. A part is `{quote, attachments?}`, with ids of that question's files, and becomes a new question: an *excerpt*. The answer has `excerpts`, a list of `{id, ticket_id}` |
 | `POST /tickets/:id/solve` | Staff | Marks it solved, unless someone is waiting |
 | `GET /tickets?status=` | Signed in | Lists tickets, newest first: all, or those that are `open`, `pending` or `solved` |
 | `GET /tickets/:id` | Signed in | Shows its subject, status, deadline, participants and attachments |
-| `GET /tickets/:id/messages` | Signed in | Shows its thread, oldest first. For staff, each message has `is_waiting`, which is true for an unanswered question |
+| `GET /tickets/:id/messages` | Signed in | Shows its thread, oldest first, with each excerpt just after its original's place. An original has `excerpts`, and an excerpt has `excerpt_of`. For staff, an excerpt also has `divided_by`, and each message has `is_waiting`, which is true for an unanswered question |
 | `GET /attachments/:id` | Signed in | Downloads a file |
 | `GET /queue` | Supervisor | Lists each waiting customer in each ticket, longest wait first |
 | `GET /healthz` | Anyone | Says that the server is up |
@@ -63,8 +68,10 @@ Any message may have `attachments`, a list of `{name, content}` with the content
 **Proved,** of the routes, whatever rows the database returns:
 - A merge saves all that it loaded from the two tickets, as one ticket. A split moves exactly the chosen messages to a new one. A solve marks all that it loaded, and only if none is waiting. None of them changes anything else in a message.
 - A question is sent to its author and its `cc`, a reply to its `to`, and a note to no customer, whoever else is in the ticket. A reply answers exactly those of its recipients' waiting questions in that ticket that are in `answers`. A waiting question that it doesn't name keeps the ticket open, and due within 24 hours of that question.
+- A division's parts pass its check exactly when the message is a question and not an excerpt, each quote is a stretch of its body and not all of it, each file is its own, no quote is repeated, and there would be at most 10 excerpts. Nothing is added unless they pass. Each part is added to a ticket that was just opened, and the answer lists them in order. A division writes in no other way. That adding an excerpt leaves the original and the quota alone is only tested.
+- A thread never has `divided_by` for a customer, and a message's `excerpts` only has its own that they can read.
 - A thread marks exactly its unanswered questions as waiting for staff, and has no such mark for a customer. That the queue counts the same ones is only tested.
-- No route, even one that's added later, saves a change to who can read a message. None saves a question as answered, unless the same transaction sent a reply that its author can read. This covers `storage.save`. The five other functions that may write are listed in src/main.stet, and their SQL is only tested.
+- No route, even one that's added later, saves a change to who can read a message. None saves a question as answered, unless the same transaction sent a reply that its author can read. This covers `storage.save`. The six other functions that may write are listed in src/main.stet, and their SQL is only tested.
 - No route, even one that's added later, writes anything until the same transaction has checked a caller's token again. That this check refuses a replaced token is only tested.
 - A ticket's subject, status and deadline, alone or in a list, and its participants, come from the messages that were loaded for that caller. A list loads just the few that decide those, and choosing them is only tested.
 
@@ -72,9 +79,9 @@ The proofs stop at the SQL. They know which values a statement was given, and no
 
 **Checked on every call,** with a 500 if it's false: each message or file that the SQL finds to show a customer has them as a reader, and each message that's loaded to change a ticket, or to work out its status and deadline, is in that ticket. It's proved that a ticket, a list, a thread and a download only use rows that passed the check on readers. Another route can't take the messages that a customer may read until it's listed in src/main.stet.
 
-**Checked by the database** at every commit: a message has one ticket and is never deleted, and its readers, author, words and time never change. A file is never changed or deleted. A question is added unanswered. It can only be marked as answered once, by a reply that was added after it and that its author can read, and can't be solved before that. The database also keeps the limits on a ticket's size.
+**Checked by the database,** whichever program writes: a message has one ticket and is never deleted, and its readers, author, words and time never change. A file is never changed or deleted. A question is added unanswered. It can only be marked as answered once, by a reply that was added after it and that its author can read, and can't be solved before that. An excerpt is a question with its original's author, readers and time, a stretch of its body, and only copies of its files. Whose excerpt it is, and who made it, never change. The database also keeps the limits on a ticket's size.
 
-**Only tested:** that the SQL finds all of the messages that it should, pairs a file with its own message, and stores what it's given. The same goes for roles, refusing blank text or a reply without `answers`, who counts as a colleague, the queue and its order, which tickets a list has, which ticket a link leads to, quotas, retries and races. It's also only tested that a count, an order or a refusal gives no hidden message away, apart from the gaps in ids and the answered questions that NOTES.md describes. Nothing checks how long a reply takes.
+**Only tested:** that the SQL finds all of the messages that it should, pairs a file with its own message, and stores what it's given. The same goes for roles, refusing blank text or a reply without `answers`, who counts as a colleague, the queue and its order, a thread's order, which tickets a list has, which ticket a link leads to, quotas, retries and races. It's also only tested that a count, an order or a refusal gives no hidden message away, apart from the gaps in ids and the answered questions that NOTES.md describes. Nothing checks how long a reply takes.
 - Generated histories are compared with a plain model after every step: each person's lists, tickets, threads and old links, and the queue.
-- A customer is sent the same bytes whether or not their ticket has had a hidden merge, split, note, question, reply or solve, or been filled by a stranger. Every route is also searched for leaks between customers.
+- A customer is sent the same bytes whether or not their ticket has had a hidden merge, split, division, note, question, reply or solve, or been filled by a stranger. Every route is also searched for leaks between customers.
 - Scripts run the built server with its largest requests, with many calls at once on a ticket that 101 customers have filled, with a ticket that's too large to load, and as two racing copies.
