@@ -241,6 +241,11 @@ fn Model.reasons_not_to_divide(self, original: Entry, parts: [Part]) -> List<Tex
 
 fn Model.divide(edit self, original: Entry, parts: [Part]) {
   reply = @staff.try_divide(original.ticket, original.sent, parts)
+  if parts.find_where(part => part.quote.is_blank()) is some(i) {
+    expect reply.status() == 400 and reply.text_at("field") == "parts[{i}].quote"
+    return
+  }
+
   reasons = @reasons_not_to_divide(original, parts)
   if not reasons.is_empty() {
     expect reasons.has("{reply.status()} {reply.text_at("code")}")
@@ -552,8 +557,9 @@ test "it agrees when a customer's messages leave a ticket for two others" {
 test "it agrees when excerpts are merged, split and answered" {
   set_time_limit(5m)
   play([
-    :divide(1, 1, (:ab, :its_files), (:a, :no_file)),  // Bo's, which is waiting.
-    :divide(3, 0, (:bc, :first_file_of_all), none),    // Ann's, which was answered.
+    :divide(1, 1, (:ab, :its_files), (:a, :no_file)),    // Bo's, which is waiting.
+    :divide(0, 0, (:number, :first_file_of_all), none),  // " a" has no number, so it's blank.
+    :divide(3, 0, (:bc, :first_file_of_all), none),      // Ann's, which was answered.
     :merge(0, 1),
     :divide(0, 0, (:number, :no_file), none),
     :divide(3, 1, (:number, :no_file), (:a, :its_files)),
