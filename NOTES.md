@@ -1,7 +1,7 @@
 # Notes
 
 ## Open questions about the spec
-None.
+- Should a customer's `participant` filter find every ticket of theirs that the other customer is in? The ticket that added it can be read that way, but trying each id would then name the strangers whose messages were merged in, against rule 2. So it only finds tickets where the two share a question or an excerpt. A reply to both doesn't count either: it can only go to participants, so it would give the same strangers away.
 
 ## Rules that must always hold
 1. A merge or a split never lets me read a message that I couldn't read before, or takes away one that I could.
@@ -15,6 +15,8 @@ None.
 9. A blank company never makes anyone my colleague.
 10. An excerpt has only words and files of my question, exactly as I sent them, and is read by exactly those who can read that question.
 11. Each excerpt waits from when I sent the original until a reply that I can read names that excerpt. Dividing never ends a wait or buys time.
+12. As an agent, I find every ticket that a customer is in, once, and no other, whatever has been merged, split or divided.
+13. The `participant` filter only leaves tickets out of my list. It never adds one, or changes their order or how one is shown.
 
 ## Other rules
 - The desk has 24 hours of clock time to answer each question, with no business hours or priorities.
@@ -35,6 +37,7 @@ None.
 - A blank `body`, `quote`, `name` or `company` gets 400 naming the field. Blank means empty or only spaces, including Unicode's. An account that's already stored with one still works, and is listed as it was stored.
 - A `cc` covers one message. It doesn't open earlier ones, and isn't carried over to later ones.
 - A customer sees who else a question was copied to, but not who else a reply went to. They see other people's ids, and never their names.
+- A list's `participant` keeps exactly the tickets whose `participants`, as that caller is shown them, have that id. An id that's in none gives an empty list, even if it's a member of staff's or nobody's. An empty value is the same as none, and one that isn't a 64-bit integer gets 400 naming the field.
 - A reply whose `answers` is missing or null gets 400 naming that field. `[]` answers no question, and stops no clock. Naming a question that's already answered is allowed.
 - If a ticket no longer has any message that the caller can read, reading it or following up on it reaches the ticket that now holds the last of those to leave. If it never had one, that's a 404.
 - Staff get 409 `merged` for any change to a ticket that's been merged away.
