@@ -20,6 +20,7 @@ On a new database, this merges two customers' tickets, parts them again, and div
 
     call $ANN /tickets --json '{"body": "No power. No water."}'
     call $BO /tickets --json '{"body": "The lights are out"}'
+    call $GIL '/tickets?participant=2'  # only Ann's ticket
     call $GIL /tickets/1/merge --json '{"into": 2}'
     call $GIL /tickets/2                # both customers, with Ann's deadline
     call $BO /tickets/2/messages        # only his own message
@@ -48,7 +49,7 @@ A role is `customer`, `agent` or `supervisor`, and the last two are staff. A mes
 | `POST /tickets/:id/split` `{messages}` | Staff | Moves some of them to a new ticket |
 | `POST /tickets/:id/divide` `{question, parts}` | Staff | Quotes a question into new tickets, one for each of 1 to 10 parts. A part is `{quote, attachments?}`, with ids of that question's files, and becomes a new question: an *excerpt*. The answer has `excerpts`, a list of `{id, ticket_id}` |
 | `POST /tickets/:id/solve` | Staff | Marks it solved, unless someone is waiting |
-| `GET /tickets?status=` | Signed in | Lists tickets, newest first: all, or those that are `open`, `pending` or `solved` |
+| `GET /tickets?status=&participant=` | Signed in | Lists tickets, newest first: all, or those that are `open`, `pending` or `solved`. With a customer's id as `participant`, it keeps those that hold a question or an excerpt that they wrote or were copied in on, or a reply to them. A customer only finds another by a question or an excerpt that they share |
 | `GET /tickets/:id` | Signed in | Shows its subject, status, deadline, participants and attachments |
 | `GET /tickets/:id/messages` | Signed in | Shows its thread, oldest first, with each excerpt just after its original's place. An original has `excerpts`, and an excerpt has `excerpt_of`. For staff, an excerpt also has `divided_by`, and each message has `is_waiting`, which is true for an unanswered question |
 | `GET /attachments/:id` | Signed in | Downloads a file |

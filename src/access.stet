@@ -161,6 +161,14 @@ pub fn visible_messages(user: MaybeStaff<Login>) -> sql.Rows<Messages> {
   readable_by(customer)
 }
 
+// The messages that tell the user that `participant` is in a ticket. These have to agree with
+// `threads.readers_shown_to`, or a customer could find the strangers in their ticket by trying ids.
+pub fn messages_showing(user: MaybeStaff<Login>, participant: Int) -> sql.Rows<Messages> {
+  shared = visible_messages(user).where("readers @> array[{participant}::bigint]")
+  customer = customer_id(user) else return shared
+  if customer == participant { shared } else { shared.where("kind = 'question'") }
+}
+
 // A proof can't see what a statement returns. So each row of `visible_messages` is checked again
 // before it's shown, and a slip in the SQL gives a 500 and not a leak.
 pub fn check_reader(user: MaybeStaff<Login>, readers: [Int]) {

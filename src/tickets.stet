@@ -88,7 +88,7 @@ fn show_ticket(user: MaybeStaff<Login>, edit tx: Tx, id: Int) -> Ticket {
   }
 }
 
-data Filter is http.Query { status: Status? = none }
+data Filter is http.Query { status: Status? = none, participant: Int? = none }
 data TicketId is Json, Row { id: Int }
 
 fn list_tickets(
@@ -105,11 +105,18 @@ fn list_tickets(
     }
   }
 
-  visible = access.visible_messages(user)
-  page = tx.page<TicketId>(tickets_with(filter.status, visible), "id desc", paging.page())
+  messages = threads_with(filter.participant, user)
+  page = tx.page<TicketId>(tickets_with(filter.status, messages), "id desc", paging.page())
   items =
     page.items.map(ticket => heading(storage.load_to_show(edit tx, user, ticket.id, :for_heading)))
   Page { items, next: page.next }
+}
+
+// All that the user may read in the participant's tickets, since a status comes from all of that.
+fn threads_with(participant: Int?, user: MaybeStaff<Login>) -> sql.Rows<Messages> {
+  visible = access.visible_messages(user)
+  theirs = access.messages_showing(user, participant else return visible)
+  visible.where("ticket_id = any(array(select distinct message.ticket_id from {theirs}))")
 }
 
 // These have to agree with `threads.status`.

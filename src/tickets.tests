@@ -1,0 +1,128 @@
+// Listing one customer's tickets.
+import json
+import keys
+import server/scenarios { anonymous }
+import ./helpers { Person, Sent, agent, customer, with_server }
+
+with scenarios
+with Keys, keys.KeyChecks = helpers.test_keys()
+
+// Ann and Al are colleagues, and Bo is a stranger to them. Each question opens a ticket, so the
+// first is in ticket 1. Ann asks the first and the third, Bo the second, and Al the fourth. Al is
+// copied in on the first.
+data Desk {
+  ann: Person,
+  al: Person,
+  bo: Person,
+  gil: Person,
+  first: Sent,
+  second: Sent,
+  third: Sent,
+}
+
+fn four_tickets() -> Desk {
+  (ann, al, bo, gil) = (customer("ann"), customer("al"), customer("bo", none), agent("gil"))
+  first = ann.open("No power. No water.", cc: [al])
+  second = bo.open("It's dark")
+  third = ann.open("No sound")
+  expect al.open("No heat").ticket_id == 4
+  Desk { ann, al, bo, gil, first, second, third }
+}
+
+fn Person.lists_for(self, participant: Person, status: Str = "") -> List<Int> {
+  @lists("?participant={participant.id}&status={status}")
+}
+
+test "staff list the tickets that a customer wrote in or was copied in on" {
+  with_server(() => {
+    Desk { ann, al, bo, gil, .. } = four_tickets()
+    expect gil.lists_for(ann) == [3, 1] and gil.lists_for(al) == [4, 1] and gil.lists_for(bo) == [2]
+    expect gil.lists("?participant=") == [4, 3, 2, 1]
+    expect anonymous().get("/tickets?participant={ann.id}").status() == 401
+  })
+}
+
+test "an id that's nobody's, or a member of staff's, is like a customer with no tickets" {
+  with_server(() => {
+    Desk { ann, gil, first, .. } = four_tickets()
+    cy = customer("cy", none)
+    _ = gil.answer(1, [first], to: [ann])
+    _ = gil.note(1, "Hm")
+    for caller in [gil, ann] {
+      expect caller.lists_for(cy).is_empty()
+      no_tickets = caller.get("/tickets?participant={cy.id}")
+      for id in [cy.id, gil.id, 999_999, 0, -1, Int.max_value(), Int.min_value()] {
+        reply = caller.get("/tickets?participant={id}")
+        expect reply.status() == 200 and reply.body == no_tickets.body
+      }
+    }
+  })
+}
+
+test "a participant has to be an integer" {
+  with_server(() => {
+    gil = agent("gil")
+    for value in ["ann", "2.5", "2,3", "%20", "9223372036854775808"] {
+      reply = gil.get("/tickets?participant={value}")
+      expect reply.status() == 400 and reply.text_at("field") == "participant"
+    }
+  })
+}
+
+test "a customer lists the tickets that they share with a colleague" {
+  with_server(() => {
+    Desk { ann, al, .. } = four_tickets()
+    expect ann.lists_for(al) == [1] and ann.lists_for(ann) == [3, 1] and al.lists_for(ann) == [1]
+  })
+}
+
+test "only a participant's tickets count towards a page" {
+  with_server(() => {
+    Desk { ann, gil, .. } = four_tickets()
+    _ = ann.ask(3, "Hello?")
+    query = "?participant={ann.id}&limit=1"
+    next_query = "{query}&after={gil.get("/tickets{query}").text_at("next")}"
+    expect gil.lists(query) == [3] and gil.lists(next_query) == [1]
+    expect json.parse(gil.get("/tickets{next_query}").body).at("next").opt_text() is none
+  })
+}
+
+test "a participant's tickets follow their messages through replies, divisions, merges and splits" {
+  with_server(() => {
+    Desk { ann, al, bo, gil, first, second, third } = four_tickets()
+    _ = gil.answer(3, [third], to: [ann])
+    expect gil.lists_for(ann, "open") == [1] and gil.lists_for(ann, "pending") == [3]
+    expect gil.lists_for(ann, "solved").is_empty()
+
+    expect gil.quote(first, "No water.").ticket_id == 5
+    expect gil.lists_for(ann) == [5, 3, 1] and gil.lists_for(al) == [5, 4, 1]
+
+    // Ticket 2 is shown as Bo's question makes it, though it's listed for Ann's.
+    expect gil.merge(3, into: 2) == 200
+    expect gil.lists_for(ann) == [5, 2, 1] and gil.lists_for(bo) == [2]
+    expect json.decode<Heading>(gil.get("/tickets?participant={ann.id}").json_at("items.1"))
+      == Heading { id: 2, subject: "It's dark", status: :open, deadline: helpers.day_after(second) }
+    expect gil.lists_for(ann, "open") == [5, 2, 1] and gil.lists_for(ann, "pending").is_empty()
+
+    expect gil.split(2, [second]) == 6
+    expect gil.lists_for(bo) == [6] and gil.lists_for(ann, "pending") == [2]
+
+    // This leaves just the reply in ticket 2.
+    expect gil.split(2, [third]) == 7
+    expect gil.lists_for(ann) == [7, 5, 2, 1] and ann.lists_for(ann) == [7, 5, 2, 1]
+  })
+}
+
+test "a customer only finds another by a question that they share, and not by a merge or a reply" {
+  with_server(() => {
+    Desk { ann, al, bo, gil, .. } = four_tickets()
+    expect gil.merge(2, into: 3) == 200 and gil.merge(4, into: 3) == 200
+    expect ann.lists_for(bo).is_empty() and ann.lists_for(al) == [1]
+
+    _ = gil.reply(3, "It's back", to: [ann, al, bo])
+    expect ann.lists_for(bo).is_empty() and ann.lists_for(al) == [1]
+
+    _ = al.ask(3, "Is yours back?", cc: [ann])
+    expect ann.lists_for(bo).is_empty() and ann.lists_for(al) == [3, 1]
+  })
+}
