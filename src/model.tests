@@ -458,17 +458,33 @@ fn heading(thread: [Entry]) -> Heading {
   }
 }
 
+// `filter` is the part of a query that should leave them just these tickets.
+fn Model.check_list(self, person: Person, filter: Str, tickets: [Int]) {
+  visible = @read_by(person)
+  expect json.decode<List<Heading>>(person.get("/tickets?{filter}").json_at("items"))
+    == tickets.map(id => heading(in_ticket(visible, id)))
+  for status in ["open", "pending", "solved"] {
+    expect person.lists("?status={status}&{filter}")
+      == tickets.filter(id => status_of(in_ticket(visible, id)) == status)
+  }
+}
+
+// Staff find every ticket that a customer is in, and so does that customer. Anyone else only finds
+// those where the two share a question.
+fn Model.tickets_of(self, participant: Person, caller: Person) -> List<Int> {
+  theirs = @read_by(participant)
+  if caller.id == @staff.id or caller.id == participant.id { return ticket_ids(theirs) }
+  ticket_ids(theirs.filter(entry => entry.role == :asks and entry.readers.has(caller.id)))
+}
+
 fn Model.check(self) {
   for person in @customers + [@staff] {
-    visible = @read_by(person)
-    tickets = ticket_ids(visible)
-    expect json.decode<List<Heading>>(person.get("/tickets").json_at("items"))
-      == tickets.map(id => heading(in_ticket(visible, id)))
-    for link in @every_ticket() { @check_link(person, link) }
-    for status in ["open", "pending", "solved"] {
-      expect person.lists("?status={status}")
-        == tickets.filter(id => status_of(in_ticket(visible, id)) == status)
+    @check_list(person, "", ticket_ids(@read_by(person)))
+    for other in @customers {
+      @check_list(person, "participant={other.id}", @tickets_of(other, caller: person))
     }
+
+    for link in @every_ticket() { @check_link(person, link) }
   }
 
   expect queue() == @expected_queue()
