@@ -110,6 +110,9 @@ test "a participant's tickets follow their messages through replies, divisions, 
     // This leaves just the reply in ticket 2.
     expect gil.split(2, [third]) == 7
     expect gil.lists_for(ann) == [7, 5, 2, 1] and ann.lists_for(ann) == [7, 5, 2, 1]
+
+    expect gil.solve(2) == 204
+    expect gil.lists_for(ann) == [7, 5, 2, 1] and gil.lists_for(ann, "solved") == [2]
   })
 }
 

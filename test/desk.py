@@ -38,7 +38,7 @@ def timed(token, path, body=None):
 def every_item(token, path):
     after = ""
     while after is not None:
-        page = ok(token, f"{path}?after={after}")
+        page = ok(token, f"{path}{'&' if '?' in path else '?'}after={after}")
         yield from page["items"]
         after = page.get("next")
 

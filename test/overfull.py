@@ -40,7 +40,7 @@ with server():
     ticket = f"/tickets/{crowded}"
 
     for token in [ann, gil]:
-        for path in ["/tickets", ticket, f"{ticket}/messages"]:
+        for path in ["/tickets", f"/tickets?participant={everyone[1]}", ticket, f"{ticket}/messages"]:
             at_once(200, token, path)
     at_once(200, ADMIN, "/queue")
     at_once(409, ann, f"{ticket}/messages", {"body": "Hello?"})
@@ -69,6 +69,14 @@ with server():
         assert len(timed(token, f"/tickets/{huge}/messages")["items"]) == 100
         for path in ["/tickets?status=open", "/tickets"]:
             assert timed(token, path)["items"][0]["subject"] == subject
+        for status in ["", "open"]:
+            [found] = timed(token, f"/tickets?participant={silent[1][0]}&status={status}")["items"]
+            assert (found["id"], found["subject"]) == (huge, subject)
+
+    # Ann is in every ticket but the one that was split off, which is more than a page of them.
+    anns = [listed for listed in every_item(gil, "/tickets") if listed["id"] != apart]
+    assert list(every_item(gil, f"/tickets?participant={ann_id}")) == anns
+
     newest = [last - i for i in range(999)]
     apart = timed(gil, f"/tickets/{huge}/split", {"messages": newest})["id"]
     timed(gil, f"/tickets/{apart}/replies", {"body": "It's dry", "to": everyone[-1:], "answers": newest})

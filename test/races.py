@@ -26,6 +26,10 @@ def act_as_customer(seed, person, token):
         readers[sent["id"]] = [person]
         questions.add(sent["id"])
 
+        # Staff find them in some ticket, and in each only once, whatever is being moved meanwhile.
+        found = [ticket["id"] for ticket in send(rng, ADMIN, f"/tickets?participant={person}")["items"]]
+        assert found and found == sorted(set(found), reverse=True)
+
 
 def divide(rng, token, message, quote):
     """Returns whether it made an excerpt."""
@@ -91,6 +95,12 @@ with server(PORT), server(PORT + 1):
     for person, token in customers:
         expected = sorted(message for message, allowed in readers.items() if person in allowed)
         assert sorted(message["id"] for message in messages_read_by(token)) == expected
+
+    # Staff find each customer in just the tickets that their messages have ended up in.
+    for person, _ in customers:
+        theirs = {message["ticket_id"] for message in everything if person in readers[message["id"]]}
+        found = [ticket["id"] for ticket in every_item(ADMIN, f"/tickets?participant={person}")]
+        assert found == sorted(theirs, reverse=True)
 
     # Just the questions that no reply named are waiting, both in their threads and in the queue.
     assert {m["id"] for m in everything if m["is_waiting"]} == questions - answered
