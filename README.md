@@ -82,7 +82,7 @@ The proofs stop at the SQL. They know which values a statement was given, and no
 
 **Checked by the database,** whichever program writes: a message has one ticket and is never deleted, and its readers, author, words and time never change. A file is never changed or deleted. A question is added unanswered. It can only be marked as answered once, by a reply that was added after it and that its author can read, and can't be solved before that. An excerpt is a question with its original's author, readers and time, a stretch of its body, and only copies of its files. Whose excerpt it is, and who made it, never change. The database also keeps the limits on a ticket's size.
 
-**Only tested:** that the SQL finds all of the messages that it should, pairs a file with its own message, and stores what it's given. The same goes for roles, refusing blank text or a reply without `answers`, who counts as a colleague, the queue and its order, a thread's order, which tickets a list has, which ticket a link leads to, quotas, retries and races. It's also only tested that a count, an order or a refusal gives no hidden message away, apart from the gaps in ids and the answered questions that NOTES.md describes. Nothing checks how long a reply takes.
-- Generated histories are compared with a plain model after every step: each person's lists, tickets, threads and old links, and the queue.
+**Only tested:** that the SQL finds all of the messages that it should, pairs a file with its own message, and stores what it's given. The same goes for roles, refusing blank text or a reply without `answers`, who counts as a colleague, the queue and its order, a thread's order, which tickets a list has with or without `participant`, which ticket a link leads to, quotas, retries and races. It's also only tested that a count, an order or a refusal gives no hidden message away, apart from the gaps in ids and the answered questions that NOTES.md describes. Nothing checks how long a reply takes.
+- Generated histories are compared with a plain model after every step: each person's lists by status and by participant, their tickets, threads and old links, and the queue.
 - A customer is sent the same bytes whether or not their ticket has had a hidden merge, split, division, note, question, reply or solve, or been filled by a stranger. Every route is also searched for leaks between customers.
 - Scripts run the built server with its largest requests, with many calls at once on a ticket that 101 customers have filled, with a ticket that's too large to load, and as two racing copies.
