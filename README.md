@@ -67,22 +67,27 @@ Any message may have `attachments`, a list of `{name, content}` with the content
 - A ticket's participants are its messages' readers. A customer is told of exactly those others who share a question with them.
 
 **Proved,** of the routes, whatever rows the database returns:
-- A merge saves all that it loaded from the two tickets, as one ticket. A split moves exactly the chosen messages to a new one. A solve marks all that it loaded, and only if none is waiting. None of them changes anything else in a message.
+- A merge puts all the messages that it loaded from the two tickets into one. A split moves those that were chosen to a new ticket. A solve marks all that it loaded as solved, and only if none is waiting. None of the three changes anything else in a message. That the route refuses a split which names another ticket's message, or leaves none behind, is only tested.
 - A question is sent to its author and its `cc`, a reply to its `to`, and a note to no customer, whoever else is in the ticket. A reply answers exactly those of its recipients' waiting questions in that ticket that are in `answers`. A waiting question that it doesn't name keeps the ticket open, and due within 24 hours of that question.
-- A division's parts pass its check exactly when the message is a question and not an excerpt, each quote is a stretch of its body and not all of it, each file is its own, no quote is repeated, and there would be at most 10 excerpts. Nothing is added unless they pass. Each part is added to a ticket that was just opened, and the answer lists them in order. A division writes in no other way. That adding an excerpt leaves the original and the quota alone is only tested.
-- A thread never has `divided_by` for a customer, and a message's `excerpts` only has its own that they can read.
+- A division only quotes a question, and never an excerpt. Each quote is a stretch of the question and not all of it, each file is the question's own, no quote is repeated, and it ends up with at most 10 excerpts. The check on the parts refuses nothing else.
+- A division only opens tickets and adds excerpts to them, and its answer lists the excerpts in the order of the parts. That each gets a ticket to itself, and that the original and the quota are left alone, is only tested.
+- A customer's thread never has `divided_by`. A message's `excerpts` only lists excerpts of that message which they can read.
 - A thread marks exactly its unanswered questions as waiting for staff, and has no such mark for a customer. That the queue counts the same ones is only tested.
-- No route, even one that's added later, saves a change to who can read a message. None saves a question as answered, unless the same transaction sent a reply that its author can read. This covers `storage.save`. The six other functions that may write are listed in src/main.stet, and their SQL is only tested.
+- No route, even one that's added later, saves a change to who can read a message. None saves a question as answered, unless the same transaction sent a reply that its author can read. Both are proved of `storage.save`, the function that changes stored messages. The six other functions that may write are listed in src/main.stet, and their SQL is only tested.
 - No route, even one that's added later, writes anything until the same transaction has checked a caller's token again. That this check refuses a replaced token is only tested.
 - A ticket's subject, status and deadline, alone or in a list, and its participants, come from the messages that were loaded for that caller. A list loads just the few that decide those, and choosing them is only tested.
 
 The proofs stop at the SQL. They know which values a statement was given, and not which rows it finds or changes. They trust sign-in to say who is calling, and don't say that a valid request succeeds.
 
-**Checked on every call,** with a 500 if it's false: each message or file that the SQL finds to show a customer has them as a reader, and each message that's loaded to change a ticket, or to work out its status and deadline, is in that ticket. It's proved that a ticket, a list, a thread and a download only use rows that passed the check on readers. Another route can't take the messages that a customer may read until it's listed in src/main.stet.
+**Checked on every call,** with a 500 if it's false:
+- A customer is a reader of each message and file that they're shown, and of the messages behind each subject, status and deadline. It's proved that showing a ticket, a list, a thread or a download can't skip this check. Until a new route for customers is listed in src/main.stet, it can read no message but the caller's own questions.
+- Each message that's loaded to change a ticket, or to work out its status and deadline, is in that ticket. Dividing has no such check.
+
+Neither check covers which tickets a list picks. So it's only tested that a customer can't use `participant` to find a stranger who was merged into their ticket.
 
 **Checked by the database,** whichever program writes: a message has one ticket and is never deleted, and its readers, author, words and time never change. A file is never changed or deleted. A question is added unanswered. It can only be marked as answered once, by a reply that was added after it and that its author can read, and can't be solved before that. An excerpt is a question with its original's author, readers and time, a stretch of its body, and only copies of its files. Whose excerpt it is, and who made it, never change. The database also keeps the limits on a ticket's size.
 
-**Only tested:** that the SQL finds all of the messages that it should, pairs a file with its own message, and stores what it's given. The same goes for roles, refusing blank text or a reply without `answers`, who counts as a colleague, the queue and its order, a thread's order, which tickets a list has with or without `participant`, which ticket a link leads to, quotas, retries and races. It's also only tested that a count, an order or a refusal gives no hidden message away, apart from the gaps in ids and the answered questions that NOTES.md describes. Nothing checks how long a reply takes.
+**Only tested:** that the SQL finds all of the messages that it should, pairs a file with its own message, and stores what it's given. The same goes for roles, refusing blank text or a reply without `answers`, who counts as a colleague, the queue and its order, a thread's order, the words of a subject, which tickets a list has with or without `participant`, which ticket a link leads to, quotas, retries and races. It's also only tested that a count, an order or a refusal gives no hidden message away, apart from the gaps in ids and the answered questions that NOTES.md describes. Nothing checks how long a request takes.
 - Generated histories are compared with a plain model after every step: each person's lists by status and by participant, their tickets, threads and old links, and the queue.
 - A customer is sent the same bytes whether or not their ticket has had a hidden merge, split, division, note, question, reply or solve, or been filled by a stranger. Every route is also searched for leaks between customers.
 - Scripts run the built server with its largest requests, with many calls at once on a ticket that 101 customers have filled, with a ticket that's too large to load, and as two racing copies.
