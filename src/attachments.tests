@@ -1,0 +1,64 @@
+import json
+import keys
+import server/scenarios
+import server/test_db
+import ./helpers { Part, Person, agent, customer, excerpts_in, sent, with_server }
+
+with scenarios
+with Keys, keys.KeyChecks = helpers.test_keys()
+
+// ## Names
+
+// Unlike a File, it may have any name.
+data Upload is Json { name: Text, content: Text = "AA==" }
+
+fn with_files(body: Str, names: [Text]) -> json.Writer {
+  json.object().put("body", body).put("attachments", names.map(name => Upload { name }))
+}
+
+data Carrying is Json { attachments: List<Attachment> }
+
+// The files on the first page of a ticket's thread.
+fn Person.finds_files(self, ticket: Int) -> List<Attachment> {
+  thread = json.decode<List<Carrying>>(@get("/tickets/{ticket}/messages").json_at("items"))
+  thread.flat_map(message => message.attachments)
+}
+
+// The name that their browser would save it under, if that isn't ASCII.
+fn Person.saves_as(self, file: Attachment) -> Text? {
+  header = @get("/attachments/{file.id}").header("content-disposition")
+  encoded = try header.cut_text("filename*=UTF-8''").1
+  encoded.percent_decode()
+}
+
+test "a file's name may have 255 characters, however many bytes they take" {
+  with_server(() => {
+    (ann, gil) = (customer("ann"), agent("gil"))
+    names: List<Text> = ["請".repeat(90) + ".pdf", "🌊".repeat(255)]
+    question = sent(ann.post("/tickets", with_files("No power. No water.", names).finish()))
+    parts = [Part { quote: "No water.", attachments: [1, 2] }]
+    excerpt = excerpts_in(gil.try_divide(question.ticket_id, question, parts))[0]
+    for ticket in [question.ticket_id, excerpt.ticket_id] {
+      expect ann.file_names(ticket) == names
+      expect ann.finds_files(ticket).map(file => file.name) == names
+      expect ann.finds_files(ticket).filter_map(file => ann.saves_as(file)) == names
+    }
+
+    reply = with_files("Here you are", names).put("to", [ann.id]).put("answers", [question.id])
+    _ = sent(gil.post("/tickets/1/notes", with_files("Hm", names).finish()))
+    _ = sent(gil.post("/tickets/1/replies", reply.finish()))
+    expect gil.file_names(1) == names + names + names
+  })
+}
+
+test "a question whose file has no name, or one of 256 characters, opens no ticket" {
+  with_server(() => {
+    ann = customer("ann")
+    for name in ["請".repeat(256), "a".repeat(256), ""] {
+      refusal = ann.post("/tickets", with_files("No power", [name]).finish())
+      expect refusal.status() == 400 and refusal.text_at("field") == "attachments[0].name"
+    }
+
+    expect test_db.rows("select id from ticket").is_empty()
+  })
+}
