@@ -1,8 +1,8 @@
 import json
 import keys
-import server/scenarios
+import server/scenarios { Reply }
 import server/test_db
-import ./helpers { Part, Person, agent, customer, excerpts_in, sent, with_server }
+import ./helpers { Part, Person, admin, agent, customer, excerpts_in, sent, with_server }
 
 with scenarios
 with Keys, keys.KeyChecks = helpers.test_keys()
@@ -61,4 +61,67 @@ test "a question whose file has no name, or one of 256 characters, opens no tick
 
     expect test_db.rows("select id from ticket").is_empty()
   })
+}
+
+// A name in which two characters take turns.
+data Spelling { bytes_per_char: (Width, Width), length: Length }
+type Width = Int where 1 <= it <= 4
+type Length = Int where 0 <= it <= 300
+
+fn Spelling.text(self) -> Text {
+  letters = [@bytes_per_char.0, @bytes_per_char.1].map(width => ["a", "é", "請", "🌊"][width - 1])
+  List.filled_by(@length, i => letters[i % 2]).join("")
+}
+
+fn check_names(spellings: [Spelling]) {
+  with_server(() => {
+    (ann, gil) = (customer("ann"), agent("gil"))
+    _ = ann.open("No power")
+    var stored = List<Text>()
+    for spelling in spellings {
+      name = spelling.text()
+      for (author, path, body) in [
+        (ann, "/tickets", with_files("Look", [name])),
+        (ann, "/tickets/1/messages", with_files("Look", [name])),
+        (gil, "/tickets/1/notes", with_files("Look", [name])),
+        (
+          gil,
+          "/tickets/1/replies",
+          with_files("Look", [name]).put("to", [ann.id]).put("answers", [1]),
+        ),
+      ] {
+        fits = 1 <= spelling.length <= 255
+        expect_taken(fits, author.post(path, body.finish()), "attachments[0].name")
+        if fits { stored.push(name) }
+      }
+
+      for (field, other) in [("name", "company"), ("company", "name")] {
+        account = json.object().put("role", "customer").put(field, name).put(other, "A")
+        expect_taken(
+          1 <= spelling.length <= 100,
+          admin().post("/accounts", account.finish()),
+          field,
+        )
+      }
+    }
+
+    expect test_db.rows("select name from attachment order by id").filter_map(row => row[0])
+      == stored
+    expect test_db.rows("select id from message").size == 1 + stored.size
+  })
+}
+
+fn expect_taken(fits: Bool, reply: Reply, field: Str) {
+  expect reply.status() == if fits { 201 } else { 400 }
+  expect fits or reply.text_at("field") == field
+}
+
+test "only how many characters a name has decides whether it's taken" (spellings: [Spelling; 8]) {
+  check_names(spellings)
+}
+
+test "that holds at each end of each limit, in every script" {
+  width = each(1..=4)
+  lengths: List<Length> = [0, 1, 100, 101, 255, 256]
+  check_names(lengths.map(length => Spelling { bytes_per_char: (width, width), length }))
 }
