@@ -9,7 +9,7 @@ import ./access { Login, Messages }
 
 pub fn add_routes(edit router: http.Router<Login>) { router.read("GET /attachments/:id", download) }
 
-type FileName = Text where 1 <= it.size <= 255
+type FileName = Text where 1 <= it.char_count() <= 255
 
 // In JSON, the content is base64.
 pub data File { name: FileName, content: List<u8> }

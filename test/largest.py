@@ -20,7 +20,7 @@ with server():
     assert timed(ann, "/attachments/1") == content
 
     # The fullest ticket, less one message for the reply. Its first page has the largest bodies.
-    files = [file("n" * 255, b"x")] * 10
+    files = [file("🌊" * 255, b"x")] * 10
     moved = [
         ok(ann, f"{ticket}/messages", {"body": body if i < 100 else "Hello?", "cc": colleagues, "attachments": files})["id"]
         for i in range(998)
