@@ -191,10 +191,11 @@ pub fn database_refuses(statement: sql.Statement) -> Bool {
 }
 
 // Adds them straight to the database, which is quicker than asking each.
-pub fn Person.add_questions(self, ticket: Int, count: Int) {
+pub fn Person.add_questions(self, ticket: Int, count: Int, cc: [Person] = []) {
+  readers = (cc.map(person => person.id) + [@id]).sorted()
   expect not database_refuses("""
     insert into message (ticket_id, kind, author_id, readers, body)
-    select {ticket}, 'question', {@id}, {[@id]}::int8[], 'Hello?' from generate_series(1, {count}::int)
+    select {ticket}, 'question', {@id}, {readers}::int8[], 'Hello?' from generate_series(1, {count}::int)
     """)
 }
 
