@@ -167,6 +167,15 @@ fn reply(agent: Agent, edit tx: Tx, id: Int, new: NewReply) -> Created<Sent> {
     }
   }
 
+  // The ticket's size is only held against a reply that nobody is waiting for.
+  claim before storage.check_room(_) {
+    last storage.load_to_change returned thread and every message in thread {
+      if threads.is_unanswered(message) and new.to.has(message.author_id) {
+        not new.answers.has(message.id)
+      }
+    }
+  }
+
   messages = access.all_messages(agent)
   thread = storage.load_to_change(edit tx, messages, id)
   readers = sorted_once_each(new.to)

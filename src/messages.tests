@@ -3,12 +3,14 @@ import keys
 import tasks
 import server/scenarios
 import server/test_db
-import ./helpers { Person, agent, customer, day_after, replying, saying, with_server }
+import ./helpers {
+  Person, Sent, agent, customer, database_refuses, day_after, replying, saying, with_server,
+}
 
 with scenarios
 with Keys, keys.KeyChecks = helpers.test_keys()
 
-fn Person.tries_answering(self, ticket: Int, questions: [helpers.Sent], to: [Person]) -> Int {
+fn Person.tries_answering(self, ticket: Int, questions: [Sent], to: [Person]) -> Int {
   @post("/tickets/{ticket}/replies", replying("Here you are", to, questions)).status()
 }
 
@@ -35,10 +37,104 @@ test "a colleague's looping mail doesn't keep out the reply to a question" {
     expect gil.merge(other.ticket_id, into: ticket) == 409
     expect ann.post("/tickets/{ticket}/messages", saying("Thanks")).status() == 409
 
-    als = List.filled_by(999, i => helpers.Sent { ..first, id: first.id + i })
+    als = List.filled_by(999, i => Sent { ..first, id: first.id + i })
     expect tasks.map_index(2, _ => gil.tries_answering(ticket, als, to: [al])).sorted()
       == [201, 409]
     expect gil.counts(ticket) == 1002 and gil.status(ticket) == "pending"
     expect gil.solve(ticket) == 204 and gil.try_split(ticket, als).status() == 201
+  })
+}
+
+// Ann has asked two questions, of which the first is answered. Al has asked one, and the last is an
+// excerpt of Ann's first.
+type Question = answered | anns | als | excerpt
+type Named = List<Question> where it.size <= 3
+data Attempt { answers: Named, is_also_to_al: Bool }
+
+type NearlyFull = Int where 998 <= it <= 1003
+type Notes = Int where 0 <= it <= 990
+
+// The rest of the ticket is filled by notes, and by questions that neither Ann nor Al can read.
+fn check_replies(size: NearlyFull, notes: Notes, attempts: [Attempt]) {
+  with_server(() => {
+    (ann, al, bo, gil) = (customer("ann"), customer("al"), customer("bo", none), agent("gil"))
+    first = ann.open("No power. No water.", cc: [al])
+    ticket = first.ticket_id
+    _ = gil.answer(ticket, [first], to: [ann])
+    questions = [
+      first,
+      ann.ask(ticket, "No sound"),
+      al.ask(ticket, "No heat"),
+      gil.quote(first, "No water."),
+    ]
+    expect gil.merge(questions[3].ticket_id, into: ticket) == 200
+    expect not database_refuses("""
+      insert into message (ticket_id, kind, author_id, readers, body)
+      select {ticket}, 'note', {gil.id}, '\{}', 'Hm' from generate_series(1, {notes}::int)
+      """)
+
+    bo.add_questions(ticket, size - 5 - notes)
+    var held: Int = size, waiting: List<Question> = [:anns, :als, :excerpt]
+    for attempt in attempts {
+      is_answerable = attempt.is_also_to_al or not attempt.answers.has(:als)
+      is_due = is_answerable and (held < 1000 or waiting.any(one => attempt.answers.has(one)))
+      to: List<Person> = if attempt.is_also_to_al { [ann, al] } else { [ann] }
+      expect gil.tries_answering(ticket, attempt.answers.map(one => questions[Int(one)]), to)
+        == if is_due { 201 } else { 409 }
+
+      if is_due {
+        held += 1
+        waiting.retain(one => not attempt.answers.has(one))
+      }
+
+      expect helpers.queue().filter(wait => wait.customer_id != bo.id).sum(wait => wait.unanswered)
+        == waiting.size
+    }
+
+    expect test_db.rows("select count(*) from message")[0][0] == "{held}"
+  })
+}
+
+test "a ticket's size only refuses the replies that end no wait" (
+  size: NearlyFull,
+  notes: Notes,
+  attempts: [Attempt; 6],
+) {
+  set_time_limit(120s)
+  check_replies(size, notes, attempts)
+}
+
+// These are always tried, since a short run may not draw them.
+test "each kind of question is answered once as a ticket goes past its limit" {
+  set_time_limit(120s)
+  named: List<Named> = [
+    [],
+    [:answered],
+    [:als],
+    [:excerpt],
+    [:excerpt],
+    [:answered, :anns],
+    [:anns, :als],
+  ]
+  check_replies(each(999, 1001), notes: 500, [false, true].flat_map(is_also_to_al => {
+    named.map(answers => Attempt { answers, is_also_to_al })
+  }))
+}
+
+test "the database only lets a reply into a full ticket if it ends a wait" {
+  set_time_limit(120s)
+  with_server(() => {
+    ann = customer("ann")
+    ann.add_questions(ann.open("No power").ticket_id, 999)
+
+    // Question 0 doesn't exist.
+    for (reply, question, is_refused) in [(2000, 0, true), (2000, 1, false), (2001, 1, true)] {
+      expect is_refused == database_refuses("""
+        with reply as (
+          insert into message (id, ticket_id, kind, author_id, readers, body)
+          values ({reply}, 1, 'reply', 1, {[ann.id]}::int8[], 'Plug it in'))
+        update message set answered_by = {reply} where id = {question} and answered_by is null
+        """)
+    }
   })
 }
