@@ -69,6 +69,7 @@ Any message may have `attachments`, a list of `{name, content}` with the content
 **Proved,** of the routes, whatever rows the database returns:
 - A merge puts all the messages that it loaded from the two tickets into one. A split moves those that were chosen to a new ticket. A solve marks all that it loaded as solved, and only if none is waiting. None of the three changes anything else in a message. That the route refuses a split which names another ticket's message, or leaves none behind, is only tested.
 - A question is sent to its author and its `cc`, a reply to its `to`, and a note to no customer, whoever else is in the ticket. A reply answers exactly those of its recipients' waiting questions in that ticket that are in `answers`. A waiting question that it doesn't name keeps the ticket open, and due within 24 hours of that question.
+- The route only checks a ticket's size for a reply that ends no wait, and sends no such reply if it loaded 1,000 messages or more. That the database then lets in one that does end a wait is only tested.
 - A division only quotes a question, and never an excerpt. Each quote is a stretch of the question and not all of it, each file is the question's own, no quote is repeated, and it ends up with at most 10 excerpts. The check on the parts refuses nothing else.
 - A division only opens tickets and adds excerpts to them, and its answer lists the excerpts in the order of the parts. That each gets a ticket to itself, and that the original and the quota are left alone, is only tested.
 - A customer's thread never has `divided_by`. A message's `excerpts` only lists excerpts of that message which they can read.

@@ -254,5 +254,22 @@ pub Migrations is db.Schema {
           on message (ticket_id, place_of(id, excerpt_of))
         """,
     ),
+    // This replaces room_for_new_message, and also lets in a reply that ends a wait. A question is
+    // only answered once, so there can't be more of those than questions.
+    db_rules.on_insert(
+      "room_unless_awaited",
+      "message",
+      """
+        1000 >= (
+          select count(*) from message other
+          where other.ticket_id = new.ticket_id
+            and (new.kind <> 'question' or new.author_id = any(other.readers)))
+        or (new.kind = 'reply' and exists (
+          select 1 from message question
+          where question.ticket_id = new.ticket_id and question.answered_by = new.id))
+        """,
+      message: "A ticket can hold at most 1,000 messages.",
+    ),
+    db_rules.drop("room_for_new_message"),
   ]
 }

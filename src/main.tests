@@ -742,7 +742,7 @@ test "a file is only ever a download, whatever it's called" {
 
 // ## Limits
 
-test "a full ticket takes nothing from staff until it's split" {
+test "a full ticket takes no note, merge or reply that ends no wait until it's split" {
   set_time_limit(120s)
   with_server(() => {
     (ann, gil) = (customer("ann"), agent("gil"))

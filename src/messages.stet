@@ -176,6 +176,13 @@ fn reply(agent: Agent, edit tx: Tx, id: Int, new: NewReply) -> Created<Sent> {
     }
   }
 
+  // And no other reply gets into a full ticket.
+  claim before storage.save(_, _, thread, after) {
+    thread.size < 1000 or any i, message in thread {
+      threads.is_unanswered(message) and not threads.is_unanswered(after[i])
+    }
+  }
+
   messages = access.all_messages(agent)
   thread = storage.load_to_change(edit tx, messages, id)
   readers = sorted_once_each(new.to)
@@ -190,7 +197,7 @@ fn reply(agent: Agent, edit tx: Tx, id: Int, new: NewReply) -> Created<Sent> {
     )
   }
 
-  storage.check_room(thread.size + 1)
+  if not threads.ends_a_wait(thread, readers, new.answers) { storage.check_room(thread.size + 1) }
   draft = Draft { ticket_id: id, kind: :reply, author_id: agent.id, readers, body: new.body }
   sent = send(edit tx, messages, draft, new.attachments)
   storage.save(edit tx, messages, thread, threads.answer(thread, sent.id, readers, new.answers))

@@ -6,7 +6,8 @@ import server/http { MaybeStaff }
 import ./access { Login, Messages }
 import ./threads { Message }
 
-// The rules room_for_new_message and room_for_moved_message let staff put no more in a ticket.
+// The rules room_unless_awaited and room_for_moved_message let staff put no more in a ticket, apart
+// from replies that end a wait.
 const max_messages = 1000
 
 // Some of one ticket's messages.

@@ -170,6 +170,19 @@ fn Message.is_asked_by_one_of(self, customers: [Int]) -> Bool {
   @kind == :question and customers.has(@author_id)
 }
 
+fn Message.waits_for(self, readers: [Int], questions: [Int]) -> Bool {
+  @is_waiting() and questions.has(@id) and @is_asked_by_one_of(readers)
+}
+
+// Whether a reply to `readers` that names `questions` would end anyone's wait.
+pub fn ends_a_wait(thread: [Message], readers: [Int], questions: [Int]) -> Bool {
+  claim result == any message in thread {
+    is_unanswered(message) and questions.has(message.id) and readers.has(message.author_id)
+  }
+
+  thread.any(message => message.waits_for(readers, questions))
+}
+
 // Returns the thread once the reply with this id and these readers has answered `questions`.
 pub fn answer(thread: [Message], reply: Int, readers: [Int], questions: [Int]) -> List<Message> {
   claim are_same_messages(thread, result)
@@ -184,7 +197,7 @@ pub fn answer(thread: [Message], reply: Int, readers: [Int], questions: [Int]) -
   }
 
   thread.map(message => {
-    if message.is_waiting() and questions.has(message.id) and message.is_asked_by_one_of(readers) {
+    if message.waits_for(readers, questions) {
       Message { ..message, answered_by: reply }
     } else {
       message

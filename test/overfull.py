@@ -15,11 +15,12 @@ def add_questions(ticket, authors, readers, body="Hello?"):
         alter table message enable trigger user"""], check=True)
 
 
-def at_once(expected, token, path, body=None):
+def at_once(expected, token, path, body=None, winners=0):
+    """The winners get 201, and the rest what's expected."""
     began = time.monotonic()
     with ThreadPoolExecutor(12) as pool:
-        for status, reply in pool.map(lambda _: call(token, path, body), range(12)):
-            assert status == expected, (path, status, reply)
+        statuses = sorted(pool.map(lambda _: call(token, path, body)[0], range(12)))
+    assert statuses == [201] * winners + [expected] * (12 - winners), (path, statuses)
     print(f"{time.monotonic() - began:6.2f}s 12 of {path}")
 
 
@@ -46,7 +47,8 @@ with server():
     at_once(409, ann, f"{ticket}/messages", {"body": "Hello?"})
     at_once(409, gil, f"{ticket}/notes", {"body": "Hm"})
     oldest = [first["id"] + i for i in range(1000)]
-    at_once(409, gil, f"{ticket}/replies", {"body": "It's back", "to": everyone[:100], "answers": oldest})
+    reply = {"body": "It's back", "to": everyone[:100], "answers": oldest}
+    at_once(409, gil, f"{ticket}/replies", reply, winners=1)
     at_once(409, gil, f"{ticket}/solve", {})
     at_once(409, gil, f"{ticket}/merge", {"into": full})
     at_once(409, gil, f"/tickets/{full}/merge", {"into": crowded})
