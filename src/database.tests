@@ -1,9 +1,13 @@
 // What the database refuses of an excerpt, whichever program writes it.
 import keys
+import sql
+import server/db { Schema }
 import server/scenarios
+import server/test_db
 import ./helpers {
   Sent, agent, customer, database_refuses, day_after, sent, with_file, with_server,
 }
+import ./main
 
 with scenarios
 with Keys, keys.KeyChecks = helpers.test_keys()
@@ -57,5 +61,60 @@ test "the database keeps an excerpt to its question's files" {
       """)
 
     expect is_refused == (name != "tap.jpg" or content != "dry")
+  })
+}
+
+// An import that has its own ids can add an excerpt of message 1 and its file in one statement.
+fn refuses_import(name: Str, content: Str) -> Bool {
+  database_refuses("""
+    with excerpt as (
+      insert into message (id, ticket_id, kind, author_id, readers, sent_at, body, excerpt_of)
+      select 100, 1, kind, author_id, readers, sent_at, 'No water.', id from message where id = 1)
+    insert into attachment (message_id, name, content) values (100, {name}, {content.bytes})
+    """)
+}
+
+// A database that has run just this many migrations doesn't refuse such an import.
+const before_rule = 33
+
+fn with_new_or_upgraded(scene: fn()) {
+  steps = Migrations.steps
+  test_db.run(main.main, steps[..each(steps.size, before_rule)], scene)
+}
+
+test "one statement can't add an excerpt with a file, if its question has none" {
+  with_new_or_upgraded(() => {
+    ann = customer("ann")
+    _ = ann.open("No power. No water.")
+    expect refuses_import("other.txt", "not hers")
+    expect ann.reads(1).size == 1 and ann.file_names(1).is_empty()
+  })
+}
+
+test "one statement can only add an excerpt with a true copy of a file" {
+  with_new_or_upgraded(() => {
+    ann = customer("ann")
+    _ = sent(ann.post("/tickets", with_file("No power. No water.", "own.txt", "hers")))
+    expect refuses_import("own.txt", "not hers") and ann.reads(1).size == 1
+    expect not refuses_import("own.txt", "hers") and ann.file_names(1) == ["own.txt", "own.txt"]
+  })
+}
+
+test "an upgrade keeps a false file that's already stored" {
+  imported: Sql = """
+    insert into account (name, role) values ('ann', 'customer');
+    insert into ticket values (default);
+    insert into message (ticket_id, kind, author_id, readers, body)
+    values (1, 'question', 2, array[2], 'No power. No water.');
+    with excerpt as (
+      insert into message (ticket_id, kind, author_id, readers, sent_at, body, excerpt_of)
+      select 1, kind, author_id, readers, sent_at, 'No water.', id from message)
+    insert into attachment (message_id, name, content) values (2, 'other.txt', 'not hers')
+    """
+
+  test_db.run(main.main, Migrations.steps[..before_rule], inserts: [imported], () => {
+    gil = agent("gil")
+    apart = gil.split(1, [Sent { id: 2, ticket_id: 1 }])
+    expect gil.file_names(apart) == ["other.txt"] and gil.get("/attachments/1").body == "not hers"
   })
 }
