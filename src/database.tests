@@ -1,7 +1,7 @@
 // What the database refuses of an excerpt, whichever program writes it.
 import keys
 import sql
-import server/db { Schema }
+import server/db { Schema, Tx }
 import server/scenarios
 import server/test_db
 import ./helpers {
@@ -116,5 +116,117 @@ test "an upgrade keeps a false file that's already stored" {
     gil = agent("gil")
     apart = gil.split(1, [Sent { id: 2, ticket_id: 1 }])
     expect gil.file_names(apart) == ["other.txt"] and gil.get("/attachments/1").body == "not hers"
+  })
+}
+
+// ## Any order of writes
+
+// An import adds an excerpt, a file to that excerpt, and own.txt to the original.
+type Write = its_file | excerpt | own_file
+type Gap = same_statement | next_statement | next_transaction
+
+data Import { original: Int, name: Text, content: Text }
+
+fn Import.excerpt(self) -> Int { @original + 1_000_000 }
+
+// Makes these writes in one statement. Each is run when the select first reads it.
+fn Import.send(self, edit tx: Tx, writes: [Write]) {
+  names = writes.map(write => write.name)
+  tx.execute("""
+    with excerpt as (
+      insert into message (id, ticket_id, kind, author_id, readers, sent_at, body, excerpt_of)
+      select {@excerpt()}, ticket_id, kind, author_id, readers, sent_at, 'No water.', id
+      from message where id = {@original} and 'excerpt' = any({names}) returning id),
+    its_file as (
+      insert into attachment (message_id, name, content)
+      select {@excerpt()}, {@name}, {@content.bytes} where 'its_file' = any({names}) returning id),
+    own_file as (
+      insert into attachment (message_id, name, content)
+      select {@original}, 'own.txt', 'hers' where 'own_file' = any({names}) returning id)
+    select case name
+      when 'excerpt' then (select count(*) from excerpt)
+      when 'its_file' then (select count(*) from its_file)
+      else (select count(*) from own_file) end
+    from unnest({names}::text[]) name
+    """)
+}
+
+// Returns the statements of each transaction. There's a gap between each write and the next.
+fn grouped(writes: [Write], gaps: [Gap]) -> List<List<List<Write>>> {
+  var transactions = List<List<List<Write>>>()
+  for i, write in writes {
+    gap: Gap = if i == 0 { :next_transaction } else { gaps[i - 1] }
+    if gap == :next_transaction { transactions.push([]) }
+    edit statements = transactions[transactions.size - 1]
+    if gap != :same_statement { statements.push([]) }
+    statements[statements.size - 1].push(write)
+  }
+
+  transactions
+}
+
+// Returns whether the excerpt's file was stored.
+fn Import.run(self, transactions: [List<List<Write>>]) -> Bool {
+  var is_stored = false
+  for statements in transactions {
+    with db.Pool = db.new_pool(), db.Db = test_db.of_scene() {
+      db.transaction(tx => for writes in statements { @send(edit tx, writes) }) catch _ { continue }
+    }
+
+    if statements.any(writes => writes.has(:its_file)) { is_stored = true }
+  }
+
+  is_stored
+}
+
+fn false_files() -> List<List<Text?>> {
+  test_db.rows("""
+    select excerpt_of, name, content from attachment join message on message.id = message_id
+    where excerpt_of is not null
+    except select message_id, name, content from attachment
+    """)
+}
+
+test "an excerpt only gets a true copy, however the writes are ordered and grouped" {
+  set_time_limit(120s)
+  with_server(() => {
+    ann = customer("ann")
+    var writes = Write.all.map(write => write)
+    writes.swap(0, each(0..3))
+    writes.swap(1, each(1..3))
+    for gaps in Gap.all.flat_map(first => Gap.all.map(second => [first, second])) {
+      transactions = grouped(writes, gaps)
+      last_statement = transactions.flat_map(statements => copy statements).last()
+      for (name, content) in [("own.txt", "not hers"), ("other.txt", "hers"), ("own.txt", "hers")] {
+        original = ann.open("No power. No water.").id
+        is_stored = Import { original, name, content }.run(transactions)
+        expect false_files().is_empty()
+
+        // A true copy is stored, unless it comes a statement too early.
+        expect is_stored
+          == (name == "own.txt"
+            and content == "hers"
+            and last_statement is some(last)
+            and last.has(:its_file))
+      }
+    }
+  })
+}
+
+test "a message can't become an excerpt once it has a file" {
+  with_server(() => {
+    _ = customer("ann").open("No power. No water.")
+    with db.Pool = db.new_pool(), db.Db = test_db.of_scene() {
+      expect db.transaction(tx => {
+        tx.execute("""
+          insert into message (id, ticket_id, kind, author_id, readers, sent_at, body)
+          select 100, 1, kind, author_id, readers, sent_at, 'No water.' from message
+          """)
+        tx.execute("insert into attachment (message_id, name, content) values (100, 'a', 'b')")
+        tx.execute("update message set excerpt_of = 1 where id = 100")
+      }) fails _
+    }
+
+    expect test_db.rows("select id from message").size == 1
   })
 }

@@ -1,5 +1,5 @@
 """Starts the built server for a script, and calls it."""
-import contextlib, json, os, subprocess, time, urllib.error, urllib.request
+import base64, contextlib, json, os, subprocess, time, urllib.error, urllib.request
 
 ADMIN = "the-admin-token-for-scripts"
 PORT = int(os.environ["PORT"])
@@ -47,6 +47,10 @@ def add_person(role):
     """Returns their id and their token."""
     person = ok(ADMIN, "/accounts", {"name": role, "role": role, "company": "Acme"})["id"]
     return person, ok(ADMIN, f"/accounts/{person}/token", {})["token"]
+
+
+def file(name, content):
+    return {"name": name, "content": base64.b64encode(content).decode()}
 
 
 @contextlib.contextmanager

@@ -1,12 +1,7 @@
 #!/usr/bin/env python3
 """Sends the largest input that the limits allow through each route."""
-import base64, os
-from desk import ADMIN, add_person, call, every_item, ok, server, timed
-
-
-def file(name, content):
-    return {"name": name, "content": base64.b64encode(content).decode()}
-
+import os
+from desk import ADMIN, add_person, call, every_item, file, ok, server, timed
 
 with server():
     customers = [add_person("customer") for _ in range(101)]
