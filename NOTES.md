@@ -13,7 +13,7 @@
 7. Once my token has been replaced, I can't start another change, even by finishing a request that I'd already begun to send.
 8. Staff see a question as waiting exactly when the queue counts it.
 9. A blank company never makes anyone my colleague.
-10. An excerpt has only words and files of my question, exactly as I sent them, and is read by exactly those who can read that question.
+10. An excerpt has only words and files of my question, exactly as I sent them, and is read by exactly those who can read that question, whichever program writes it.
 11. Each excerpt waits from when I sent the original until a reply that I can read names that excerpt. Dividing never ends a wait or buys time.
 12. As an agent, I find every ticket that a customer is in, once, and no other, whatever has been merged, split or divided.
 13. The `participant` filter only leaves tickets out of my list. It never adds one, or changes their order or how one is shown.

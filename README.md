@@ -86,7 +86,7 @@ The proofs stop at the SQL. They know which values a statement was given, and no
 
 Neither check covers which tickets a list picks. So it's only tested that a customer can't use `participant` to find a stranger who was merged into their ticket.
 
-**Checked by the database,** whichever program writes: a message has one ticket and is never deleted, and its readers, author, words and time never change. A file is never changed or deleted. A question is added unanswered. It can only be marked as answered once, by a reply that was added after it and that its author can read, and can't be solved before that. An excerpt is a question with its original's author, readers and time, a stretch of its body, and only copies of its files. Whose excerpt it is, and who made it, never change. The database also keeps the limits on a ticket's size.
+**Checked by the database,** whichever program writes: a message has one ticket and is never deleted, and its readers, author, words and time never change. A file is never changed or deleted. A question is added unanswered. It can only be marked as answered once, by a reply that was added after it and that its author can read, and can't be solved before that. An excerpt is a question with its original's author, readers and time, a stretch of its body, and only copies of its files, however the writes are ordered or grouped. An upgrade doesn't check or change the files that are already stored. Whose excerpt it is, and who made it, never change. The database also keeps the limits on a ticket's size.
 
 **Only tested:** that the SQL finds all of the messages that it should, pairs a file with its own message, and stores what it's given. The same goes for roles, refusing blank text or a reply without `answers`, who counts as a colleague, the queue and its order, a thread's order, the words of a subject, which tickets a list has with or without `participant`, which ticket a link leads to, quotas, retries and races. It's also only tested that a count, an order or a refusal gives no hidden message away, apart from the gaps in ids and the answered questions that NOTES.md describes. Nothing checks how long a request takes.
 - Generated histories are compared with a plain model after every step: each person's lists by status and by participant, their tickets, threads and old links, and the queue.

@@ -271,5 +271,14 @@ pub Migrations is db.Schema {
       message: "A ticket can hold at most 1,000 messages.",
     ),
     db_rules.drop("room_for_new_message"),
+    // A file can be added before its message can be seen. So this waits for the statement's end,
+    // and for the foreign key's check, which comes first by its name and has found that message.
+    db.step(
+      "check_excerpt_file_afterwards",
+      """
+        create or replace trigger excerpt_has_original_files after insert on attachment
+          for each row execute function check_excerpt_file()
+        """,
+    ),
   ]
 }
