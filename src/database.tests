@@ -230,3 +230,36 @@ test "a message can't become an excerpt once it has a file" {
     expect test_db.rows("select id from message").size == 1
   })
 }
+
+test "an import's temporary tables don't stand in for the real ones" {
+  (quote, content) = (each("No water.", "No rent."), each("hers", "not hers"))
+  with_new_or_upgraded(() => {
+    ann = customer("ann")
+    _ = sent(ann.post("/tickets", with_file("No power. No water.", "own.txt", "hers")))
+    with db.Pool = db.new_pool(), db.Db = test_db.of_scene() {
+      db.transaction(tx => {
+        // By these, the question has every quote and every file.
+        tx.execute("""
+          create temporary table message on commit drop as
+          select id, kind, author_id, readers, sent_at, 'No water. No rent.' as body, excerpt_of
+          from public.message
+          """)
+
+        tx.execute("create temporary table attachment on commit drop as table public.attachment")
+        tx.execute("insert into attachment values (2, 1, 'own.txt', 'not hers')")
+        tx.execute("""
+          insert into public.message (id, ticket_id, kind, author_id, readers, sent_at, body, excerpt_of)
+          select 100, 1, kind, author_id, readers, sent_at, {quote}, id from message
+          """)
+
+        tx.execute("""
+          insert into public.attachment (message_id, name, content)
+          values (100, 'own.txt', {content.bytes})
+          """)
+      }) catch _ {}
+    }
+
+    is_true = quote == "No water." and content == "hers"
+    expect ann.reads(1).size == if is_true { 2 } else { 1 }
+  })
+}
