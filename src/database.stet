@@ -280,5 +280,15 @@ pub Migrations is db.Schema {
           for each row execute function check_excerpt_file()
         """,
     ),
+    // Otherwise they'd read a writer's own table of the same name, such as a temporary one.
+    db.step(
+      "excerpt_checks_read_own_schema",
+      """
+        do $$ begin
+          execute format('alter function check_excerpt set search_path = %I, pg_temp', current_schema);
+          execute format('alter function check_excerpt_file set search_path = %I, pg_temp', current_schema);
+        end $$
+        """,
+    ),
   ]
 }
