@@ -2,7 +2,9 @@ import json
 import keys
 import server/scenarios { Reply }
 import server/test_db
-import ./helpers { Part, Person, admin, agent, customer, excerpts_in, sent, with_server }
+import ./helpers {
+  Part, Person, admin, agent, customer, database_refuses, excerpts_in, sent, with_server,
+}
 
 with scenarios
 with Keys, keys.KeyChecks = helpers.test_keys()
@@ -18,10 +20,14 @@ fn with_files(body: Str, names: [Text]) -> json.Writer {
 
 data Carrying is Json { attachments: List<Attachment> }
 
-// The files on the first page of a ticket's thread.
+// The files on every page of a ticket's thread.
 fn Person.finds_files(self, ticket: Int) -> List<Attachment> {
-  thread = json.decode<List<Carrying>>(@get("/tickets/{ticket}/messages").json_at("items"))
-  thread.flat_map(message => message.attachments)
+  var files = List<Attachment>(), after = ""
+  loop {
+    page = json.parse(@get("/tickets/{ticket}/messages?after={after}").body)
+    for message in page.at("items").decode<List<Carrying>>() { files.extend(message.attachments) }
+    after = page.at("next").opt_text() else return files
+  }
 }
 
 // The name that their browser would save it under, if that isn't ASCII.
@@ -124,4 +130,36 @@ test "that holds at each end of each limit, in every script" {
   width = each(1..=4)
   lengths: List<Length> = [0, 1, 100, 101, 255, 256]
   check_names(lengths.map(length => Spelling { bytes_per_char: (width, width), length }))
+}
+
+// ## How many a ticket shows
+
+// The ids of a ticket's files, and its `has_more_attachments` as JSON.
+fn Person.is_shown(self, ticket: Int) -> (List<Int>, Text?) {
+  shown = json.decode<ShownFiles>(@get("/tickets/{ticket}").body)
+  (shown.attachments.map(file => file.id), shown.has_more_attachments.map(raw => json.encode(raw)))
+}
+
+data ShownFiles is Json { attachments: List<Attachment>, has_more_attachments: json.RawJson? }
+
+fn ids(first: Int, last: Int) -> List<Int> { List.filled_by(last - first + 1, i => first + i) }
+
+test "a ticket shows each caller the first 10,000 of their files, and its thread has them all" {
+  set_time_limit(120s)
+  with_server(() => {
+    (ann, bo, gil) = (customer("ann"), customer("bo", none), agent("gil"))
+    _ = sent(bo.post("/tickets", with_files("It's dark", ["his"]).finish()))
+    _ = sent(ann.post("/tickets", with_files("No power", List.filled(10, "hers")).finish()))
+    expect gil.merge(2, into: 1) == 200
+    ann.add_questions(1, 999)
+    expect not database_refuses("""
+      insert into attachment (message_id, name, content)
+      select id, 'more', 'a' from message, generate_series(1, 10) where id > 2 order by id
+      """)
+
+    expect gil.is_shown(1) == (ids(1, 10_000), some("true"))
+    expect ann.is_shown(1) == (ids(2, 10_001), none) and bo.is_shown(1) == (ids(1, 1), none)
+    expect gil.finds_files(1).map(file => file.id) == ids(1, 10_001)
+    expect gil.get("/attachments/10001").body == "a"
+  })
 }
