@@ -163,3 +163,75 @@ test "a ticket shows each caller the first 10,000 of their files, and its thread
     expect gil.get("/attachments/10001").body == "a"
   })
 }
+
+// The first four are in one ticket, in this order, and the last is Ann's question in another.
+type Holder = anns | bos | note | reply_to_both | elsewhere
+
+// Two or three batches often come to just under or over 10,000.
+type Batch = one | few | just_under_half | half
+type Batches = List<(Holder, Batch)> where it.size <= 6
+
+table files_in(batch: Batch) -> Int {
+  :one             => 1
+  :few             => 3
+  :just_under_half => 4999
+  :half            => 5000
+}
+
+fn check_shown(batches: Batches) {
+  with_server(() => {
+    (ann, bo, gil) = (customer("ann"), customer("bo", none), agent("gil"))
+    (anns, bos) = (ann.open("No power"), bo.open("It's dark"))
+    expect gil.merge(2, into: 1) == 200
+    messages = [
+      anns,
+      bos,
+      gil.note(1, "Hm"),
+      gil.answer(1, [], to: [ann, bo]),
+      ann.open("No sound"),
+    ]
+
+    var holders = List<Holder>()  // Each file's, in the order of their ids.
+    for (holder, batch) in batches {
+      holders.grow_by(files_in(batch), holder)
+      expect not database_refuses("""
+        insert into attachment (message_id, name, content)
+        select {messages[Int(holder)].id}, 'a', 'a' from generate_series(1, {files_in(batch)}::int)
+        """)
+    }
+
+    views: List<(Person, List<Holder>)> = [
+      (ann, [:anns, :reply_to_both]),
+      (bo, [:bos, :reply_to_both]),
+      (gil, [:anns, :bos, :note, :reply_to_both]),
+    ]
+
+    for (person, readable) in views {
+      theirs = ids(1, holders.size).filter(id => readable.has(holders[id - 1]))
+      (shown, has_more) = person.is_shown(1)
+      expect shown == theirs.first_items(10_000)
+      expect has_more == if theirs.size > 10_000 { some("true") } else { none }
+      expect person.finds_files(1).map(file => file.id).sorted() == theirs
+    }
+  })
+}
+
+test "only the files that a caller can read in a ticket decide which they're shown" (
+  batches: Batches,
+) {
+  set_time_limit(120s)
+  check_shown(batches)
+}
+
+// This is always tried, since a short run may not draw it.
+test "that holds when hidden files come first, and when a later message has the lower ids" {
+  set_time_limit(120s)
+  check_shown([
+    (:elsewhere, :one),
+    (:note, :few),
+    (:reply_to_both, :half),
+    (:bos, :half),
+    (:anns, :half),
+    (:bos, :one),
+  ])
+}

@@ -74,6 +74,9 @@ fn show_ticket(user: MaybeStaff<Login>, edit tx: Tx, id: Int) -> Ticket {
     }
   }
 
+  // However many files a ticket has, they can't make the answer too large.
+  claim if succeeds { result.attachments.size <= 10_000 }
+
   visible = access.visible_messages(user)
   thread = storage.load_to_show(edit tx, user, storage.follow_ticket(edit tx, visible, id))
   participants = match access.customer_id(user) {
