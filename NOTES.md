@@ -18,6 +18,7 @@
 12. As an agent, I find every ticket that a customer is in, once, and no other, whatever has been merged, split or divided.
 13. The `participant` filter only leaves tickets out of my list. It never adds one, or changes their order or how one is shown.
 14. The limit on a ticket's messages never refuses a reply that would end my wait.
+15. Files that I can't read never change what I'm shown of a ticket.
 
 ## Other rules
 - The desk has 24 hours of clock time to answer each question, with no business hours or priorities.
@@ -49,5 +50,6 @@
 - A body has up to 64 KiB. A message has up to 100 ids in `cc` or `to`, and 10 files, in a request of up to 16 MiB.
 - A file's name has 1 to 255 characters, and an account's `name` and `company` up to 100. Any other length gets 400 naming the field. A character is a Unicode code point, however many bytes it takes.
 - A note, a reply or a merge that would leave a ticket with over 1,000 messages gets 409 until it's split, unless it's a reply that ends at least one wait. A customer's question only gets that 409 if they can already read 1,000 there. A split takes up to 1,000 at a time.
-- Questions may take a ticket past 1,000 messages, since refusing one because of hidden messages would break rule 2. **Such a ticket can become too large to load,** at worst with some 50 customers' files or 100 customers' questions. `GET /tickets/:id` then gets 507, and a reply, note, merge or solve may get 500. It can still be listed, read a page at a time, split and divided.
+- Questions may take a ticket past 1,000 messages, since refusing one because of hidden messages would break rule 2. **Such a ticket can become too large to load,** though never because of its files. As measured, that takes some 96,000 of the largest questions, which have 101 readers and a subject of 80 four-byte characters. That's 96 customers who each follow up 999 times, and with 95 the ticket still opens. Short messages with one reader take over 800,000. `GET /tickets/:id` then gets 507, and a reply, note, merge or solve may get 500. It can still be listed, read a page at a time, split and divided.
+- A ticket's `attachments` has at most 10,000: those with the lowest ids, of the files that the caller may read there. If that leaves any of theirs out, the answer has `"has_more_attachments": true`, and otherwise no such field. The thread shows every file, and each can be downloaded.
 - A customer can store 1 GiB, counting an extra KiB for each message and file, and then gets 413. Excerpts and their files don't count.

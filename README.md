@@ -50,7 +50,7 @@ A role is `customer`, `agent` or `supervisor`, and the last two are staff. A mes
 | `POST /tickets/:id/divide` `{question, parts}` | Staff | Quotes a question into new tickets, one for each of 1 to 10 parts. A part is `{quote, attachments?}`, with ids of that question's files, and becomes a new question: an *excerpt*. The answer has `excerpts`, a list of `{id, ticket_id}` |
 | `POST /tickets/:id/solve` | Staff | Marks it solved, unless someone is waiting |
 | `GET /tickets?status=&participant=` | Signed in | Lists tickets, newest first: all, or those that are `open`, `pending` or `solved`. With a customer's id as `participant`, it keeps those that hold a question or an excerpt that they wrote or were copied in on, or a reply to them. A customer only finds another by a question or an excerpt that they share |
-| `GET /tickets/:id` | Signed in | Shows its subject, status, deadline, participants and attachments |
+| `GET /tickets/:id` | Signed in | Shows its subject, status, deadline, participants and first 10,000 attachments. It has `has_more_attachments` if the caller's thread has more |
 | `GET /tickets/:id/messages` | Signed in | Shows its thread, oldest first, with each excerpt just after its original's place. An original has `excerpts`, and an excerpt has `excerpt_of`. For staff, an excerpt also has `divided_by`, and each message has `is_waiting`, which is true for an unanswered question |
 | `GET /attachments/:id` | Signed in | Downloads a file |
 | `GET /queue` | Supervisor | Lists each waiting customer in each ticket, longest wait first |
@@ -77,6 +77,7 @@ Any message may have `attachments`, a list of `{name, content}` with the content
 - No route, even one that's added later, saves a change to who can read a message. None saves a question as answered, unless the same transaction sent a reply that its author can read. Both are proved of `storage.save`, the function that changes stored messages. The six other functions that may write are listed in src/main.stet, and their SQL is only tested.
 - No route, even one that's added later, writes anything until the same transaction has checked a caller's token again. That this check refuses a replaced token is only tested.
 - A ticket's subject, status and deadline, alone or in a list, and its participants, come from the messages that were loaded for that caller. A list loads just the few that decide those, and choosing them is only tested.
+- A ticket shows at most 10,000 files, and has `has_more_attachments` exactly when it leaves out one that it loaded. That it loads the caller's files of lowest id, and no more than it needs, is only tested.
 
 The proofs stop at the SQL. They know which values a statement was given, and not which rows it finds or changes. They trust sign-in to say who is calling, and don't say that a valid request succeeds.
 
@@ -91,4 +92,4 @@ Neither check covers which tickets a list picks. So it's only tested that a cust
 **Only tested:** that the SQL finds all of the messages that it should, pairs a file with its own message, and stores what it's given. The same goes for roles, refusing blank text or a reply without `answers`, who counts as a colleague, the queue and its order, a thread's order, the words of a subject, which tickets a list has with or without `participant`, which ticket a link leads to, quotas, retries and races. It's also only tested that a count, an order or a refusal gives no hidden message away, apart from the gaps in ids and the answered questions that NOTES.md describes. Nothing checks how long a request takes.
 - Generated histories are compared with a plain model after every step: each person's lists by status and by participant, their tickets, threads and old links, and the queue.
 - A customer is sent the same bytes whether or not their ticket has had a hidden merge, split, division, note, question, reply or solve, or been filled by a stranger. Every route is also searched for leaks between customers.
-- Scripts run the built server with its largest requests, with many calls at once on a ticket that 101 customers have filled, with a ticket that's too large to load, and as two racing copies.
+- Scripts run the built server with its largest requests, with many calls at once on a ticket that 101 customers have filled, with a ticket that's too large to load, with one of 140,000 files, as two racing copies, and beside two racing imports.

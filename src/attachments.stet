@@ -60,12 +60,42 @@ pub fn list(edit tx: Tx, messages: sql.Rows<Messages>, message_ids: [Int]) -> Li
     from {access.attachments_of(messages)} where message_id = any({message_ids}) order by id
     """)
 
+  check_belong(files, message_ids)
+  files
+}
+
+// Returns the `count` files of lowest id in `thread`, whose messages have these ids.
+pub fn list_first(
+  edit tx: Tx,
+  thread: sql.Rows<Messages>,
+  message_ids: [Int],
+  count: Int,
+) -> List<Attachment> {
+  claim if succeeds {
+    every file in result { message_ids.has(file.message_id) }
+  }
+
+  // A thread may have a million files, so the limit picks from bare ids, and no other names are
+  // sorted. Without the `+ 0`, Postgres may go through the whole desk's files in order to find
+  // them.
+  all = access.attachments_of(thread)
+  files = tx.all<Attachment>("""
+    select id, message_id, name, octet_length(content) as size from {all}
+    where id in (select attachment.id from {all} order by attachment.id + 0 limit {count})
+    order by id
+    """)
+
+  check_belong(files, message_ids)
+  files
+}
+
+fn check_belong(files: [Attachment], message_ids: [Int]) {
+  claim succeeds == every file in files { message_ids.has(file.message_id) }
+
   wanted = Set.of(message_ids)
   if not files.all(file => wanted.has(file.message_id)) {
     fail error.other("a statement returned another message's file")
   }
-
-  files
 }
 
 data StoredFile is Row { name: Text, content: List<u8>, readers: List<Int> }

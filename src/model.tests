@@ -382,6 +382,7 @@ data Shown is Json {
   deadline: Moment?,
   participants: List<Int>,
   attachments: List<Named>,
+  has_more_attachments: Bool?,
 }
 
 data ShownMessage is Json {
@@ -437,13 +438,15 @@ fn Model.check_link(self, person: Person, link: Int) {
     id == person.id or introductions.any(entry => entry.readers.has(id))
   })
 
+  files = thread.flat_map(entry => entry.files).sorted_by(file => file.id)
   expect json.decode<Shown>(shown.body) == Shown {
     id: ticket,
     subject: thread[0].body.trim_start(),
     status: status_of(thread),
     deadline: thread.first_where(entry => entry.is_waiting).map(entry => entry.due),
     participants,
-    attachments: thread.flat_map(entry => entry.files).sorted_by(file => file.id),
+    attachments: files.first_items(10_000),
+    has_more_attachments: if files.size > 10_000 { true } else { none },
   }
 }
 

@@ -47,10 +47,14 @@ fn heading(thread: [Message]) -> Heading {
   }
 }
 
+// It's as many as a ticket of 1,000 messages can have.
+const max_attachments = 10_000
+
 data Ticket is Json {
   heading: Flat<Heading>,
   participants: List<Int>,
   attachments: List<Attachment>,
+  has_more_attachments: Bool?,  // It's left out unless it's true.
 }
 
 fn show_ticket(user: MaybeStaff<Login>, edit tx: Tx, id: Int) -> Ticket {
@@ -77,6 +81,15 @@ fn show_ticket(user: MaybeStaff<Login>, edit tx: Tx, id: Int) -> Ticket {
   // However many files a ticket has, they can't make the answer too large.
   claim if succeeds { result.attachments.size <= 10_000 }
 
+  // It shows the first of the files that it found, and says so exactly when it leaves some out.
+  claim if succeeds {
+    last attachments.list_first returned found
+      and result.attachments.size == min(found.size, 10_000)
+      and (every i, file in result.attachments { file == found[i] })
+      and result.has_more_attachments
+        == if result.attachments.size < found.size { some(true) } else { none }
+  }
+
   visible = access.visible_messages(user)
   thread = storage.load_to_show(edit tx, user, storage.follow_ticket(edit tx, visible, id))
   participants = match access.customer_id(user) {
@@ -84,10 +97,18 @@ fn show_ticket(user: MaybeStaff<Login>, edit tx: Tx, id: Int) -> Ticket {
     none => threads.participants(thread)
   }
 
+  // This takes the most memory, so it's done before any file is loaded.
+  shown = heading(thread)
+
+  // One more than fits shows whether any are left out.
+  ids = thread.map(message => message.id)
+  in_ticket = visible.where("ticket_id = {shown.id}")
+  files = attachments.list_first(edit tx, in_ticket, ids, max_attachments + 1)
   Ticket {
-    heading: Flat(heading(thread)),
+    heading: Flat(shown),
     participants: participants.keys().sorted(),
-    attachments: attachments.list(edit tx, visible, thread.map(message => message.id)),
+    attachments: files.first_items(max_attachments),
+    has_more_attachments: if files.size > max_attachments { true } else { none },
   }
 }
 
