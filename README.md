@@ -56,7 +56,7 @@ A role is `customer`, `agent` or `supervisor`, and the last two are staff. A mes
 | `GET /queue` | Supervisor | Lists each waiting customer in each ticket, longest wait first |
 | `GET /healthz` | Anyone | Says that the server is up |
 
-Any message may have `attachments`, a list of `{name, content}` with the content in base64. A list takes `limit`, and `after` for the last page's `next`. A write that's sent again with the same `Idempotency-Key` header isn't done twice, apart from asking for a token. NOTES.md has the finer rules and the limits.
+Any message may have `attachments`, a list of `{name, content}` with the content in base64. A list takes `limit`, and `after` for the last page's `next`. A write that's sent again with the same `Idempotency-Key` header isn't done twice, apart from asking for a token. A key lasts 24 hours, and a later repeat is a new write. NOTES.md has the finer rules and the limits.
 
 ## What's proved, checked and tested
 **Proved,** of the functions in src/threads.stet, for any list of messages:

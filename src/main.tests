@@ -89,6 +89,16 @@ test "a retry doesn't open a second ticket, even if a reply is lost" {
   })
 }
 
+test "a key lasts 24 hours, and a later repeat is a new write" {
+  with_server(() => {
+    ann = customer("ann").client.with_header("idempotency-key", "k")
+    for (delay, ticket) in [(0s, 1), (23h + 59m, 1), (2m, 2)] {
+      move_clock(delay)
+      expect sent(ann.post("/tickets", saying("No power"))).ticket_id == ticket
+    }
+  })
+}
+
 test "the database refuses to change a message's readers, or to lose it" {
   with_server(() => {
     _ = customer("ann").open("No power")
