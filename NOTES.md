@@ -1,7 +1,7 @@
 # Notes
 
 ## Open questions about the spec
-- Should a customer's `participant` filter find every ticket of theirs that the other customer is in? The ticket that added it can be read that way, but trying each id would then name the strangers whose messages were merged in, against rule 2. So it only finds tickets where the two share a question or an excerpt. A reply to both doesn't count either: it can only go to participants, so it would give the same strangers away.
+None.
 
 ## Rules that must always hold
 1. A merge or a split never lets me read a message that I couldn't read before, or takes away one that I could.
@@ -40,6 +40,7 @@
 - A `cc` covers one message. It doesn't open earlier ones, and isn't carried over to later ones.
 - A customer sees who else a question was copied to, but not who else a reply went to. They see other people's ids, and never their names.
 - A list's `participant` keeps exactly the tickets whose `participants`, as that caller is shown them, have that id. An id that's in none gives an empty list, even if it's a member of staff's or nobody's. An empty value is the same as none, and one that isn't a 64-bit integer gets 400 naming the field.
+- A customer finds another by `participant` only through a question or an excerpt that they share, even if they're colleagues. A merge or a reply to both doesn't count.
 - A reply whose `answers` is missing or null gets 400 naming that field. `[]` answers no question, and stops no clock. Naming a question that's already answered is allowed.
 - If a ticket no longer has any message that the caller can read, reading it or following up on it reaches the ticket that now holds the last of those to leave. If it never had one, that's a 404.
 - Staff get 409 `merged` for any change to a ticket that's been merged away.
