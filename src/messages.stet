@@ -17,7 +17,11 @@ import ./threads { Kind, Message }
 import ./words
 
 pub fn add_routes(edit router: http.Router<Login>) {
-  router.query("GET /tickets/:id/messages", list_messages)
+  // The largest page is 40 MB of JSON, which can take longer to write than the usual limit allows.
+  router.with(
+    storage.thread_limits,
+    group => group.query("GET /tickets/:id/messages", list_messages),
+  )
   router.with(storage.writing_limits, group => {
     group.change("POST /tickets", open_ticket)
     group.change("POST /tickets/:id/messages", follow_up)

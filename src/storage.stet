@@ -20,7 +20,7 @@ pub fn check_room(messages: Int) {
   }
 }
 
-// For routes that load whole threads. With a time limit, `cpu` only limits each stretch between two
+// For routes that load long threads. With a time limit, `cpu` only limits each stretch between two
 // waits, so a request isn't stopped because others are loading long threads too.
 pub const thread_limits = http.Options { cpu: 2s, time_limit: 30s }
 
