@@ -49,6 +49,16 @@ def add_person(role):
     return person, ok(ADMIN, f"/accounts/{person}/token", {})["token"]
 
 
+def add_questions(ticket, authors, readers, body="Hello?"):
+    """Adds 999 for each author, straight to the database, which is quicker than asking each."""
+    subprocess.run(["psql", os.environ["DATABASE_URL"], "-qc", f"""
+        alter table message disable trigger user, enable trigger set_subject;
+        insert into message (ticket_id, kind, author_id, readers, body)
+        select {ticket}, 'question', author, array{readers}, '{body}'
+        from unnest(array{authors}) author, generate_series(1, 999) order by author;
+        alter table message enable trigger user"""], check=True)
+
+
 def file(name, content):
     return {"name": name, "content": base64.b64encode(content).decode()}
 
