@@ -1,20 +1,49 @@
-// What becomes of a token once it's been replaced, and who counts as a colleague.
+// Who manages accounts, what becomes of a token once it's been replaced, and who is a colleague.
 import json
 import keys
 import tasks
 import server/db { Schema }
-import server/scenarios { Reply, wait }
+import server/scenarios { Reply, anonymous, wait }
 import server/test_db
 import ./access { Role }
 import ./database
 import ./helpers {
-  Person, add_person, admin, agent, customer, dividing, quoting, replying, saying, with_server,
-  with_token,
+  Person, add_person, admin, agent, customer, database_refuses, dividing, quoting, replying, saying,
+  with_server, with_token,
 }
 import ./main
 
 with scenarios
 with Keys, keys.KeyChecks = helpers.test_keys()
+
+// ## Managing accounts
+
+test "the admin adds accounts, and a stranger can't" {
+  with_server(() => {
+    ann = `{"name":"ann","role":"customer"}`
+    expect anonymous().post("/accounts", ann).status() == 401
+    expect with_token("eve", "a guess at the admin's token").post("/accounts", ann).status() == 401
+    expect admin().post("/accounts", `{"name":"ann","role":"queen"}`).status() == 400
+    expect admin().post("/accounts", ann).int_at("id") == 2
+  })
+}
+
+test "staff look accounts up, and only supervisors manage them" {
+  with_server(() => {
+    (ann, gil, sue) = (customer("ann"), agent("gil"), add_person("sue", "supervisor"))
+    expect ann.get("/accounts").status() == 403
+    expect gil.get("/accounts").json_at("items.1")
+      == `{"id":2,"name":"ann","role":"customer","company":"Acme"}`
+    for person in [ann, gil] {
+      expect person.post("/accounts", `{"name":"eve","role":"supervisor"}`).status() == 403
+      expect person.post("/accounts/{sue.id}/token", "").status() == 403
+    }
+
+    expect sue.post("/accounts/99/token", "").status() == 404
+    expect sue.post("/accounts/{gil.id}/token", "").status() == 201
+    expect gil.get("/accounts").status() == 401  // A new token ends the last one.
+  })
+}
 
 // ## Tokens
 
@@ -108,6 +137,14 @@ test "when two supervisors shut each other out at once, only one does" {
   })
 }
 
+test "an upgrade ends a token that was stored for the admin" {
+  stored: Sql = "update account set token_hash = sha256('a second token for the admin')"
+  test_db.run(main.main, database.Migrations.steps[..23], inserts: [stored], () => {
+    expect with_token("eve", "a second token for the admin").get("/queue").status() == 401
+    expect database_refuses("update account set token_hash = sha256('another')")
+  })
+}
+
 // ## Names and companies
 
 fn try_adding(name: Str, company: Str) -> Reply {
@@ -143,6 +180,17 @@ test "a name that's refused says why" {
     expect try_adding(" ", "Acme").text_at("error") == "name: can't be blank"
     expect try_adding("a".repeat(101), "Acme").text_at("error")
       == "name: must have 1 to 100 characters"
+  })
+}
+
+test "a customer can't put a message in a stranger's list by copying them in" {
+  with_server(() => {
+    (ann, bo) =
+      (customer("ann", each(some("Acme"), none)), customer("bo", each(some("Bolt"), none)))
+    expect ann.post("/tickets", saying("Click here", cc: [bo])).status() == 400
+    ticket = ann.open("Hello", cc: [ann]).ticket_id
+    expect ann.post("/tickets/{ticket}/messages", saying("Click here", cc: [bo])).status() == 400
+    expect bo.lists().is_empty()
   })
 }
 

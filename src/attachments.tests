@@ -1,13 +1,51 @@
+// Who can download a file, what it may be called, and how many a ticket shows.
 import json
 import keys
 import server/scenarios { Reply }
 import server/test_db
 import ./helpers {
-  Part, Person, admin, agent, customer, database_refuses, excerpts_in, sent, with_server,
+  Part, Person, admin, agent, customer, database_refuses, excerpts_in, sent, with_file, with_server,
 }
 
 with scenarios
 with Keys, keys.KeyChecks = helpers.test_keys()
+
+// ## Downloading
+
+test "a file moves with its message, and keeps its readers" {
+  with_server(() => {
+    (ann, bo, gil) = (customer("ann"), customer("bo"), agent("gil"))
+    photo: List<u8> = [0, 255, 13, 10]
+    anns = sent(ann.post("/tickets", with_file("Look", "fuse.jpg", photo)))
+    ticket = bo.open("It's dark").ticket_id
+    _ = sent(gil.post("/tickets/{ticket}/notes", with_file("Logs", "logs.txt", "secret")))
+    expect gil.merge(anns.ticket_id, into: ticket) == 200
+
+    expect gil.file_names(ticket) == ["fuse.jpg", "logs.txt"]
+    expect ann.file_names(ticket) == ["fuse.jpg"] and bo.file_names(ticket).is_empty()
+    expect ann.get("/tickets/{ticket}/messages").json_at("items.0.attachments")
+      == `[{"id":1,"message_id":1,"name":"fuse.jpg","size":4}]`
+    for person in [ann, gil] { expect person.get("/attachments/1").bytes() == photo }
+    expect bo.get("/attachments/1").status() == 404
+    for person in [ann, bo] { expect person.get("/attachments/2").status() == 404 }
+
+    apart = gil.split(ticket, [anns])
+    expect gil.file_names(apart) == ["fuse.jpg"] and gil.file_names(ticket) == ["logs.txt"]
+    expect database_refuses("update attachment set message_id = {anns.id}")
+    expect database_refuses("delete from attachment")
+  })
+}
+
+test "a file is only ever a download, whatever it's called" {
+  with_server(() => {
+    ann = customer("ann")
+    _ = sent(ann.post("/tickets", with_file("Look", "../a\r\nx-evil: 1\".html", "<script>")))
+    file = ann.get("/attachments/1")
+    expect file.header("content-type") == "application/octet-stream"
+    expect file.header("content-disposition").starts_with("attachment")
+    expect not file.header_text.contains("\nx-evil")
+  })
+}
 
 // ## Names
 
@@ -126,7 +164,7 @@ test "only how many characters a name has decides whether it's taken" (spellings
   check_names(spellings)
 }
 
-test "that holds at each end of each limit, in every script" {
+test "a name is taken up to each end of its limit and no further, in every script" {
   width = each(1..=4)
   lengths: List<Length> = [0, 1, 100, 101, 255, 256]
   check_names(lengths.map(length => Spelling { bytes_per_char: (width, width), length }))
@@ -224,7 +262,7 @@ test "only the files that a caller can read in a ticket decide which they're sho
 }
 
 // This is always tried, since a short run may not draw it.
-test "that holds when hidden files come first, and when a later message has the lower ids" {
+test "a caller is shown their files of lowest id, past hidden ones and in any message's order" {
   set_time_limit(120s)
   check_shown([
     (:elsewhere, :one),

@@ -1,4 +1,4 @@
-// What the database refuses of an excerpt, whichever program writes it.
+// What the database refuses, whichever program writes to it.
 import keys
 import sql
 import server/db { Schema, Tx }
@@ -11,6 +11,92 @@ import ./main
 
 with scenarios
 with Keys, keys.KeyChecks = helpers.test_keys()
+
+// ## Messages and answers
+
+test "the database refuses to change a message's readers, or to lose it" {
+  with_server(() => {
+    _ = customer("ann").open("No power")
+    expect not database_refuses("update message set readers = readers")
+    expect database_refuses("update message set readers = readers || 9::bigint")
+    expect database_refuses("update message set body = 'All is well'")
+    expect database_refuses("update message set sent_at = sent_at + interval '1 hour'")
+    expect database_refuses("update message set ticket_id = null")
+    expect database_refuses("update message set ticket_id = 99")
+    expect database_refuses("delete from message")
+    expect database_refuses("truncate message cascade")
+  })
+}
+
+test "the database refuses an answer that the author can't read" {
+  with_server(() => {
+    (ann, bo, gil) = (customer("ann"), customer("bo"), agent("gil"))
+    question = ann.open("No power", cc: [bo])
+    note = gil.note(question.ticket_id, "Looking")
+    to_bo = gil.reply(question.ticket_id, "Is Ann in today?", to: [bo])
+    for wrong in [question, note, to_bo] {
+      expect database_refuses(
+        "update message set answered_by = {wrong.id} where id = {question.id}"
+      )
+    }
+
+    _ = gil.reply(question.ticket_id, "Plug it in", to: [ann])
+    expect database_refuses("update message set answered_by = null")
+  })
+}
+
+test "the database refuses a question that's added already answered" {
+  with_server(() => {
+    (ann, bo, gil) = (customer("ann"), customer("bo"), agent("gil"))
+    ticket = bo.open("It's dark").ticket_id
+    to_bo = gil.reply(ticket, "Try the switch", to: [bo])
+
+    // Its id is below the reply's, so that the order of the two is no reason to refuse it.
+    for answer in [some(to_bo.id), none] {
+      is_refused = database_refuses("""
+        insert into message (id, ticket_id, kind, author_id, readers, body, answered_by)
+        values (0, {ticket}, 'question', {ann.id}, {[ann.id]}::int8[], 'No power', {answer})
+        """)
+
+      expect is_refused == (answer is not none)
+    }
+  })
+}
+
+test "the database refuses an answer that was written before its question" {
+  with_server(() => {
+    (ann, gil) = (customer("ann"), agent("gil"))
+    ticket = ann.open("No power").ticket_id
+    earlier = gil.reply(ticket, "Plug it in", to: [ann])
+    again = ann.ask(ticket, "Still none")
+    later = gil.answer(ticket, [], to: [ann])
+    for reply in [earlier, later] {
+      expect database_refuses("update message set answered_by = {reply.id} where id = {again.id}")
+        == (reply == earlier)
+    }
+  })
+}
+
+test "the rules on answers and room are added to a database that's in use" {
+  answered: Sql = """
+    insert into account (name, role) values ('ann', 'customer');
+    insert into ticket values (default);
+    insert into message (ticket_id, kind, author_id, readers, body)
+    values (1, 'question', 2, array[2], 'No power'), (1, 'reply', 1, array[2], 'Plug it in');
+    update message set answered_by = 2 where id = 1
+    """
+
+  first_release = Migrations.steps[..17]
+  test_db.run(main.main, first_release, inserts: [answered], () => {
+    expect agent("gil").solve(1) == 204
+    expect database_refuses("""
+      insert into message (ticket_id, kind, author_id, readers, body, answered_by)
+      values (1, 'question', 2, array[2], 'Still none', 2)
+      """)
+  })
+}
+
+// ## Excerpts
 
 data Excerpt { of: Sent, kind: Text, author: Int, readers: List<Int>, body: Text, delay: Duration }
 
@@ -119,7 +205,7 @@ test "an upgrade keeps a false file that's already stored" {
   })
 }
 
-// ## Any order of writes
+// ## An excerpt's files, in any order of writes
 
 // An import adds an excerpt, a file to that excerpt, and own.txt to the original.
 type Write = its_file | excerpt | own_file

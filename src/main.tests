@@ -5,42 +5,14 @@ import tasks
 import server/db { Schema }
 import server/scenarios { anonymous, becomes_true, move_clock }
 import server/test_db
+import ./database
 import ./helpers {
-  Person, Sent, add_person, admin, agent, customer, database_refuses, day_after, queue_entries,
-  replying, saying, sent, with_file, with_server, with_token,
+  Person, Sent, admin, agent, customer, database_refuses, day_after, queue_entries, replying,
+  saying, sent, with_file, with_server,
 }
 
 with scenarios
 with Keys, KeyChecks = helpers.test_keys()
-
-// ## Accounts
-
-test "the admin adds accounts, and a stranger can't" {
-  with_server(() => {
-    ann = `{"name":"ann","role":"customer"}`
-    expect anonymous().post("/accounts", ann).status() == 401
-    expect with_token("eve", "a guess at the admin's token").post("/accounts", ann).status() == 401
-    expect admin().post("/accounts", `{"name":"ann","role":"queen"}`).status() == 400
-    expect admin().post("/accounts", ann).int_at("id") == 2
-  })
-}
-
-test "staff look accounts up, and only supervisors manage them" {
-  with_server(() => {
-    (ann, gil, sue) = (customer("ann"), agent("gil"), add_person("sue", "supervisor"))
-    expect ann.get("/accounts").status() == 403
-    expect gil.get("/accounts").json_at("items.1")
-      == `{"id":2,"name":"ann","role":"customer","company":"Acme"}`
-    for person in [ann, gil] {
-      expect person.post("/accounts", `{"name":"eve","role":"supervisor"}`).status() == 403
-      expect person.post("/accounts/{sue.id}/token", "").status() == 403
-    }
-
-    expect sue.post("/accounts/99/token", "").status() == 404
-    expect sue.post("/accounts/{gil.id}/token", "").status() == 201
-    expect gil.get("/accounts").status() == 401  // A new token ends the last one.
-  })
-}
 
 // ## Messages
 
@@ -69,17 +41,6 @@ test "a question needs a customer, some words and a cc of customers" {
   })
 }
 
-test "a customer can't put a message in a stranger's list by copying them in" {
-  with_server(() => {
-    (ann, bo) =
-      (customer("ann", each(some("Acme"), none)), customer("bo", each(some("Bolt"), none)))
-    expect ann.post("/tickets", saying("Click here", cc: [bo])).status() == 400
-    ticket = ann.open("Hello", cc: [ann]).ticket_id
-    expect ann.post("/tickets/{ticket}/messages", saying("Click here", cc: [bo])).status() == 400
-    expect bo.lists().is_empty()
-  })
-}
-
 test "a retry doesn't open a second ticket, even if a reply is lost" {
   with_server(() => {
     ann = customer("ann").client.with_header("idempotency-key", "k")
@@ -96,20 +57,6 @@ test "a key lasts 24 hours, and a later repeat is a new write" {
       move_clock(delay)
       expect sent(ann.post("/tickets", saying("No power"))).ticket_id == ticket
     }
-  })
-}
-
-test "the database refuses to change a message's readers, or to lose it" {
-  with_server(() => {
-    _ = customer("ann").open("No power")
-    expect not database_refuses("update message set readers = readers")
-    expect database_refuses("update message set readers = readers || 9::bigint")
-    expect database_refuses("update message set body = 'All is well'")
-    expect database_refuses("update message set sent_at = sent_at + interval '1 hour'")
-    expect database_refuses("update message set ticket_id = null")
-    expect database_refuses("update message set ticket_id = 99")
-    expect database_refuses("delete from message")
-    expect database_refuses("truncate message cascade")
   })
 }
 
@@ -224,55 +171,6 @@ test "a reply has to name participants, and their own questions in this ticket" 
     expect gil.post(replies, replying("Fixed", [bo], [first])).status() == 409
     expect gil.post(replies, replying("Fixed", [ann], [other])).status() == 409
     expect gil.reads(first.ticket_id) == ["No power"]
-  })
-}
-
-test "the database refuses an answer that the author can't read" {
-  with_server(() => {
-    (ann, bo, gil) = (customer("ann"), customer("bo"), agent("gil"))
-    question = ann.open("No power", cc: [bo])
-    note = gil.note(question.ticket_id, "Looking")
-    to_bo = gil.reply(question.ticket_id, "Is Ann in today?", to: [bo])
-    for wrong in [question, note, to_bo] {
-      expect database_refuses(
-        "update message set answered_by = {wrong.id} where id = {question.id}"
-      )
-    }
-
-    _ = gil.reply(question.ticket_id, "Plug it in", to: [ann])
-    expect database_refuses("update message set answered_by = null")
-  })
-}
-
-test "the database refuses a question that's added already answered" {
-  with_server(() => {
-    (ann, bo, gil) = (customer("ann"), customer("bo"), agent("gil"))
-    ticket = bo.open("It's dark").ticket_id
-    to_bo = gil.reply(ticket, "Try the switch", to: [bo])
-
-    // Its id is below the reply's, so that the order of the two is no reason to refuse it.
-    for answer in [some(to_bo.id), none] {
-      is_refused = database_refuses("""
-        insert into message (id, ticket_id, kind, author_id, readers, body, answered_by)
-        values (0, {ticket}, 'question', {ann.id}, {[ann.id]}::int8[], 'No power', {answer})
-        """)
-
-      expect is_refused == (answer is not none)
-    }
-  })
-}
-
-test "the database refuses an answer that was written before its question" {
-  with_server(() => {
-    (ann, gil) = (customer("ann"), agent("gil"))
-    ticket = ann.open("No power").ticket_id
-    earlier = gil.reply(ticket, "Plug it in", to: [ann])
-    again = ann.ask(ticket, "Still none")
-    later = gil.answer(ticket, [], to: [ann])
-    for reply in [earlier, later] {
-      expect database_refuses("update message set answered_by = {reply.id} where id = {again.id}")
-        == (reply == earlier)
-    }
   })
 }
 
@@ -713,43 +611,6 @@ test "a follow-up that's sent after the agent read the thread is still waiting" 
   })
 }
 
-// ## Attachments
-
-test "a file moves with its message, and keeps its readers" {
-  with_server(() => {
-    (ann, bo, gil) = (customer("ann"), customer("bo"), agent("gil"))
-    photo: List<u8> = [0, 255, 13, 10]
-    anns = sent(ann.post("/tickets", with_file("Look", "fuse.jpg", photo)))
-    ticket = bo.open("It's dark").ticket_id
-    _ = sent(gil.post("/tickets/{ticket}/notes", with_file("Logs", "logs.txt", "secret")))
-    expect gil.merge(anns.ticket_id, into: ticket) == 200
-
-    expect gil.file_names(ticket) == ["fuse.jpg", "logs.txt"]
-    expect ann.file_names(ticket) == ["fuse.jpg"] and bo.file_names(ticket).is_empty()
-    expect ann.get("/tickets/{ticket}/messages").json_at("items.0.attachments")
-      == `[{"id":1,"message_id":1,"name":"fuse.jpg","size":4}]`
-    for person in [ann, gil] { expect person.get("/attachments/1").bytes() == photo }
-    expect bo.get("/attachments/1").status() == 404
-    for person in [ann, bo] { expect person.get("/attachments/2").status() == 404 }
-
-    apart = gil.split(ticket, [anns])
-    expect gil.file_names(apart) == ["fuse.jpg"] and gil.file_names(ticket) == ["logs.txt"]
-    expect database_refuses("update attachment set message_id = {anns.id}")
-    expect database_refuses("delete from attachment")
-  })
-}
-
-test "a file is only ever a download, whatever it's called" {
-  with_server(() => {
-    ann = customer("ann")
-    _ = sent(ann.post("/tickets", with_file("Look", "../a\r\nx-evil: 1\".html", "<script>")))
-    file = ann.get("/attachments/1")
-    expect file.header("content-type") == "application/octet-stream"
-    expect file.header("content-disposition").starts_with("attachment")
-    expect not file.header_text.contains("\nx-evil")
-  })
-}
-
 // ## Limits
 
 test "a full ticket takes no note, merge or reply that ends no wait until it's split" {
@@ -831,33 +692,6 @@ test "a request can't name more messages than a ticket holds" {
 }
 
 // ## Upgrading
-
-test "the rules on answers and room are added to a database that's in use" {
-  answered: Sql = """
-    insert into account (name, role) values ('ann', 'customer');
-    insert into ticket values (default);
-    insert into message (ticket_id, kind, author_id, readers, body)
-    values (1, 'question', 2, array[2], 'No power'), (1, 'reply', 1, array[2], 'Plug it in');
-    update message set answered_by = 2 where id = 1
-    """
-
-  first_release = database.Migrations.steps[..17]
-  test_db.run(main, first_release, inserts: [answered], () => {
-    expect agent("gil").solve(1) == 204
-    expect database_refuses("""
-      insert into message (ticket_id, kind, author_id, readers, body, answered_by)
-      values (1, 'question', 2, array[2], 'Still none', 2)
-      """)
-  })
-}
-
-test "an upgrade ends a token that was stored for the admin" {
-  stored: Sql = "update account set token_hash = sha256('a second token for the admin')"
-  test_db.run(main, database.Migrations.steps[..23], inserts: [stored], () => {
-    expect with_token("eve", "a second token for the admin").get("/queue").status() == 401
-    expect database_refuses("update account set token_hash = sha256('another')")
-  })
-}
 
 test "an upgrade mends a blank subject, which still can't be reworded" {
   blank: Sql = """
