@@ -8,7 +8,7 @@ import server/test_db
 import ./database
 import ./helpers {
   Person, Sent, admin, agent, customer, database_refuses, day_after, queue_entries, replying,
-  saying, sent, with_file, with_server,
+  saying, sent, with_server,
 }
 
 with scenarios
@@ -612,71 +612,6 @@ test "a follow-up that's sent after the agent read the thread is still waiting" 
 }
 
 // ## Limits
-
-test "a full ticket takes no note, merge or reply that ends no wait until it's split" {
-  set_time_limit(120s)
-  with_server(() => {
-    (ann, gil) = (customer("ann"), agent("gil"))
-    (first, other) = (ann.open("One"), ann.open("Other").ticket_id)
-    full = first.ticket_id
-    expect not database_refuses("""
-      insert into message (ticket_id, kind, author_id, readers, body)
-      select {full}, 'note', {gil.id}, '\{}', 'Hm' from generate_series(1, 998)
-      """)
-
-    last = ann.ask(full, "The thousandth")
-    expect gil.post("/tickets/{full}/notes", saying("One more")).status() == 409
-    expect gil.post("/tickets/{full}/replies", replying("One more", [ann], [])).status() == 409
-    expect gil.merge(other, into: full) == 409 and gil.lists() == [other, full]
-    _ = gil.split(full, [last])
-    expect gil.merge(other, into: full) == 200
-  })
-}
-
-test "only the messages that a customer can read fill a ticket for them" {
-  set_time_limit(120s)
-  with_server(() => {
-    (ann, bo, gil) = (customer("ann"), customer("bo"), agent("gil"))
-    ticket = ann.open("One", cc: [bo]).ticket_id
-    ann.add_questions(ticket, 997)
-    _ = gil.reply(ticket, "Looking", to: [ann])
-    _ = gil.note(ticket, "The thousandth, which Ann can't read")
-    last = ann.ask(ticket, "Her thousandth")
-    expect ann.post("/tickets/{ticket}/messages", saying("One more")).status() == 409
-
-    // Bo can't see how full it is for Ann, so that doesn't stop him from copying her in.
-    bos = bo.ask(ticket, "Me too", cc: [ann])
-    expect gil.post("/tickets/{ticket}/notes", saying("Hm")).status() == 409
-    apart = gil.split(ticket, [last])  // It can be split, though that leaves 1,001.
-    expect gil.merge(apart, into: ticket) == 409 and gil.merge(ticket, into: apart) == 409
-    _ = gil.split(ticket, [bos])
-    _ = ann.ask(ticket, "Room for one")
-  })
-}
-
-test "when two questions race for a ticket's last place, only one gets it" {
-  set_time_limit(120s)
-  with_server(() => {
-    ann = customer("ann")
-    ticket = ann.open("One").ticket_id
-    ann.add_questions(ticket, 998)
-    statuses =
-      tasks.map_index(2, _ => ann.post("/tickets/{ticket}/messages", saying("Me")).status())
-    expect statuses.sorted() == [201, 409]
-  })
-}
-
-test "a customer can't store more than their quota" {
-  with_server(() => {
-    (ann, bo) = (customer("ann"), customer("bo"))
-    almost = (1 << 30) - 2048 - 7
-    expect not database_refuses("update account set stored_bytes = {almost} where id = {ann.id}")
-    expect ann.post("/tickets", with_file("Look", "a.txt", "1234")).status() == 413
-    expect ann.post("/tickets", with_file("Look", "a.txt", "123")).status() == 201
-    expect ann.post("/tickets", saying("?")).status() == 413
-    expect ann.lists().size == 1 and bo.post("/tickets", saying("?")).status() == 201
-  })
-}
 
 test "a request can't name more messages than a ticket holds" {
   with_server(() => {

@@ -5,7 +5,7 @@ import json { Json }
 import keys
 import server/scenarios { Reply, kill, move_clock, start }
 import ./helpers {
-  Part, Person, Sent, Wait, excerpts_in, quoting, agent, customer, day_after, queue, replying,
+  Part, Person, Sent, Wait, agent, customer, day_after, excerpts_in, queue, quoting, replying,
   saying, with_server,
 }
 

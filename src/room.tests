@@ -1,4 +1,4 @@
-// Replying in a ticket that's full.
+// The limit of 1,000 messages in a ticket, in the routes and in the database.
 import keys
 import tasks
 import server/scenarios
@@ -9,6 +9,63 @@ import ./helpers {
 
 with scenarios
 with Keys, keys.KeyChecks = helpers.test_keys()
+
+// ## Filling a ticket
+
+test "a full ticket takes no note, merge or reply that ends no wait until it's split" {
+  set_time_limit(120s)
+  with_server(() => {
+    (ann, gil) = (customer("ann"), agent("gil"))
+    (first, other) = (ann.open("One"), ann.open("Other").ticket_id)
+    full = first.ticket_id
+    expect not database_refuses("""
+      insert into message (ticket_id, kind, author_id, readers, body)
+      select {full}, 'note', {gil.id}, '\{}', 'Hm' from generate_series(1, 998)
+      """)
+
+    last = ann.ask(full, "The thousandth")
+    expect gil.post("/tickets/{full}/notes", saying("One more")).status() == 409
+    expect gil.post("/tickets/{full}/replies", replying("One more", [ann], [])).status() == 409
+    expect gil.merge(other, into: full) == 409 and gil.lists() == [other, full]
+    _ = gil.split(full, [last])
+    expect gil.merge(other, into: full) == 200
+  })
+}
+
+test "only the messages that a customer can read fill a ticket for them" {
+  set_time_limit(120s)
+  with_server(() => {
+    (ann, bo, gil) = (customer("ann"), customer("bo"), agent("gil"))
+    ticket = ann.open("One", cc: [bo]).ticket_id
+    ann.add_questions(ticket, 997)
+    _ = gil.reply(ticket, "Looking", to: [ann])
+    _ = gil.note(ticket, "The thousandth, which Ann can't read")
+    last = ann.ask(ticket, "Her thousandth")
+    expect ann.post("/tickets/{ticket}/messages", saying("One more")).status() == 409
+
+    // Bo can't see how full it is for Ann, so that doesn't stop him from copying her in.
+    bos = bo.ask(ticket, "Me too", cc: [ann])
+    expect gil.post("/tickets/{ticket}/notes", saying("Hm")).status() == 409
+    apart = gil.split(ticket, [last])  // It can be split, though that leaves 1,001.
+    expect gil.merge(apart, into: ticket) == 409 and gil.merge(ticket, into: apart) == 409
+    _ = gil.split(ticket, [bos])
+    _ = ann.ask(ticket, "Room for one")
+  })
+}
+
+test "when two questions race for a ticket's last place, only one gets it" {
+  set_time_limit(120s)
+  with_server(() => {
+    ann = customer("ann")
+    ticket = ann.open("One").ticket_id
+    ann.add_questions(ticket, 998)
+    statuses =
+      tasks.map_index(2, _ => ann.post("/tickets/{ticket}/messages", saying("Me")).status())
+    expect statuses.sorted() == [201, 409]
+  })
+}
+
+// ## Replying in a ticket that's full
 
 fn Person.tries_answering(self, ticket: Int, questions: [Sent], to: [Person]) -> Int {
   @post("/tickets/{ticket}/replies", replying("Here you are", to, questions)).status()
