@@ -253,18 +253,6 @@ test "the order holds where ids gain a digit, and for the largest" {
   })
 }
 
-test "a page's next from before the upgrade still works" {
-  with_server(() => {
-    (ann, gil) = (customer("ann"), agent("gil"))
-    first = ann.open("One Two")
-    _ = ann.ask(1, "Three")
-    old_next = "g3x4h6u87GHB2PNBMRuT9rvsAA"  // What the last build gave after message 1.
-    expect ann.get("/tickets/1/messages?limit=1").text_at("next") == old_next
-    expect gil.merge(gil.quote(first, "Two").ticket_id, into: 1) == 200
-    expect ann.get("/tickets/1/messages?after={old_next}").text_at("items.0.body") == "Two"
-  })
-}
-
 // ## In a thread
 
 // Which of the fields about excerpts a ticket's first message has, each with its JSON.

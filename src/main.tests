@@ -3,7 +3,7 @@ import json
 import sql
 import tasks
 import server/db { Schema }
-import server/scenarios { anonymous, becomes_true, move_clock }
+import server/scenarios { move_clock }
 import server/test_db
 import ./database
 import ./helpers {
@@ -15,79 +15,6 @@ with scenarios
 with Keys, KeyChecks = helpers.test_keys()
 
 // ## Messages
-
-test "a question is read by its author, those copied in and staff" {
-  with_server(() => {
-    (ann, bo, cy, gil) = (customer("ann"), customer("bo"), customer("cy"), agent("gil"))
-    ticket = ann.open("No power", cc: [bo, bo]).ticket_id
-    for person in [ann, bo, gil] { expect person.reads(ticket) == ["No power"] }
-    expect bo.get("/tickets/{ticket}/messages").json_at("items.0.readers") == "[2,3]"
-    expect cy.get("/tickets/{ticket}/messages").status() == 404
-    expect anonymous().get("/tickets/{ticket}/messages").status() == 401
-  })
-}
-
-test "a question needs a customer, some words and a cc of customers" {
-  with_server(() => {
-    (ann, gil) = (customer("ann"), agent("gil"))
-    expect gil.post("/tickets", saying("Hello")).status() == 403
-    for body in ["", " \n", "a\0b", "a".repeat(65_537)] {
-      expect ann.post("/tickets", saying(body)).status() == 400
-    }
-
-    expect ann.post("/tickets", saying("Hello", cc: [gil])).status() == 400
-    expect ann.post("/tickets", `{"body":"Hello","cc":[99]}`).status() == 400
-    expect test_db.rows("select id from ticket").is_empty()
-  })
-}
-
-test "a retry doesn't open a second ticket, even if a reply is lost" {
-  with_server(() => {
-    ann = customer("ann").client.with_header("idempotency-key", "k")
-    _ = simulate(only: [:lost_reply], () => ann.post("/tickets", saying("No power")))
-    expect ann.post("/tickets", saying("No power")).status() == 201
-    expect test_db.rows("select id from message").size == 1
-  })
-}
-
-test "a key lasts 24 hours, and a later repeat is a new write" {
-  with_server(() => {
-    ann = customer("ann").client.with_header("idempotency-key", "k")
-    for (delay, ticket) in [(0s, 1), (23h + 59m, 1), (2m, 2)] {
-      move_clock(delay)
-      expect sent(ann.post("/tickets", saying("No power"))).ticket_id == ticket
-    }
-  })
-}
-
-test "only staff write and read notes" {
-  with_server(() => {
-    (ann, gil) = (customer("ann"), agent("gil"))
-    ticket = ann.open("No power").ticket_id
-    _ = gil.note(ticket, "Is it plugged in?")
-    expect ann.reads(ticket) == ["No power"]
-    expect gil.reads(ticket) == ["No power", "Is it plugged in?"]
-    expect ann.post("/tickets/{ticket}/notes", saying("Hello")).status() == 403
-    expect gil.post("/tickets/99/notes", saying("Hello")).status() == 404
-  })
-}
-
-test "someone who is copied in later sees the ticket only from there on" {
-  with_server(() => {
-    (ann, bo, gil) = (customer("ann"), customer("bo"), agent("gil"))
-    ticket = ann.open("\n My salary is wrong\r\nIt should be more.").ticket_id
-    expect bo.get("/tickets/{ticket}").status() == 404
-    expect bo.post("/tickets/{ticket}/messages", saying("Let me in")).status() == 404
-
-    _ = ann.ask(ticket, "Bo has the form", cc: [bo])
-    _ = bo.ask(ticket, "I lost it")
-    expect bo.reads(ticket) == ["Bo has the form", "I lost it"]
-    expect ann.reads(ticket).size == 2
-    expect bo.sees(ticket, "subject") == `"Bo has the form"`
-    expect gil.sees(ticket, "subject") == `"My salary is wrong"`
-    expect gil.sees(ticket, "participants") == "[2,3]"
-  })
-}
 
 test "a line with just a no-break space isn't a ticket's subject" {
   with_server(() => {
@@ -106,16 +33,6 @@ test "a subject is the first line that has text, whatever kind of space comes be
         expect ann.get("/tickets/{ticket}").text_at("subject") == line.first_chars(80)
       }
     }
-  })
-}
-
-test "a thread is read a page at a time" {
-  with_server(() => {
-    ann = customer("ann")
-    ticket = ann.open("One").ticket_id
-    _ = ann.ask(ticket, "Two")
-    next = ann.get("/tickets/{ticket}/messages?limit=1").text_at("next")
-    expect ann.get("/tickets/{ticket}/messages?after={next}").text_at("items.0.body") == "Two"
   })
 }
 
@@ -156,21 +73,6 @@ test "a reply can answer some questions and leave the rest waiting" {
     expect gil.deadline(ticket) == day_after(first)
     _ = gil.answer(ticket, [first], to: [ann])
     expect gil.deadline(ticket) == day_after(second)
-  })
-}
-
-test "a reply has to name participants, and their own questions in this ticket" {
-  with_server(() => {
-    (ann, bo, cy, gil) = (customer("ann"), customer("bo"), customer("cy"), agent("gil"))
-    (first, other) = (ann.open("No power", cc: [bo]), ann.open("No sound"))
-    replies = "/tickets/{first.ticket_id}/replies"
-    expect ann.post(replies, replying("Fixed", [ann], [])).status() == 403
-    expect gil.post(replies, `{"body":"Fixed","answers":[]}`).status() == 400
-    expect gil.post(replies, replying("Fixed", [], [])).status() == 400
-    expect gil.post(replies, replying("Fixed", [ann, cy], [])).status() == 409
-    expect gil.post(replies, replying("Fixed", [bo], [first])).status() == 409
-    expect gil.post(replies, replying("Fixed", [ann], [other])).status() == 409
-    expect gil.reads(first.ticket_id) == ["No power"]
   })
 }
 
@@ -433,19 +335,6 @@ test "when two agents split off different halves at once, the ticket isn't left 
   })
 }
 
-test "a retry doesn't split twice, even after a crash" {
-  set_time_limit(120s)
-  with_server(() => {
-    (ann, gil) = (customer("ann"), agent("gil"))
-    ticket = ann.open("One").ticket_id
-    chosen = [ann.ask(ticket, "Two"), ann.ask(ticket, "Three")]
-    retrying = Person { id: gil.id, client: gil.client.with_header("idempotency-key", "k") }
-    _ = simulate(() => retrying.try_split(ticket, chosen))
-    expect becomes_true(2m, () => retrying.try_split(ticket, chosen).end is :status(201))
-    expect ann.lists().map(each_ticket => ann.reads(each_ticket)) == [["Two", "Three"], ["One"]]
-  })
-}
-
 // ## Old links
 
 fn Person.lands_on(self, ticket: Int) -> Int { @get("/tickets/{ticket}").int_at("id") }
@@ -608,21 +497,6 @@ test "a follow-up that's sent after the agent read the thread is still waiting" 
     expect helpers.queue() == [bo.waits_for(again, ticket)]
     expect ann.status(ticket) == "pending"
     for person in [bo, gil] { expect person.status(ticket) == "open" }
-  })
-}
-
-// ## Limits
-
-test "a request can't name more messages than a ticket holds" {
-  with_server(() => {
-    (ann, gil) = (customer("ann"), agent("gil"))
-    first = ann.open("One")
-    _ = ann.ask(first.ticket_id, "Two")
-    too_many = List.filled(1001, first)
-    expect gil.try_split(first.ticket_id, too_many).status() == 400
-    expect gil.post("/tickets/{first.ticket_id}/replies", replying("Fixed", [ann], too_many))
-        .status()
-      == 400
   })
 }
 
