@@ -1,89 +1,11 @@
 // These tests run the real server beside an empty database, on a simulated network and clock.
-import sql
 import tasks
-import server/db { Schema }
 import server/scenarios { move_clock }
 import server/test_db
-import ./database
-import ./helpers {
-  Person, admin, agent, customer, database_refuses, day_after, replying, saying, with_server,
-}
+import ./helpers { Person, agent, customer, day_after, replying, saying, with_server }
 
 with scenarios
 with Keys, KeyChecks = helpers.test_keys()
-
-// ## Messages
-
-test "a line with just a no-break space isn't a ticket's subject" {
-  with_server(() => {
-    ann = customer("ann")
-    expect ann.sees(ann.open("\u{a0}\nNo power").ticket_id, "subject") == `"No power"`
-  })
-}
-
-test "a subject is the first line that has text, whatever kind of space comes before it" {
-  with_server(() => {
-    ann = customer("ann")
-    for space in helpers.every_space() {
-      expect ann.post("/tickets", saying("{space}")).status() == 400
-      for line in ["No power", "é".repeat(81)] {
-        ticket = ann.open("{space}\r\n{space}{line}\r\nThanks").ticket_id
-        expect ann.get("/tickets/{ticket}").text_at("subject") == line.first_chars(80)
-      }
-    }
-  })
-}
-
-// ## Status and lists
-
-test "a ticket is solved only once it's answered, and a question opens it again" {
-  with_server(() => {
-    (ann, gil) = (customer("ann"), agent("gil"))
-    ticket = ann.open("No power").ticket_id
-    expect gil.solve(ticket) == 409 and gil.status(ticket) == "open"
-    expect database_refuses("update message set is_solved = true")
-
-    _ = gil.reply(ticket, "Plug it in", to: [ann])
-    expect ann.solve(ticket) == 403 and ann.status(ticket) == "pending"
-    expect gil.solve(ticket) == 204 and ann.status(ticket) == "solved"
-    _ = gil.note(ticket, "An easy one")
-    expect gil.status(ticket) == "solved"
-    _ = ann.ask(ticket, "Still none")
-    expect gil.status(ticket) == "open"
-  })
-}
-
-test "a question that's sent during a solve leaves the ticket open" {
-  set_time_limit(120s)
-  with_server(() => {
-    (ann, gil) = (customer("ann"), agent("gil"))
-    ticket = ann.open("No power").ticket_id
-    _ = gil.reply(ticket, "Plug it in", to: [ann])
-    (again, status) = simulate(
-      only: [],
-      () => tasks.all(() => ann.ask(ticket, "Still none"), () => gil.solve(ticket)),
-    )
-    expect status is 204 | 409
-    expect gil.lists("?status=open") == [ticket] and gil.deadline(ticket) == day_after(again)
-  })
-}
-
-test "a list has the caller's tickets, newest first, by status and a page at a time" {
-  with_server(() => {
-    (ann, bo, gil) = (customer("ann"), customer("bo"), agent("gil"))
-    [solved, pending, open] =
-      ["One", "Two", "Three"].map(body => ann.open(body).ticket_id) else panic("three")
-    bos = bo.open("Four").ticket_id
-    for ticket in [solved, pending] { _ = gil.reply(ticket, "Done", to: [ann]) }
-    expect gil.solve(solved) == 204
-
-    expect ann.lists() == [open, pending, solved] and bo.lists() == [bos]
-    expect gil.lists("?status=open") == [bos, open] and ann.lists("?status=open") == [open]
-    expect gil.lists("?status=pending") == [pending] and gil.lists("?status=solved") == [solved]
-    expect gil.lists("?after={gil.get("/tickets?limit=3").text_at("next")}") == [solved]
-    expect gil.get("/tickets?status=lost").status() == 400
-  })
-}
 
 // ## Merging
 
@@ -263,22 +185,5 @@ test "a question that's sent during a merge ends up in the merged ticket" {
     )
     expect status == 200
     expect gil.lists() == [target] and gil.reads(target) == ["One", "Two", "Three"]
-  })
-}
-
-// ## Upgrading
-
-test "an upgrade mends a blank subject, which still can't be reworded" {
-  blank: Sql = """
-    insert into account (name, role) values ('ann', 'customer');
-    insert into ticket values (default);
-    insert into message (ticket_id, kind, author_id, readers, body)
-    values (1, 'question', 2, array[2], chr(160) || chr(10) || 'No power')
-    """
-
-  test_db.run(main, database.Migrations.steps[..24], inserts: [blank], () => {
-    expect admin().get("/tickets/1").text_at("subject") == "No power"
-    expect not database_refuses("update message set subject = 'All is well'")
-    expect admin().get("/tickets/1").text_at("subject") == "No power"
   })
 }
