@@ -1,3 +1,4 @@
+// Dividing a question into excerpts.
 import keys
 import tasks
 import server/db { Schema }

@@ -1,4 +1,5 @@
-// The people in a scene, and what they do.
+// The people in a scene, and what they do. A scene runs the real server beside an empty database,
+// on a simulated network and clock.
 import json { Json }
 import keys { FakeKeys }
 import sql

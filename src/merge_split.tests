@@ -1,11 +1,12 @@
-// These tests run the real server beside an empty database, on a simulated network and clock.
+// Merging and splitting tickets, and where their old links lead afterwards.
+import keys
 import tasks
 import server/scenarios { move_clock }
 import server/test_db
 import ./helpers { Person, agent, customer, day_after, replying, saying, with_server }
 
 with scenarios
-with Keys, KeyChecks = helpers.test_keys()
+with Keys, keys.KeyChecks = helpers.test_keys()
 
 // ## Merging
 
