@@ -8,8 +8,8 @@ import server/test_db
 import ./access { Role }
 import ./database
 import ./helpers {
-  Person, add_person, admin, agent, customer, database_refuses, dividing, quoting, replying, saying,
-  with_server, with_token,
+  Person, add_person, admin, agent, customer, database_refuses, dividing, quoting, refused,
+  refused_field, replying, saying, with_server, with_token,
 }
 import ./main
 
@@ -49,8 +49,8 @@ test "staff look accounts up, and only supervisors manage them" {
 
 test "the admin's token is a setting, so no request replaces it" {
   with_server(() => {
-    refusal = add_person("sue", "supervisor").post("/accounts/1/token", "")
-    expect refusal.status() == 409 and refusal.text_at("code") == "admin_token"
+    sue = add_person("sue", "supervisor")
+    expect refused(sue.post("/accounts/1/token", "")) == "409 admin_token"
     expect admin().get("/queue").status() == 200
   })
 }
@@ -152,15 +152,10 @@ fn try_adding(name: Str, company: Str) -> Reply {
   admin().post("/accounts", account.finish())
 }
 
-fn refused_field(reply: Reply) -> Text {
-  expect reply.status() == 400
-  reply.text_at("field")
-}
-
 fn Person.can_copy_in(self, other: Person, path: Str = "/tickets") -> Bool {
   reply = @post(path, saying("Hello", cc: [other]))
   if reply.status() == 201 { return true }
-  expect reply.status() == 400 and reply.text_at("code") == "not_a_colleague"
+  expect refused(reply) == "400 not_a_colleague"
   false
 }
 

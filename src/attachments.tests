@@ -1,10 +1,11 @@
 // Who can download a file, what it may be called, and how many a ticket shows.
 import json
 import keys
-import server/scenarios { Reply }
+import server/scenarios
 import server/test_db
 import ./helpers {
-  Part, Person, admin, agent, customer, database_refuses, excerpts_in, sent, with_file, with_server,
+  Part, Person, admin, agent, customer, database_refuses, every_item, excerpts_in, refused_field,
+  sent, with_file, with_server,
 }
 
 with scenarios
@@ -60,12 +61,8 @@ data Carrying is Json { attachments: List<Attachment> }
 
 // The files on every page of a ticket's thread.
 fn Person.finds_files(self, ticket: Int) -> List<Attachment> {
-  var files = List<Attachment>(), after = ""
-  loop {
-    page = json.parse(@get("/tickets/{ticket}/messages?after={after}").body)
-    for message in page.at("items").decode<List<Carrying>>() { files.extend(message.attachments) }
-    after = page.at("next").opt_text() else return files
-  }
+  thread = every_item<Carrying>(@client, "/tickets/{ticket}/messages")
+  thread.flat_map(message => message.attachments)
 }
 
 // The name that their browser would save it under, if that isn't ASCII.
@@ -100,7 +97,7 @@ test "a question whose file has no name, or one of 256 characters, opens no tick
     ann = customer("ann")
     for name in ["請".repeat(256), "a".repeat(256), ""] {
       refusal = ann.post("/tickets", with_files("No power", [name]).finish())
-      expect refusal.status() == 400 and refusal.text_at("field") == "attachments[0].name"
+      expect refused_field(refusal) == "attachments[0].name"
     }
 
     expect test_db.rows("select id from ticket").is_empty()
@@ -135,17 +132,15 @@ fn check_names(spellings: [Spelling]) {
         ),
       ] {
         fits = 1 <= spelling.length <= 255
-        expect_taken(fits, author.post(path, body.finish()), "attachments[0].name")
+        expect refused_field(author.post(path, body.finish()))
+          == if fits { none } else { some("attachments[0].name") }
         if fits { stored.push(name) }
       }
 
       for (field, other) in [("name", "company"), ("company", "name")] {
         account = json.object().put("role", "customer").put(field, name).put(other, "A")
-        expect_taken(
-          1 <= spelling.length <= 100,
-          admin().post("/accounts", account.finish()),
-          field,
-        )
+        expect refused_field(admin().post("/accounts", account.finish()))
+          == if 1 <= spelling.length <= 100 { none } else { some(field) }
       }
     }
 
@@ -153,11 +148,6 @@ fn check_names(spellings: [Spelling]) {
       == stored
     expect test_db.rows("select id from message").size == 1 + stored.size
   })
-}
-
-fn expect_taken(fits: Bool, reply: Reply, field: Str) {
-  expect reply.status() == if fits { 201 } else { 400 }
-  expect fits or reply.text_at("field") == field
 }
 
 test "only how many characters a name has decides whether it's taken" (spellings: [Spelling; 8]) {

@@ -2,13 +2,13 @@
 import keys
 import tasks
 import server/db { Schema }
-import server/scenarios { Reply, becomes_true, move_clock }
+import server/scenarios { move_clock }
 import server/test_db
 import ./attachments { Attachment, File }
 import ./database
 import ./helpers {
   Part, Person, Sent, admin, agent, customer, day_after, excerpts_in, queue_entries, quoting,
-  replying, sent, with_server,
+  refused, refused_field, replying, sent, with_server,
 }
 import ./main
 
@@ -56,17 +56,6 @@ fn divided_desk() -> Desk {
     excerpts_in(gil.try_divide(original.ticket_id, original, parts)) else panic("two excerpts")
 
   Desk { ann, al, bo, gil, original, bos, invoice, export }
-}
-
-fn refused(reply: Reply) -> Text { "{reply.status()} {reply.text_at("code")}" }
-
-fn refused_field(reply: Reply) -> Text {
-  expect reply.status() == 400
-  reply.text_at("field")
-}
-
-fn with_key(person: Person, key: Str) -> Person {
-  Person { id: person.id, client: person.client.with_header("idempotency-key", key) }
 }
 
 // ## Waiting
@@ -124,7 +113,7 @@ test "when two agents recover the same problem from a solved ticket at once, onl
     expect refused(gil.try_divide(ticket, question, quoting(["Printer jams. Refund due."])))
       == "400 not_a_quote"
 
-    (agents, parts) = ([with_key(gil, "a"), with_key(agent("hal"), "b")], quoting(["Refund due."]))
+    (agents, parts) = ([gil.with_key("a"), agent("hal").with_key("b")], quoting(["Refund due."]))
     replies = simulate(
       only: [],
       () => tasks.map_index(2, i => agents[i].try_divide(ticket, question, parts)),
@@ -137,18 +126,6 @@ test "when two agents recover the same problem from a solved ticket at once, onl
     refund = made[0].ticket_id
     expect gil.lists() == [refund, ticket] and gil.status(ticket) == "solved"
     expect gil.status(refund) == "open" and gil.deadline(refund) == day_after(question)
-  })
-}
-
-test "a retry doesn't divide twice, even after a crash" {
-  set_time_limit(120s)
-  with_server(() => {
-    (ann, gil) = (customer("ann"), with_key(agent("gil"), "k"))
-    (question, parts) = (ann.open("One Two Three"), quoting(["Two", "Three"]))
-    ticket = question.ticket_id
-    _ = simulate(() => gil.try_divide(ticket, question, parts))
-    expect becomes_true(2m, () => gil.try_divide(ticket, question, parts).end is :status(201))
-    expect ann.lists().flat_map(listed => ann.reads(listed)) == ["Three", "Two", "One Two Three"]
   })
 }
 

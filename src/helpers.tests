@@ -41,6 +41,10 @@ pub fn customer(name: Str, company: Str? = "Acme") -> Person {
 
 pub fn agent(name: Str) -> Person { add_person(name, "agent") }
 
+pub fn Person.with_key(self, key: Str) -> Person {
+  Person { id: @id, client: @client.with_header("idempotency-key", key) }
+}
+
 pub fn Person.get(self, path: Str) -> Reply { @client.get(path) }
 pub fn Person.post(self, path: Str, body: Str) -> Reply { @client.post(path, body) }
 
@@ -55,6 +59,16 @@ pub Sent is Json
 pub fn sent(reply: Reply) -> Sent {
   expect reply.status() == 201
   Sent { id: reply.int_at("id"), ticket_id: reply.int_at("ticket_id") }
+}
+
+// A refusal's status and code, such as "409 merged".
+pub fn refused(reply: Reply) -> Text { "{reply.status()} {reply.text_at("code")}" }
+
+// The field that a 400 names, or none for a 201. Any other status fails the test.
+pub fn refused_field(reply: Reply) -> Text? {
+  if reply.status() == 201 { return none }
+  expect reply.status() == 400
+  reply.text_at("field")
 }
 
 pub fn Person.open(self, body: Str, cc: [Person] = []) -> Sent {
@@ -164,14 +178,20 @@ pub fn Person.reads(self, ticket: Int) -> List<Text> {
   List.filled_by(page.int_at("items.size"), i => page.text_at("items.{i}.body"))
 }
 
+// The items on every page of a list. Without a limit, the pages are of the usual size.
+pub fn every_item<T: Json + Owned>(client: TestClient, path: Str, limit: Int? = none) -> List<T> {
+  page_size = if limit is some(size) { "limit={size}&" } else { "" }
+  var items = List<T>(), after = ""
+  loop {
+    page = json.parse(client.get("{path}?{page_size}after={after}").body)
+    items.append(page.at("items").decode<List<T>>())
+    after = page.at("next").opt_text() else return items
+  }
+}
+
 // The ids of the messages that they see in a ticket, read in pages of this size.
 pub fn Person.pages_through(self, ticket: Int, limit: Int) -> List<Int> {
-  var ids = List<Int>(), after = ""
-  loop {
-    page = json.parse(@get("/tickets/{ticket}/messages?limit={limit}&after={after}").body)
-    for item in page.at("items").items() { ids.push(item.at("id").int()) }
-    after = page.at("next").opt_text() else return ids
-  }
+  every_item<Sent>(@client, "/tickets/{ticket}/messages", limit).map(message => message.id)
 }
 
 data Flagged is Json { id: Int, is_waiting: Bool }
@@ -212,14 +232,7 @@ pub data Wait {
 Wait is Json
 
 // The whole queue, read in pages of two.
-pub fn queue() -> List<Wait> {
-  var waits = List<Wait>(), after = ""
-  loop {
-    page = json.parse(admin().get("/queue?limit=2&after={after}").body)
-    waits.append(page.at("items").decode<List<Wait>>())
-    after = page.at("next").opt_text() else return waits
-  }
-}
+pub fn queue() -> List<Wait> { every_item<Wait>(admin(), "/queue", limit: 2) }
 
 // Each entry's customer and ticket.
 pub fn queue_entries() -> List<(Int, Int)> {

@@ -3,10 +3,10 @@
 // the server's code.
 import json { Json }
 import keys
-import server/scenarios { Reply, kill, move_clock, start }
+import server/scenarios { kill, move_clock, start }
 import ./helpers {
-  Part, Person, Sent, Wait, agent, customer, day_after, excerpts_in, queue, quoting, replying,
-  saying, with_server,
+  Part, Person, Sent, Wait, agent, customer, day_after, excerpts_in, queue, quoting, refused,
+  refused_field, replying, saying, with_server,
 }
 
 with scenarios
@@ -181,8 +181,7 @@ fn Model.reply(edit self, ticket: Int, to: [Person], answers: Answers) {
   body = json.object().put("body", "Hi").put("to", to_ids)
   named = match answers {
     :left_out => {
-      reply = @staff.post(path, body.finish())
-      expect reply.status() == 400 and reply.text_at("field") == "answers"
+      expect refused_field(@staff.post(path, body.finish())) == "answers"
       return
     }
     :of_recipients(bits) => chosen(theirs, bits)
@@ -190,7 +189,7 @@ fn Model.reply(edit self, ticket: Int, to: [Person], answers: Answers) {
   }
 
   if not named.all(id => theirs.has(id)) {
-    expect refusal(@staff.post(path, body.put("answers", named).finish())) == "not_answerable"
+    expect refused(@staff.post(path, body.put("answers", named).finish())) == "409 not_answerable"
     return
   }
 
@@ -242,13 +241,13 @@ fn Model.reasons_not_to_divide(self, original: Entry, parts: [Part]) -> List<Tex
 fn Model.divide(edit self, original: Entry, parts: [Part]) {
   reply = @staff.try_divide(original.ticket, original.sent, parts)
   if parts.find_where(part => part.quote.is_blank()) is some(i) {
-    expect reply.status() == 400 and reply.text_at("field") == "parts[{i}].quote"
+    expect refused_field(reply) == "parts[{i}].quote"
     return
   }
 
   reasons = @reasons_not_to_divide(original, parts)
   if not reasons.is_empty() {
-    expect reasons.has("{reply.status()} {reply.text_at("code")}")
+    expect reasons.has(refused(reply))
     return
   }
 
@@ -273,11 +272,6 @@ fn Model.divide(edit self, original: Entry, parts: [Part]) {
   }
 }
 
-fn refusal(reply: Reply) -> Text {
-  expect reply.status() == 409
-  reply.text_at("code")
-}
-
 // Staff can do nothing to a ticket that's been merged away.
 fn Model.try_every_change(self, gone: Int) {
   first = @entries[0]
@@ -290,7 +284,7 @@ fn Model.try_every_change(self, gone: Int) {
     @staff.try_split(gone, [first.sent]),
     @staff.try_divide(gone, first.sent, quoting(["c"])),
   ] {
-    expect refusal(reply) == "merged"
+    expect refused(reply) == "409 merged"
   }
 }
 

@@ -7,7 +7,8 @@ import server/scenarios { anonymous }
 import server/test_db
 import ./database
 import ./helpers {
-  Person, Sent, admin, agent, customer, database_refuses, day_after, saying, with_server,
+  Person, Sent, admin, agent, customer, database_refuses, day_after, refused_field, saying,
+  with_server,
 }
 import ./main
 
@@ -162,8 +163,7 @@ test "a participant has to be an integer" {
   with_server(() => {
     gil = agent("gil")
     for value in ["ann", "2.5", "2,3", "%20", "9223372036854775808"] {
-      reply = gil.get("/tickets?participant={value}")
-      expect reply.status() == 400 and reply.text_at("field") == "participant"
+      expect refused_field(gil.get("/tickets?participant={value}")) == "participant"
     }
   })
 }

@@ -7,7 +7,10 @@ import server/db { Schema }
 import server/scenarios { move_clock }
 import server/test_db
 import ./database
-import ./helpers { Person, Sent, agent, customer, day_after, queue_entries, sent, with_server }
+import ./helpers {
+  Person, Sent, agent, customer, day_after, queue_entries, refused, refused_field, sent,
+  with_server,
+}
 import ./main
 
 with scenarios
@@ -122,7 +125,7 @@ test "a reply that names no questions doesn't clear one that was merged in unsee
     ] {
       refusal = gil.post("/tickets/{ticket}/replies", body)
       expect gil.deadline(ticket) == day_after(invoice)
-      expect refusal.status() == 400 and refusal.text_at("field") == "answers"
+      expect refused_field(refusal) == "answers"
     }
 
     expect gil.reads(ticket) == ["Invoice wrong", "Login"]
@@ -157,8 +160,7 @@ test "staff see a question as waiting until a reply names it" {
     expect gil.sees_waiting(ticket) == [invoice.id]
     expect gil.status(ticket) == "open" and gil.deadline(ticket) == day_after(invoice)
     expect helpers.queue() == [ann.waits_for(invoice, ticket)]
-    refusal = gil.post("/tickets/{ticket}/solve", "")
-    expect refusal.status() == 409 and refusal.text_at("code") == "still_waiting"
+    expect refused(gil.post("/tickets/{ticket}/solve", "")) == "409 still_waiting"
 
     _ = gil.note(ticket, "Asking accounts")
     _ = gil.answer(ticket, [], to: [ann])
