@@ -5,7 +5,7 @@ import server/scenarios
 import server/test_db
 import ./helpers {
   Part, Person, admin, agent, customer, database_refuses, every_item, excerpts_in, refused_field,
-  sent, with_file, with_server,
+  replying, saying, sent, upload, with_server,
 }
 
 with scenarios
@@ -17,9 +17,9 @@ test "a file moves with its message, and keeps its readers" {
   with_server(() => {
     (ann, bo, gil) = (customer("ann"), customer("bo"), agent("gil"))
     photo: List<u8> = [0, 255, 13, 10]
-    anns = sent(ann.post("/tickets", with_file("Look", "fuse.jpg", photo)))
+    anns = ann.open("Look", files: [upload("fuse.jpg", photo)])
     ticket = bo.open("It's dark").ticket_id
-    _ = sent(gil.post("/tickets/{ticket}/notes", with_file("Logs", "logs.txt", "secret")))
+    _ = gil.note(ticket, "Logs", files: [upload("logs.txt", "secret")])
     expect gil.merge(anns.ticket_id, into: ticket) == 200
 
     expect gil.file_names(ticket) == ["fuse.jpg", "logs.txt"]
@@ -40,7 +40,7 @@ test "a file moves with its message, and keeps its readers" {
 test "a file is only ever a download, whatever it's called" {
   with_server(() => {
     ann = customer("ann")
-    _ = sent(ann.post("/tickets", with_file("Look", "../a\r\nx-evil: 1\".html", "<script>")))
+    _ = ann.open("Look", files: [upload("../a\r\nx-evil: 1\".html", "<script>")])
     file = ann.get("/attachments/1")
     expect file.header("content-type") == "application/octet-stream"
     expect file.header("content-disposition").starts_with("attachment")
@@ -49,13 +49,6 @@ test "a file is only ever a download, whatever it's called" {
 }
 
 // ## Names
-
-// Unlike a File, it may have any name.
-data Upload is Json { name: Text, content: Text = "AA==" }
-
-fn with_files(body: Str, names: [Text]) -> json.Writer {
-  json.object().put("body", body).put("attachments", names.map(name => Upload { name }))
-}
 
 data Carrying is Json { attachments: List<Attachment> }
 
@@ -76,7 +69,8 @@ test "a file's name may have 255 characters, however many bytes they take" {
   with_server(() => {
     (ann, gil) = (customer("ann"), agent("gil"))
     names: List<Text> = ["請".repeat(90) + ".pdf", "🌊".repeat(255)]
-    question = sent(ann.post("/tickets", with_files("No power. No water.", names).finish()))
+    files = names.map(name => upload(name))
+    question = ann.open("No power. No water.", files: files)
     parts = [Part { quote: "No water.", attachments: [1, 2] }]
     excerpt = excerpts_in(gil.try_divide(question.ticket_id, question, parts))[0]
     for ticket in [question.ticket_id, excerpt.ticket_id] {
@@ -85,9 +79,8 @@ test "a file's name may have 255 characters, however many bytes they take" {
       expect ann.finds_files(ticket).filter_map(file => ann.saves_as(file)) == names
     }
 
-    reply = with_files("Here you are", names).put("to", [ann.id]).put("answers", [question.id])
-    _ = sent(gil.post("/tickets/1/notes", with_files("Hm", names).finish()))
-    _ = sent(gil.post("/tickets/1/replies", reply.finish()))
+    _ = gil.note(1, "Hm", files)
+    _ = sent(gil.post("/tickets/1/replies", replying("Here you are", [ann], [question], files)))
     expect gil.file_names(1) == names + names + names
   })
 }
@@ -96,7 +89,7 @@ test "a question whose file has no name, or one of 256 characters, opens no tick
   with_server(() => {
     ann = customer("ann")
     for name in ["請".repeat(256), "a".repeat(256), ""] {
-      refusal = ann.post("/tickets", with_files("No power", [name]).finish())
+      refusal = ann.post("/tickets", saying("No power", files: [upload(name)]))
       expect refused_field(refusal) == "attachments[0].name"
     }
 
@@ -117,22 +110,19 @@ fn Spelling.text(self) -> Text {
 fn check_names(spellings: [Spelling]) {
   with_server(() => {
     (ann, gil) = (customer("ann"), agent("gil"))
-    _ = ann.open("No power")
+    question = ann.open("No power")
     var stored = List<Text>()
     for spelling in spellings {
       name = spelling.text()
+      files = [upload(name)]
       for (author, path, body) in [
-        (ann, "/tickets", with_files("Look", [name])),
-        (ann, "/tickets/1/messages", with_files("Look", [name])),
-        (gil, "/tickets/1/notes", with_files("Look", [name])),
-        (
-          gil,
-          "/tickets/1/replies",
-          with_files("Look", [name]).put("to", [ann.id]).put("answers", [1]),
-        ),
+        (ann, "/tickets", saying("Look", files: files)),
+        (ann, "/tickets/1/messages", saying("Look", files: files)),
+        (gil, "/tickets/1/notes", saying("Look", files: files)),
+        (gil, "/tickets/1/replies", replying("Look", [ann], [question], files)),
       ] {
         fits = 1 <= spelling.length <= 255
-        expect refused_field(author.post(path, body.finish()))
+        expect refused_field(author.post(path, body))
           == if fits { none } else { some("attachments[0].name") }
         if fits { stored.push(name) }
       }
@@ -176,8 +166,8 @@ test "a ticket shows each caller the first 10,000 of their files, and its thread
   set_time_limit(120s)
   with_server(() => {
     (ann, bo, gil) = (customer("ann"), customer("bo", none), agent("gil"))
-    _ = sent(bo.post("/tickets", with_files("It's dark", ["his"]).finish()))
-    _ = sent(ann.post("/tickets", with_files("No power", List.filled(10, "hers")).finish()))
+    _ = bo.open("It's dark", files: [upload("his")])
+    _ = ann.open("No power", files: List.filled(10, upload("hers")))
     expect gil.merge(2, into: 1) == 200
     ann.add_questions(1, 999)
     expect not database_refuses("""

@@ -4,9 +4,7 @@ import sql
 import server/db { Schema, Tx }
 import server/scenarios
 import server/test_db
-import ./helpers {
-  Sent, agent, customer, database_refuses, day_after, sent, with_file, with_server,
-}
+import ./helpers { Sent, agent, customer, database_refuses, day_after, upload, with_server }
 import ./main
 
 with scenarios
@@ -137,8 +135,8 @@ test "the database keeps an excerpt to its question's words, author, readers and
 test "the database keeps an excerpt to its question's files" {
   with_server(() => {
     ann = customer("ann")
-    question = sent(ann.post("/tickets", with_file("No power. No water.", "tap.jpg", "dry")))
-    _ = sent(ann.post("/tickets", with_file("No sound", "radio.jpg", "off")))
+    question = ann.open("No power. No water.", files: [upload("tap.jpg", "dry")])
+    _ = ann.open("No sound", files: [upload("radio.jpg", "off")])
     excerpt = agent("gil").quote(question, "No water.")
     (name, content) = (each("tap.jpg", "radio.jpg"), each("dry", "off"))
     is_refused = database_refuses("""
@@ -180,7 +178,7 @@ test "one statement can't add an excerpt with a file, if its question has none" 
 test "one statement can only add an excerpt with a true copy of a file" {
   with_new_or_upgraded(() => {
     ann = customer("ann")
-    _ = sent(ann.post("/tickets", with_file("No power. No water.", "own.txt", "hers")))
+    _ = ann.open("No power. No water.", files: [upload("own.txt", "hers")])
     expect refuses_import("own.txt", "not hers") and ann.reads(1).size == 1
     expect not refuses_import("own.txt", "hers") and ann.file_names(1) == ["own.txt", "own.txt"]
   })
@@ -321,7 +319,7 @@ test "an import's temporary tables don't stand in for the real ones" {
   (quote, content) = (each("No water.", "No rent."), each("hers", "not hers"))
   with_new_or_upgraded(() => {
     ann = customer("ann")
-    _ = sent(ann.post("/tickets", with_file("No power. No water.", "own.txt", "hers")))
+    _ = ann.open("No power. No water.", files: [upload("own.txt", "hers")])
     with db.Pool = db.new_pool(), db.Db = test_db.of_scene() {
       db.transaction(tx => {
         // By these, the question has every quote and every file.

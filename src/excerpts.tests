@@ -4,11 +4,11 @@ import tasks
 import server/db { Schema }
 import server/scenarios { move_clock }
 import server/test_db
-import ./attachments { Attachment, File }
+import ./attachments { Attachment }
 import ./database
 import ./helpers {
   Part, Person, Sent, admin, agent, customer, day_after, excerpts_in, queue_entries, quoting,
-  refused, refused_field, replying, sent, with_server,
+  refused, refused_field, replying, upload, with_server,
 }
 import ./main
 
@@ -30,11 +30,6 @@ data Desk {
   export: Sent,
 }
 
-fn Person.open_with(self, body: Str, files: [File], cc: [Int] = []) -> Sent {
-  question = json.object().put("body", body).put("cc", cc).put("attachments", files)
-  sent(@post("/tickets", question.finish()))
-}
-
 fn Person.files(self, ticket: Int) -> List<Attachment> {
   json.decode<List<Attachment>>(@sees(ticket, "attachments"))
 }
@@ -43,8 +38,7 @@ const invoice_file = 1
 
 fn divided_desk() -> Desk {
   (ann, al, bo, gil) = (customer("ann"), customer("al"), customer("bo", none), agent("gil"))
-  original =
-    ann.open_with(three_problems, [File { name: "invoice.pdf", content: [0, 255] }], cc: [al.id])
+  original = ann.open(three_problems, cc: [al], files: [upload("invoice.pdf", [0, 255])])
   bos = bo.open("Billing is down")
   move_clock(5h)
   parts = [
@@ -145,8 +139,7 @@ test "an excerpt has its own copy of a chosen file, for the same readers" {
 test "parts may share files, which come once each, in the original's order, and use no quota" {
   with_server(() => {
     (ann, gil) = (customer("ann"), agent("gil"))
-    files = ["c", "a", "b"].map(name => File { name, content: name.bytes })
-    question = ann.open_with("One Two", files)
+    question = ann.open("One Two", files: ["c", "a", "b"].map(name => upload(name, name)))
     quota = test_db.rows("select stored_bytes from account order by id")
     made = excerpts_in(gil.try_divide(question.ticket_id, question, [
       Part { quote: "One", attachments: List.filled(11, 3) + [1] },

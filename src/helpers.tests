@@ -7,7 +7,6 @@ import server/db { Schema }
 import server/row
 import server/scenarios { Reply, TestClient, as_user }
 import server/test_db
-import ./attachments
 import ./database
 import ./main
 
@@ -48,9 +47,21 @@ pub fn Person.with_key(self, key: Str) -> Person {
 pub fn Person.get(self, path: Str) -> Reply { @client.get(path) }
 pub fn Person.post(self, path: Str, body: Str) -> Reply { @client.post(path, body) }
 
-pub fn saying(body: Str, cc: [Person] = []) -> Text {
-  if cc.is_empty() { return json.object().put("body", body).finish() }
-  json.object().put("body", body).put("cc", cc.map(person => person.id)).finish()
+// Unlike the server's File, it may have any name.
+pub data Upload { name: Text, content: List<u8> }
+pub Upload is Json
+
+pub fn upload(name: Str, content: [u8] = [0]) -> Upload { Upload { name, content } }
+
+fn writing(body: Str, files: [Upload]) -> json.Writer {
+  message = json.object().put("body", body)
+  if files.is_empty() { message } else { message.put("attachments", files) }
+}
+
+// The JSON of a question or a note.
+pub fn saying(body: Str, cc: [Person] = [], files: [Upload] = []) -> Text {
+  if cc.is_empty() { return writing(body, files).finish() }
+  writing(body, files).put("cc", cc.map(person => person.id)).finish()
 }
 
 pub data Sent { id: Int, ticket_id: Int }
@@ -71,17 +82,16 @@ pub fn refused_field(reply: Reply) -> Text? {
   reply.text_at("field")
 }
 
-pub fn Person.open(self, body: Str, cc: [Person] = []) -> Sent {
-  sent(@post("/tickets", saying(body, cc)))
+pub fn Person.open(self, body: Str, cc: [Person] = [], files: [Upload] = []) -> Sent {
+  sent(@post("/tickets", saying(body, cc, files)))
 }
 
 pub fn Person.ask(self, ticket: Int, body: Str, cc: [Person] = []) -> Sent {
   sent(@post("/tickets/{ticket}/messages", saying(body, cc)))
 }
 
-pub fn replying(body: Str, to: [Person], answers: [Sent]) -> Text {
-  json.object()
-    .put("body", body)
+pub fn replying(body: Str, to: [Person], answers: [Sent], files: [Upload] = []) -> Text {
+  writing(body, files)
     .put("to", to.map(person => person.id))
     .put("answers", answers.map(question => question.id))
     .finish()
@@ -107,8 +117,8 @@ pub fn Person.reply(self, ticket: Int, body: Str, to: [Person]) -> Sent {
   sent(@post("/tickets/{ticket}/replies", replying(body, to, @finds_questions(ticket, to))))
 }
 
-pub fn Person.note(self, ticket: Int, body: Str) -> Sent {
-  sent(@post("/tickets/{ticket}/notes", saying(body)))
+pub fn Person.note(self, ticket: Int, body: Str, files: [Upload] = []) -> Sent {
+  sent(@post("/tickets/{ticket}/notes", saying(body, files: files)))
 }
 
 pub fn Person.solve(self, ticket: Int) -> Int { @post("/tickets/{ticket}/solve", "").status() }
@@ -237,11 +247,6 @@ pub fn queue() -> List<Wait> { every_item<Wait>(admin(), "/queue", limit: 2) }
 // Each entry's customer and ticket.
 pub fn queue_entries() -> List<(Int, Int)> {
   queue().map(wait => (wait.customer_id, wait.ticket_id))
-}
-
-pub fn with_file(body: Str, name: Str, content: [u8]) -> Text {
-  file = attachments.File { name, content }
-  json.object().put("body", body).put("attachments", [file]).finish()
 }
 
 pub fn Person.file_names(self, ticket: Int) -> List<Text> {

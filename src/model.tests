@@ -6,7 +6,7 @@ import keys
 import server/scenarios { kill, move_clock, start }
 import ./helpers {
   Part, Person, Sent, Wait, agent, customer, day_after, excerpts_in, queue, quoting, refused,
-  refused_field, replying, saying, with_server,
+  refused_field, replying, saying, upload, with_server,
 }
 
 with scenarios
@@ -132,8 +132,6 @@ fn pick(entries: [Entry], n: Pick) -> Int {
   ids[n % ids.size]
 }
 
-data File is Json { name: Text, content: Text = "AA==" }
-
 // Each message has one file, and both are named by how many messages came before.
 fn Model.write(
   edit self,
@@ -145,7 +143,7 @@ fn Model.write(
 ) {
   name = "{@entries.size}"
   ids = others.map(person => person.id)
-  var body = json.object().put("body", "{name} abc ").put("attachments", [File { name }])
+  var body = json.object().put("body", "{name} abc ").put("attachments", [upload(name)])
   if role != :notes {
     body = body.put(if role == :asks { "cc" } else { "to" }, ids)
   }

@@ -1,13 +1,10 @@
 // These find each route by themselves, including any that's added later, and look for a leak.
-import json
 import keys
 import server/access_test { Customer }
 import server/scenarios { Reply }
 import server/two_worlds
-import ./attachments { File }
 import ./helpers {
-  Part, Person, Sent, admin, agent, customer, quoting, replying, saying, sent, with_file,
-  with_server,
+  Part, Person, Sent, admin, agent, customer, quoting, replying, saying, upload, with_server,
 }
 import ./threads { Kind }
 
@@ -16,7 +13,7 @@ with Keys, keys.KeyChecks = helpers.test_keys()
 
 fn set_up_customer(name: Str) -> Customer {
   (person, gil) = (customer(name, company: name), agent("gil"))
-  question = sent(person.post("/tickets", with_file("From {name}", "{name}.txt", name)))
+  question = person.open("From {name}", files: [upload("{name}.txt", name)])
   ticket = question.ticket_id
   file = person.get("/tickets/{ticket}").int_at("attachments.0.id")
   _ = person.get("/attachments/{file}")
@@ -50,7 +47,7 @@ test "a customer can't tell that a stranger's messages were merged into their ti
   set_time_limit(5m)
   two_worlds.run(with_server, worlds => {
     (ann, bo, gil) = (customer("ann"), customer("bo"), agent("gil"))
-    anns = sent(ann.post("/tickets", with_file("No power", "fuse.jpg", "photo"))).ticket_id
+    anns = ann.open("No power", files: [upload("fuse.jpg", "photo")]).ticket_id
     bos = bo.open("It's dark").ticket_id
     _ = gil.reply(bos, "Try the switch", to: [bo])
     _ = gil.note(anns, "She's a friend of the owner")
@@ -80,7 +77,7 @@ data Strangers {
 
 fn strangers_in_one_ticket() -> Strangers {
   (ann, bo, gil) = (customer("ann"), customer("bo"), agent("gil"))
-  anns = sent(ann.post("/tickets", with_file("No power", "fuse.jpg", "photo")))
+  anns = ann.open("No power", files: [upload("fuse.jpg", "photo")])
   bos = bo.open("It's dark")
   ticket = bos.ticket_id
   _ = gil.reply(anns.ticket_id, "Plug it in", to: [ann])
@@ -127,14 +124,11 @@ test "a customer can't tell that a note, a stranger's question or its reply is i
 // Writes in the ticket that `question` was sent to. A reply answers it.
 fn Strangers.write_past_bo(self, kind: Kind, question: Sent) -> Reply {
   ticket = question.ticket_id
-  body = json.object().put("body", "Hush").put("attachments", [File { name: "a.txt", content: [] }])
+  files = [upload("a.txt", "")]
   succeeded(match kind {
-    :question => @ann.post("/tickets/{ticket}/messages", body.finish())
-    :reply => @gil.post(
-      "/tickets/{ticket}/replies",
-      body.put("to", [@ann.id]).put("answers", [question.id]).finish(),
-    )
-    :note => @gil.post("/tickets/{ticket}/notes", body.finish())
+    :question => @ann.post("/tickets/{ticket}/messages", saying("Hush", files: files))
+    :reply => @gil.post("/tickets/{ticket}/replies", replying("Hush", [@ann], [question], files))
+    :note => @gil.post("/tickets/{ticket}/notes", saying("Hush", files: files))
   })
 }
 
