@@ -2,16 +2,13 @@
 import json
 import keys
 import tasks
-import server/db { Schema }
 import server/scenarios { Reply, anonymous, wait }
 import server/test_db
 import ./access { Role }
-import ./database
 import ./helpers {
   Person, add_person, admin, agent, customer, database_refuses, dividing, quoting, refused,
-  refused_field, replying, saying, with_server, with_token,
+  refused_field, replying, saying, with_server, with_stored, with_token,
 }
-import ./main
 
 with scenarios
 with Keys, keys.KeyChecks = helpers.test_keys()
@@ -139,7 +136,7 @@ test "when two supervisors shut each other out at once, only one does" {
 
 test "an upgrade ends a token that was stored for the admin" {
   stored: Sql = "update account set token_hash = sha256('a second token for the admin')"
-  test_db.run(main.main, database.Migrations.steps[..23], inserts: [stored], () => {
+  with_stored(:without_admin_token_rule, [stored], () => {
     expect with_token("eve", "a second token for the admin").get("/queue").status() == 401
     expect database_refuses("update account set token_hash = sha256('another')")
   })
@@ -208,7 +205,7 @@ test "customers who were stored with a blank company keep their messages, but ar
     values (1, 'question', 2, array[2, 3], 'No power')
     """
 
-  test_db.run(main.main, database.Migrations.steps[..26], inserts: [blank], () => {
+  with_stored(:without_excerpts, [blank], () => {
     ann = Person { id: 2, client: with_token("ann", "the stored token of account 2") }
     bo = Person { id: 3, client: with_token("bo", "the stored token of account 3") }
     for person in [ann, bo] { expect person.reads(1) == ["No power"] }

@@ -1,11 +1,13 @@
 // What the database refuses, whichever program writes to it.
 import keys
 import sql
-import server/db { Schema, Tx }
+import server/db { Tx }
 import server/scenarios
 import server/test_db
-import ./helpers { Sent, agent, customer, database_refuses, day_after, upload, with_server }
-import ./main
+import ./helpers {
+  Database, Sent, agent, ann_and_ticket, customer, database_refuses, day_after, upload, with_server,
+  with_stored,
+}
 
 with scenarios
 with Keys, keys.KeyChecks = helpers.test_keys()
@@ -77,15 +79,12 @@ test "the database refuses an answer that was written before its question" {
 
 test "the rules on answers and room are added to a database that's in use" {
   answered: Sql = """
-    insert into account (name, role) values ('ann', 'customer');
-    insert into ticket values (default);
     insert into message (ticket_id, kind, author_id, readers, body)
     values (1, 'question', 2, array[2], 'No power'), (1, 'reply', 1, array[2], 'Plug it in');
     update message set answered_by = 2 where id = 1
     """
 
-  first_release = Migrations.steps[..17]
-  test_db.run(main.main, first_release, inserts: [answered], () => {
+  with_stored(:without_rules_on_answers, [ann_and_ticket, answered], () => {
     expect agent("gil").solve(1) == 204
     expect database_refuses("""
       insert into message (ticket_id, kind, author_id, readers, body, answered_by)
@@ -158,12 +157,9 @@ fn refuses_import(name: Str, content: Str) -> Bool {
     """)
 }
 
-// A database that has run just this many migrations doesn't refuse such an import.
-const before_rule = 33
-
+// The older database doesn't refuse such an import until it's upgraded.
 fn with_new_or_upgraded(scene: fn()) {
-  steps = Migrations.steps
-  test_db.run(main.main, steps[..each(steps.size, before_rule)], scene)
+  with_stored(each(Database.current, :without_late_file_check), [], scene)
 }
 
 test "one statement can't add an excerpt with a file, if its question has none" {
@@ -186,8 +182,6 @@ test "one statement can only add an excerpt with a true copy of a file" {
 
 test "an upgrade keeps a false file that's already stored" {
   imported: Sql = """
-    insert into account (name, role) values ('ann', 'customer');
-    insert into ticket values (default);
     insert into message (ticket_id, kind, author_id, readers, body)
     values (1, 'question', 2, array[2], 'No power. No water.');
     with excerpt as (
@@ -196,7 +190,7 @@ test "an upgrade keeps a false file that's already stored" {
     insert into attachment (message_id, name, content) values (2, 'other.txt', 'not hers')
     """
 
-  test_db.run(main.main, Migrations.steps[..before_rule], inserts: [imported], () => {
+  with_stored(:without_late_file_check, [ann_and_ticket, imported], () => {
     gil = agent("gil")
     apart = gil.split(1, [Sent { id: 2, ticket_id: 1 }])
     expect gil.file_names(apart) == ["other.txt"] and gil.get("/attachments/1").body == "not hers"

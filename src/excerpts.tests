@@ -1,16 +1,13 @@
 // Dividing a question into excerpts.
 import keys
 import tasks
-import server/db { Schema }
 import server/scenarios { move_clock }
 import server/test_db
 import ./attachments { Attachment }
-import ./database
 import ./helpers {
-  Part, Person, Sent, admin, agent, customer, day_after, excerpts_in, queue_entries, quoting,
-  refused, refused_field, replying, upload, with_server,
+  Part, Person, Sent, admin, agent, ann_and_ticket, customer, day_after, excerpts_in, queue_entries,
+  quoting, refused, refused_field, replying, upload, with_server, with_stored,
 }
-import ./main
 
 with scenarios
 with Keys, keys.KeyChecks = helpers.test_keys()
@@ -347,16 +344,14 @@ test "a question has at most ten excerpts" {
 test "a question from before the upgrade is divided, though its ticket and its quota are full" {
   set_time_limit(120s)
   full: Sql = """
-    insert into account (name, role, stored_bytes) values ('ann', 'customer', 1 << 30);
-    insert into ticket values (default);
+    update account set stored_bytes = 1 << 30 where id = 2;
     insert into message (ticket_id, kind, author_id, readers, body, sent_at)
     values (1, 'question', 2, array[2], 'No power. No water.', now() - interval '29 hours');
     insert into message (ticket_id, kind, author_id, readers, body)
     select 1, 'note', 1, '\{}', 'Hm' from generate_series(1, 999)
     """
 
-  // The rows are added an hour before the scene begins.
-  test_db.run(main.main, database.Migrations.steps[..26], inserts: [full], () => {
+  with_stored(:without_excerpts, [ann_and_ticket, full], () => {
     (gil, question) = (agent("gil"), Sent { id: 1, ticket_id: 1 })
     sent_at = day_after(question) - 24h
     expect gil.get("/tickets/1/messages").json_at("items.0")

@@ -19,6 +19,28 @@ pub fn test_keys() -> FakeKeys {
 
 pub fn with_server(scene: fn()) { test_db.run(main.main, database.Migrations.steps, scene) }
 
+// The database as a release left it, by how many migrations it had run. An old one is named for
+// what it lacks.
+pub table Database         | steps_run: Int {
+  without_rules_on_answers | 17
+  without_admin_token_rule | 23
+  without_unicode_subjects | 24
+  without_excerpts         | 26
+  without_late_file_check  | 33
+  current                  | database.Migrations.steps.size
+}
+
+// The rows are added an hour before the scene begins. The server then runs the other migrations.
+pub fn with_stored(stored: Database, inserts: [Sql], scene: fn()) {
+  test_db.run(main.main, database.Migrations.steps[..stored.steps_run], inserts: inserts, scene)
+}
+
+// Stores Ann as account 2, and an empty ticket 1.
+pub const ann_and_ticket: Sql = """
+  insert into account (name, role) values ('ann', 'customer');
+  insert into ticket values (default)
+  """
+
 pub fn with_token(name: Str, token: Str) -> TestClient {
   as_user(name).with_header("authorization", "Bearer {token}")
 }
@@ -221,12 +243,19 @@ pub fn database_refuses(statement: sql.Statement) -> Bool {
   false
 }
 
-// Adds them straight to the database, which is quicker than asking each.
+// These two add messages straight to the database, which is quicker than sending each.
 pub fn Person.add_questions(self, ticket: Int, count: Int, cc: [Person] = []) {
   readers = (cc.map(person => person.id) + [@id]).sorted()
   expect not database_refuses("""
     insert into message (ticket_id, kind, author_id, readers, body)
     select {ticket}, 'question', {@id}, {readers}::int8[], 'Hello?' from generate_series(1, {count}::int)
+    """)
+}
+
+pub fn Person.add_notes(self, ticket: Int, count: Int) {
+  expect not database_refuses("""
+    insert into message (ticket_id, kind, author_id, readers, body)
+    select {ticket}, 'note', {@id}, '\{}', 'Hm' from generate_series(1, {count}::int)
     """)
 }
 

@@ -1,11 +1,7 @@
 // Who may see the queue, and the order that it's in.
 import keys
-import server/db { Schema }
 import server/scenarios { move_clock }
-import server/test_db
-import ./database
-import ./helpers { admin, agent, customer, day_after, queue_entries, with_server }
-import ./main
+import ./helpers { admin, agent, customer, day_after, queue_entries, with_server, with_stored }
 
 with scenarios
 with Keys, keys.KeyChecks = helpers.test_keys()
@@ -53,7 +49,7 @@ test "the queue's pages skip nobody when waits began at the same time" {
     from ticket, account where role = 'customer'
     """
 
-  test_db.run(main.main, database.Migrations.steps, inserts: [tied], () => {
+  with_stored(:current, [tied], () => {
     expect queue_entries() == [(2, 1), (3, 1), (2, 2), (3, 2), (2, 3), (3, 3)]
   })
 }

@@ -18,11 +18,7 @@ test "a full ticket takes no note, merge or reply that ends no wait until it's s
     (ann, gil) = (customer("ann"), agent("gil"))
     (first, other) = (ann.open("One"), ann.open("Other").ticket_id)
     full = first.ticket_id
-    expect not database_refuses("""
-      insert into message (ticket_id, kind, author_id, readers, body)
-      select {full}, 'note', {gil.id}, '\{}', 'Hm' from generate_series(1, 998)
-      """)
-
+    gil.add_notes(full, 998)
     last = ann.ask(full, "The thousandth")
     expect gil.post("/tickets/{full}/notes", saying("One more")).status() == 409
     expect gil.post("/tickets/{full}/replies", replying("One more", [ann], [])).status() == 409
@@ -125,11 +121,7 @@ fn check_replies(size: NearlyFull, notes: Notes, attempts: [Attempt]) {
       gil.quote(first, "No water."),
     ]
     expect gil.merge(questions[3].ticket_id, into: ticket) == 200
-    expect not database_refuses("""
-      insert into message (ticket_id, kind, author_id, readers, body)
-      select {ticket}, 'note', {gil.id}, '\{}', 'Hm' from generate_series(1, {notes}::int)
-      """)
-
+    gil.add_notes(ticket, notes)
     bo.add_questions(ticket, size - 5 - notes)
     var held: Int = size, waiting: List<Question> = [:anns, :als, :excerpt]
     for attempt in attempts {

@@ -2,15 +2,11 @@
 import json
 import keys
 import tasks
-import server/db { Schema }
 import server/scenarios { anonymous }
-import server/test_db
-import ./database
 import ./helpers {
-  Person, Sent, admin, agent, customer, database_refuses, day_after, refused_field, saying,
-  with_server,
+  Person, Sent, admin, agent, ann_and_ticket, customer, database_refuses, day_after, refused_field,
+  saying, with_server, with_stored,
 }
-import ./main
 
 with scenarios
 with Keys, keys.KeyChecks = helpers.test_keys()
@@ -39,13 +35,11 @@ test "a subject is the first line that has text, whatever kind of space comes be
 
 test "an upgrade mends a blank subject, which still can't be reworded" {
   blank: Sql = """
-    insert into account (name, role) values ('ann', 'customer');
-    insert into ticket values (default);
     insert into message (ticket_id, kind, author_id, readers, body)
     values (1, 'question', 2, array[2], chr(160) || chr(10) || 'No power')
     """
 
-  test_db.run(main.main, database.Migrations.steps[..24], inserts: [blank], () => {
+  with_stored(:without_unicode_subjects, [ann_and_ticket, blank], () => {
     expect admin().get("/tickets/1").text_at("subject") == "No power"
     expect not database_refuses("update message set subject = 'All is well'")
     expect admin().get("/tickets/1").text_at("subject") == "No power"

@@ -3,15 +3,11 @@ import json
 import keys
 import sql
 import tasks
-import server/db { Schema }
 import server/scenarios { move_clock }
-import server/test_db
-import ./database
 import ./helpers {
-  Person, Sent, agent, customer, day_after, queue_entries, refused, refused_field, sent,
-  with_server,
+  Person, Sent, agent, ann_and_ticket, customer, day_after, queue_entries, refused, refused_field,
+  sent, with_server, with_stored,
 }
-import ./main
 
 with scenarios
 with Keys, keys.KeyChecks = helpers.test_keys()
@@ -59,13 +55,11 @@ test "a reply can answer some questions and leave the rest waiting" {
 test "a reply answers a question whose time is later than its own" {
   // That happens if the reply's transaction began first, or the database's clock was set back.
   from_tomorrow: Sql = """
-    insert into account (name, role) values ('ann', 'customer');
-    insert into ticket values (default);
     insert into message (ticket_id, kind, author_id, readers, body, sent_at)
     values (1, 'question', 2, array[2], 'No power', now() + interval '1 day')
     """
 
-  test_db.run(main.main, database.Migrations.steps, inserts: [from_tomorrow], () => {
+  with_stored(:current, [ann_and_ticket, from_tomorrow], () => {
     _ = sent(
       agent("gil").post("/tickets/1/replies", `{"body":"Plug it in","to":[2],"answers":[1]}`)
     )
@@ -75,14 +69,12 @@ test "a reply answers a question whose time is later than its own" {
 
 test "a deadline goes by when questions were sent, and not by their ids" {
   out_of_order: Sql = """
-    insert into account (name, role) values ('ann', 'customer');
-    insert into ticket values (default);
     insert into message (ticket_id, kind, author_id, readers, body, sent_at)
     select 1, 'question', 2, array[2], 'No power', now() - hours * interval '1 hour'
     from unnest(array[1, 3, 2]) hours
     """
 
-  test_db.run(main.main, database.Migrations.steps, inserts: [out_of_order], () => {
+  with_stored(:current, [ann_and_ticket, out_of_order], () => {
     (gil, due) = (agent("gil"), day_after(Sent { id: 2, ticket_id: 1 }))
     expect gil.deadline(1) == due and helpers.queue()[0].deadline == due
     expect json.decode<Moment>(gil.get("/tickets").json_at("items.0.deadline")) == due
