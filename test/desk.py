@@ -49,13 +49,17 @@ def add_person(role):
     return person, ok(ADMIN, f"/accounts/{person}/token", {})["token"]
 
 
-def add_questions(ticket, authors, readers, body="Hello?"):
-    """Adds 999 for each author, straight to the database, which is quicker than asking each."""
+def add_questions(ticket, authors, readers, body="Hello?", file_name=None):
+    """Adds 999 for each author, straight to the database, which is quicker than asking each.
+    With a file_name, each has 10 files of that name."""
     subprocess.run(["psql", os.environ["DATABASE_URL"], "-qc", f"""
         alter table message disable trigger user, enable trigger set_subject;
-        insert into message (ticket_id, kind, author_id, readers, body)
-        select {ticket}, 'question', author, array{readers}, '{body}'
-        from unnest(array{authors}) author, generate_series(1, 999) order by author;
+        with added as (
+          insert into message (ticket_id, kind, author_id, readers, body)
+          select {ticket}, 'question', author, array{readers}, '{body}'
+          from unnest(array{authors}) author, generate_series(1, 999) order by author returning id)
+        insert into attachment (message_id, name, content)
+        select id, '{file_name}', 'x' from added, generate_series(1, {10 if file_name else 0}) order by id;
         alter table message enable trigger user"""], check=True)
 
 

@@ -1,23 +1,8 @@
 #!/usr/bin/env python3
 """Opens tickets that customers have filled with files, whose names take the most room."""
-import os, subprocess
-from desk import add_person, ok, server, timed
+from desk import add_person, add_questions, ok, server, timed
 
 COLLEAGUES = 14
-
-
-def add_follow_ups(ticket, authors, name):
-    """Adds 999 for each author, with 10 files each. That's quicker in SQL than by asking."""
-    subprocess.run(["psql", os.environ["DATABASE_URL"], "-qc", f"""
-        alter table message disable trigger user, enable trigger set_subject;
-        with added as (
-          insert into message (ticket_id, kind, author_id, readers, body)
-          select {ticket}, 'question', author, array[author], 'Look'
-          from unnest(array{authors}) author, generate_series(1, 999) order by author returning id)
-        insert into attachment (message_id, name, content)
-        select id, '{name}', 'x' from added, generate_series(1, 10) order by id;
-        alter table message enable trigger user"""], check=True)
-
 
 with server():
     customers = [add_person("customer") for _ in range(COLLEAGUES)]
@@ -27,7 +12,7 @@ with server():
     # The first name is the longest as JSON, and the second as bytes.
     for i, name in enumerate(["\x01" * 255, "🌊" * 255]):
         ticket = ok(customers[0][1], "/tickets", {"body": "Outage", "cc": everyone})["ticket_id"]
-        add_follow_ups(ticket, everyone, name)
+        add_questions(ticket, everyone, "[author]", "Look", file_name=name)
         ids = range(1 + i * COLLEAGUES * 9990, 1 + (i + 1) * COLLEAGUES * 9990)
 
         shown = timed(gil, f"/tickets/{ticket}")
