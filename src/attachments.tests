@@ -48,6 +48,17 @@ test "a file is only ever a download, whatever it's called" {
   })
 }
 
+test "a file may be empty" {
+  with_server(() => {
+    ann = customer("ann")
+    ticket = ann.open("Look", files: [upload("empty.txt", "")]).ticket_id
+    expect ann.sees(ticket, "attachments")
+      == `[{"id":1,"message_id":1,"name":"empty.txt","size":0}]`
+    download = ann.get("/attachments/1")
+    expect download.status() == 200 and download.bytes().is_empty()
+  })
+}
+
 // ## Names
 
 data Carrying is Json { attachments: List<Attachment> }

@@ -5,8 +5,8 @@ import server/scenarios { move_clock }
 import server/test_db
 import ./attachments { Attachment }
 import ./helpers {
-  Part, Person, Sent, admin, agent, ann_and_ticket, customer, day_after, excerpts_in, queue_entries,
-  quoting, refused, refused_field, replying, upload, with_server, with_stored,
+  Part, Person, Sent, add_person, admin, agent, ann_and_ticket, customer, day_after, excerpts_in,
+  queue_entries, quoting, refused, refused_field, replying, upload, with_server, with_stored,
 }
 
 with scenarios
@@ -90,6 +90,20 @@ test "an excerpt waits until a reply names that excerpt" {
     _ = gil.answer(export.ticket_id, [export], to: [ann])
     expect gil.status(export.ticket_id) == "pending"
     expect queue_entries() == [(ann.id, invoice.ticket_id), (bo.id, bos.ticket_id)]
+  })
+}
+
+test "a supervisor divides a question, merges it back, and answers both parts with one reply" {
+  with_server(() => {
+    (ann, gil, sue) = (customer("ann"), agent("gil"), add_person("sue", "supervisor"))
+    question = ann.open("No power. No water.")
+    ticket = question.ticket_id
+    excerpt = sue.quote(question, "No water.")
+    expect sue.merge(excerpt.ticket_id, into: ticket) == 200
+    _ = sue.answer(ticket, [question, excerpt], to: [ann])
+    expect sue.solve(ticket) == 204
+    expect gil.get("/tickets/{ticket}/messages").int_at("items.1.divided_by") == sue.id
+    for person in [ann, gil] { expect person.status(ticket) == "solved" }
   })
 }
 

@@ -3,7 +3,7 @@ import keys
 import tasks
 import server/scenarios { move_clock }
 import server/test_db
-import ./helpers { Person, agent, customer, day_after, replying, saying, with_server }
+import ./helpers { Person, agent, customer, day_after, refused, replying, saying, with_server }
 
 with scenarios
 with Keys, keys.KeyChecks = helpers.test_keys()
@@ -49,7 +49,7 @@ test "a merge keeps the older deadline, though the other ticket has a later repl
 test "a merge needs two tickets" {
   with_server(() => {
     (ticket, gil) = (customer("ann").open("No power").ticket_id, agent("gil"))
-    expect gil.merge(ticket, into: ticket) == 400
+    expect refused(gil.post("/tickets/{ticket}/merge", "\{\"into\":{ticket}}")) == "400 same_ticket"
     expect gil.merge(ticket, into: 99) == 404 and gil.merge(99, into: ticket) == 404
     expect gil.reads(ticket) == ["No power"]
   })
@@ -117,7 +117,7 @@ test "a split takes some of the ticket's own messages, and leaves some" {
     (first, elsewhere) = (ann.open("One"), ann.open("Other"))
     ticket = first.ticket_id
     second = ann.ask(ticket, "Two")
-    expect gil.try_split(ticket, []).status() == 400
+    expect refused(gil.try_split(ticket, [])) == "400 nothing_chosen"
     expect gil.try_split(ticket, [second, elsewhere]).contains("not_in_ticket")
     expect gil.try_split(ticket, [first, second]).contains("nothing_left")
     expect gil.reads(ticket) == ["One", "Two"] and test_db.rows("select id from ticket").size == 2

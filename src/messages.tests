@@ -2,7 +2,7 @@
 import keys
 import server/scenarios { anonymous }
 import server/test_db
-import ./helpers { agent, customer, replying, saying, with_server }
+import ./helpers { agent, customer, refused, refused_field, replying, saying, upload, with_server }
 
 with scenarios
 with Keys, keys.KeyChecks = helpers.test_keys()
@@ -31,6 +31,25 @@ test "a question needs a customer, some words and a cc of customers" {
     expect ann.post("/tickets", saying("Hello", cc: [gil])).status() == 400
     expect ann.post("/tickets", `{"body":"Hello","cc":[99]}`).status() == 400
     expect test_db.rows("select id from ticket").is_empty()
+  })
+}
+
+test "a question with 11 files, 101 ids in cc or bad base64 opens no ticket" {
+  with_server(() => {
+    ann = customer("ann")
+    for (question, field) in [
+      (saying("No power", files: List.filled(11, upload("a.txt"))), "attachments"),
+      (saying("No power", cc: List.filled(101, ann)), "cc"),
+      (
+        `{"body":"No power","attachments":[{"name":"a.txt","content":"!!!"}]}`,
+        "attachments[0].content",
+      ),
+    ] {
+      expect refused_field(ann.post("/tickets", question)) == field
+    }
+
+    expect test_db.rows("select id from ticket").is_empty()
+    expect ann.post("/tickets", saying("No power", cc: List.filled(100, ann))).status() == 201
   })
 }
 
@@ -73,6 +92,7 @@ test "a reply has to name participants, and their own questions in this ticket" 
     expect ann.post(replies, replying("Fixed", [ann], [])).status() == 403
     expect gil.post(replies, `{"body":"Fixed","answers":[]}`).status() == 400
     expect gil.post(replies, replying("Fixed", [], [])).status() == 400
+    expect refused(gil.post(replies, replying("Fixed", [cy], []))) == "409 not_a_participant"
     expect gil.post(replies, replying("Fixed", [ann, cy], [])).status() == 409
     expect gil.post(replies, replying("Fixed", [bo], [first])).status() == 409
     expect gil.post(replies, replying("Fixed", [ann], [other])).status() == 409

@@ -2,7 +2,9 @@
 import keys
 import server/scenarios { becomes_true, move_clock }
 import server/test_db
-import ./helpers { agent, customer, quoting, saying, sent, with_server }
+import ./helpers {
+  add_person, agent, customer, quoting, refused, saying, sent, with_server, with_token,
+}
 
 with scenarios
 with Keys, keys.KeyChecks = helpers.test_keys()
@@ -23,6 +25,28 @@ test "a key lasts 24 hours, and a later repeat is a new write" {
       move_clock(delay)
       expect sent(ann.post("/tickets", saying("No power"))).ticket_id == ticket
     }
+  })
+}
+
+test "a key is its sender's own, and is for one request" {
+  with_server(() => {
+    (ann, bo) = (customer("ann").with_key("k"), customer("bo", none).with_key("k"))
+    (anns, bos) = (ann.open("No power").ticket_id, bo.open("No power").ticket_id)
+    expect anns != bos and ann.lists() == [anns] and bo.lists() == [bos]
+    expect refused(ann.post("/tickets", saying("No water"))) == "409 key_reused"
+    expect test_db.rows("select id from ticket").size == 2
+  })
+}
+
+test "asking for a token again gives a new one, even with the same key" {
+  with_server(() => {
+    (bo, sue) = (customer("bo"), add_person("sue", "supervisor").with_key("k"))
+    path = "/accounts/{bo.id}/token"
+    (first, second) = (sue.post(path, ""), sue.post(path, ""))
+    expect first.status() == 201 and second.status() == 201
+    expect first.text_at("token") != second.text_at("token")
+    expect with_token("bo", first.text_at("token")).get("/tickets").status() == 401
+    expect with_token("bo", second.text_at("token")).get("/tickets").status() == 200
   })
 }
 

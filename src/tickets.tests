@@ -4,8 +4,8 @@ import keys
 import tasks
 import server/scenarios { anonymous }
 import ./helpers {
-  Person, Sent, admin, agent, ann_and_ticket, customer, database_refuses, day_after, refused_field,
-  saying, with_server, with_stored,
+  Person, Sent, admin, agent, ann_and_ticket, customer, database_refuses, day_after, queue_entries,
+  refused_field, saying, with_server, with_stored,
 }
 
 with scenarios
@@ -62,6 +62,39 @@ test "a ticket is solved only once it's answered, and a question opens it again"
     expect gil.status(ticket) == "solved"
     _ = ann.ask(ticket, "Still none")
     expect gil.status(ticket) == "open"
+  })
+}
+
+test "a note that was written while a ticket was open leaves it pending, but only for staff" {
+  with_server(() => {
+    (ann, gil) = (customer("ann"), agent("gil"))
+    ticket = ann.open("No power").ticket_id
+    _ = gil.reply(ticket, "Plug it in", to: [ann])
+    expect gil.solve(ticket) == 204
+
+    follow_up = ann.ask(ticket, "No water")
+    _ = gil.note(ticket, "That's another problem")
+    _ = gil.split(ticket, [follow_up])
+    expect gil.status(ticket) == "pending" and ann.status(ticket) == "solved"
+
+    expect gil.solve(ticket) == 204
+    for person in [ann, gil] { expect person.status(ticket) == "solved" }
+  })
+}
+
+test "a reply in a solved ticket makes it pending, and starts no wait" {
+  with_server(() => {
+    (ann, gil) = (customer("ann"), agent("gil"))
+    ticket = ann.open("No power").ticket_id
+    _ = gil.reply(ticket, "Plug it in", to: [ann])
+    expect gil.solve(ticket) == 204
+
+    _ = gil.answer(ticket, [], to: [ann])
+    for person in [ann, gil] {
+      expect person.status(ticket) == "pending" and person.sees(ticket, "deadline") == "null"
+    }
+
+    expect queue_entries().is_empty()
   })
 }
 
