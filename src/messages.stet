@@ -12,6 +12,7 @@ import server/verbs { Verbs }
 import ./access { Agent, Customer, Login, Messages }
 import ./attachments { Attachment, Files }
 import ./excerpts { Excerpt }
+import ./room
 import ./storage { MessageIds }
 import ./threads { Kind, Message }
 import ./words
@@ -92,6 +93,7 @@ fn open_ticket(customer: Customer, edit tx: Tx, new: NewQuestion) -> Created<Sen
   ask(edit tx, customer, access.new_ticket(edit tx), new)
 }
 
+// If the ticket is full for this customer, the database refuses the question (room.stet).
 fn follow_up(customer: Customer, edit tx: Tx, id: Int, new: NewQuestion) -> Created<Sent> {
   claim if succeeds { sent_once() }
   claim before send(_, _, draft, _) { is_question_from(customer, new.cc, draft) }
@@ -172,7 +174,7 @@ fn reply(agent: Agent, edit tx: Tx, id: Int, new: NewReply) -> Created<Sent> {
   }
 
   // The ticket's size is only held against a reply that nobody is waiting for.
-  claim before storage.check_room(_) {
+  claim before room.check_size(_) {
     last storage.load_to_change returned thread and every message in thread {
       if threads.is_unanswered(message) and new.to.has(message.author_id) {
         not new.answers.has(message.id)
@@ -201,7 +203,7 @@ fn reply(agent: Agent, edit tx: Tx, id: Int, new: NewReply) -> Created<Sent> {
     )
   }
 
-  if not threads.ends_a_wait(thread, readers, new.answers) { storage.check_room(thread.size + 1) }
+  room.check_reply(thread, readers, new.answers)
   draft = Draft { ticket_id: id, kind: :reply, author_id: agent.id, readers, body: new.body }
   sent = send(edit tx, messages, draft, new.attachments)
   storage.save(edit tx, messages, thread, threads.answer(thread, sent.id, readers, new.answers))
@@ -210,6 +212,7 @@ fn reply(agent: Agent, edit tx: Tx, id: Int, new: NewReply) -> Created<Sent> {
 
 data NewNote is Json { body: Body, attachments: Files = [] }
 
+// If the ticket is full, the database refuses the note (room.stet).
 fn add_note(agent: Agent, edit tx: Tx, id: Int, new: NewNote) -> Created<Sent> {
   claim if succeeds { sent_once() }
   claim before send(_, _, draft, _) {

@@ -100,7 +100,7 @@ test "a reply has to name participants, and their own questions in this ticket" 
   })
 }
 
-test "a request can't name more messages than a ticket holds" {
+test "a split or a reply can't name more than 1,000 messages" {
   with_server(() => {
     (ann, gil) = (customer("ann"), agent("gil"))
     first = ann.open("One")

@@ -6,19 +6,10 @@ import server/http { MaybeStaff }
 import ./access { Login, Messages }
 import ./threads { Message }
 
-// The rules room_unless_awaited and room_for_moved_message let staff put no more in a ticket, apart
-// from replies that end a wait.
-const max_messages = 1000
+const max_ids_in_request = 1000
 
-// Some of one ticket's messages.
-pub type MessageIds = List<Int> where it.size <= max_messages
-
-// The database only checks this at the commit, by when a whole thread may have been rewritten.
-pub fn check_room(messages: Int) {
-  if messages > max_messages {
-    fail error.conflict("A ticket can hold at most 1,000 messages.")
-  }
-}
+// The messages that a split moves, or that a reply answers. Their ticket may hold more.
+pub type MessageIds = List<Int> where it.size <= max_ids_in_request
 
 // For routes that load long threads. With a time limit, `cpu` only limits each stretch between two
 // waits, so a request isn't stopped because others are loading long threads too.

@@ -10,6 +10,7 @@ import server/owned
 import server/verbs { Verbs }
 import ./access { Agent, Login, Messages }
 import ./attachments { Attachment }
+import ./room
 import ./storage { MessageIds }
 import ./threads { BadSplit, Message, Status }
 
@@ -205,7 +206,7 @@ fn merge(agent: Agent, edit tx: Tx, id: Int, wanted: Merge) -> TicketId {
   messages = access.all_messages(agent)
   source = storage.load_to_change(edit tx, messages, id)
   both = source + storage.load_to_change(edit tx, messages, wanted.into)
-  storage.check_room(both.size)
+  room.check_size(both.size)
   storage.save(edit tx, messages, both, threads.merge(both, id, wanted.into))
   TicketId { id: wanted.into }
 }
