@@ -1,4 +1,33 @@
 // The tables, and the rules that the database keeps whichever program writes to it.
+//
+// The steps below are a history, and some have been replaced. These are the rules in force today,
+// apart from keys and the types of columns. Update the list when you add or replace one.
+//
+// Messages
+//   message_is_kept                A message is never deleted.
+//   message_is_final               Its id, kind, author, readers, body and time never change.
+//   only_notes_lack_readers        A note has no readers, and any other message has some.
+//   author_reads_question          A question's author is one of its readers.
+//   set_subject                    Its subject always comes from its body.
+// Answers
+//   message_starts_unanswered      A message is added with no answer.
+//   only_a_readable_reply_answers  A question is answered once, by a reply that its author reads.
+//   answer_follows_question        That reply was added after it.
+//   solved_after_answer            A question that's waiting can't be solved.
+// A ticket's size (room.stet)
+//   room_unless_awaited            A new message needs room, unless it's a reply that ends a wait.
+//                                  A question only counts the messages that its author can read.
+//   room_for_moved_message         A message that's moved needs room.
+// Excerpts
+//   excerpt_matches_original       An excerpt is a question, and so is its original, which isn't an
+//                                  excerpt. It has that one's author, readers, time and words.
+//   excerpt_is_final               Whose excerpt it is, and who made it, never change.
+//   excerpt_has_original_files     Each of its files is a copy of one of the original's.
+// Files
+//   attachment_is_kept             A file is never deleted.
+//   attachment_is_final            A file never changes.
+// Accounts
+//   admin_has_no_stored_token      The admin's only token is the setting.
 import server/db
 import server/db_rules
 import server/idempotency_sql
@@ -50,6 +79,7 @@ pub Migrations is db.Schema {
         """,
     ),
     db_rules.on_delete("message_is_kept", "message", "false"),
+    // The column stays, but its expression has been replaced by set_subject.
     db.step(
       "add_subject",
       """
@@ -105,7 +135,7 @@ pub Migrations is db.Schema {
     ),
     db_rules.on_update("attachment_is_final", "attachment", "false"),
     db_rules.on_delete("attachment_is_kept", "attachment", "false"),
-    // A whole thread is loaded to show or change a ticket, so it needs a bound.
+    // No longer in force. Its refusal told a customer of messages that they couldn't read.
     db_rules.always(
       "ticket_has_room",
       "ticket",
@@ -126,8 +156,8 @@ pub Migrations is db.Schema {
       "validate_answer_follows_question",
       "alter table message validate constraint answer_follows_question",
     ),
-    // These replace ticket_has_room, whose refusal told a customer of messages that they can't
-    // read. A question is only counted against those that its author can.
+    // No longer in force. It kept the reply to a waiting question out of a full ticket, and
+    // room_unless_awaited has taken its place.
     db_rules.on_insert(
       "room_for_new_message",
       "message",
@@ -195,7 +225,8 @@ pub Migrations is db.Schema {
         """,
     ),
     // This and the rule on an excerpt's files are plain triggers, since db_rules would copy every
-    // new body and file to check it at the commit. An original never changes, so they needn't wait.
+    // new body and file to check it at the commit. An original never changes, so they can check
+    // earlier.
     db.step(
       "excerpt_matches_original",
       """
@@ -221,6 +252,7 @@ pub Migrations is db.Schema {
           and new.divided_by is not distinct from old.divided_by
         """,
     ),
+    // The function stays, but check_excerpt_file_afterwards has replaced this trigger.
     db.step(
       "excerpt_has_original_files",
       """
@@ -254,8 +286,8 @@ pub Migrations is db.Schema {
           on message (ticket_id, place_of(id, excerpt_of))
         """,
     ),
-    // This replaces room_for_new_message, and also lets in a reply that ends a wait. A question is
-    // only answered once, so there can't be more of those than questions.
+    // A question is only answered once, so no more replies can get past the limit than there are
+    // questions.
     db_rules.on_insert(
       "room_unless_awaited",
       "message",
