@@ -15,7 +15,9 @@ import ./database
 import ./excerpts
 import ./messages
 import ./queue
+import ./quota
 import ./storage
+import ./thread_pages
 import ./threads
 import ./tickets
 
@@ -26,7 +28,7 @@ import ./tickets
 claim never uses access.visible_messages except [
   tickets.show_ticket,
   tickets.list_tickets,
-  messages.list_messages,
+  thread_pages.list_messages,
   attachments.download,
 ]
 
@@ -38,7 +40,7 @@ claim never uses access.messages_of except [messages.follow_up]
 claim never uses Db.write except [
   storage.save,
   messages.send,
-  messages.use_quota,
+  quota.charge,
   excerpts.add,
   access.new_ticket,
   accounts.add_account,
@@ -74,6 +76,7 @@ claim before storage.save(_, _, was, now) inside db.change {
 
 fn add_routes(edit router: http.Router<Login>) {
   accounts.add_routes(edit router)
+  thread_pages.add_routes(edit router)
   messages.add_routes(edit router)
   attachments.add_routes(edit router)
   tickets.add_routes(edit router)

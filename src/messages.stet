@@ -1,28 +1,21 @@
-// The routes that write and read messages. A message's readers come from the request that writes
-// it, and never from its ticket, so no merge can widen them.
+// The routes that write messages. A message's readers come from the request that writes it, and
+// never from its ticket, so no merge can widen them.
 import error
-import format { Flat }
 import json { Json }
 import sql { Row }
-import server/db { Page, Tx }
-import server/http { Created, MaybeStaff }
-import server/owned
+import server/db { Tx }
+import server/http { Created }
 import server/row
 import server/verbs { Verbs }
 import ./access { Agent, Customer, Login, Messages }
-import ./attachments { Attachment, Files }
-import ./excerpts { Excerpt }
+import ./attachments { Files }
+import ./quota
 import ./room
 import ./storage { MessageIds }
 import ./threads { Kind, Message }
 import ./words
 
 pub fn add_routes(edit router: http.Router<Login>) {
-  // The largest page is 40 MB of JSON, which can take longer to write than the usual limit allows.
-  router.with(
-    storage.thread_limits,
-    group => group.query("GET /tickets/:id/messages", list_messages),
-  )
   router.with(storage.writing_limits, group => {
     group.change("POST /tickets", open_ticket)
     group.change("POST /tickets/:id/messages", follow_up)
@@ -30,8 +23,6 @@ pub fn add_routes(edit router: http.Router<Login>) {
     group.change("POST /tickets/:id/notes", add_note)
   })
 }
-
-// ## Writing
 
 type Body = Text where it.size <= 65_536 and not words.is_blank(it)
 type CustomerIds = List<Int> where it.size <= 100
@@ -72,6 +63,8 @@ fn sorted_once_each(ids: [Int]) -> List<Int> {
   Set.of(ids).keys().sorted()
 }
 
+// ## Questions
+
 data NewQuestion is Json { body: Body, cc: CustomerIds = [], attachments: Files = [] }
 
 // It's read by its author and the colleagues that they named, whoever else is in the ticket.
@@ -108,28 +101,13 @@ fn ask(edit tx: Tx, customer: Customer, ticket_id: Int, new: NewQuestion) -> Cre
     fail error.bad_request("cc can only name customers of your company", code: "not_a_colleague")
   }
 
-  use_quota(edit tx, customer, new)
+  quota.charge(edit tx, customer, new.body, new.attachments)
   readers = sorted_once_each(new.cc + [customer.id])
   draft = Draft { ticket_id, kind: :question, author_id: customer.id, readers, body: new.body }
   Created(send(edit tx, access.own_questions(customer), draft, new.attachments))
 }
 
-const customer_quota_bytes = 1 << 30
-
-// Each message and file counts for this much more, so that tiny ones aren't free.
-const row_bytes = 1024
-
-fn use_quota(edit tx: Tx, customer: Customer, new: NewQuestion) {
-  bytes = row_bytes + new.body.size + new.attachments.sum(file => row_bytes + file.content.size)
-  stored = row.required(tx.execute_one<Int>("""
-    update {access.own_account(customer)} set stored_bytes = stored_bytes + {bytes}
-    returning stored_bytes
-    """))
-
-  if stored > customer_quota_bytes {
-    fail error.new(413, "a customer can store at most 1 GiB", code: "over_quota")
-  }
-}
+// ## Replies
 
 type Recipients = List<Int> where 1 <= it.size <= 100
 
@@ -210,6 +188,8 @@ fn reply(agent: Agent, edit tx: Tx, id: Int, new: NewReply) -> Created<Sent> {
   Created(sent)
 }
 
+// ## Notes
+
 data NewNote is Json { body: Body, attachments: Files = [] }
 
 // If the ticket is full, the database refuses the note (room.stet).
@@ -227,127 +207,4 @@ fn add_note(agent: Agent, edit tx: Tx, id: Int, new: NewNote) -> Created<Sent> {
   is_solved = threads.status(thread) == :solved
   draft = Draft { ticket_id: id, kind: :note, author_id, readers: [], body: new.body, is_solved }
   Created(send(edit tx, messages, draft, new.attachments))
-}
-
-// ## Reading
-
-data StoredMessage is Json {
-  id: Int,
-  ticket_id: Int,
-  kind: Kind,
-  author_id: Int,
-  readers: List<Int>,
-  sent_at: Moment,
-  body: Text,
-  excerpt_of: Int?,
-  divided_by: Int?,
-}
-
-StoredMessage is Row { id as "message_id" }
-
-fn StoredMessage.shown_to(self, user: MaybeStaff<Login>) -> StoredMessage {
-  customer = access.customer_id(user) else return self
-  StoredMessage {
-    ..self,
-    readers: threads.readers_shown_to(customer, @kind, @readers),
-    divided_by: none,
-  }
-}
-
-// `answered_by` is never shown, since it may be a reply that the caller can't read.
-data ThreadRow { message: StoredMessage, answered_by: Int?, place: Text }
-
-// A page's `next` is tied to its column's name. Calling the place `id` keeps one that was handed
-// out before there were excerpts working.
-ThreadRow is Row { place as "id" }
-
-fn thread_rows(messages: sql.Rows<Messages>, ticket: Int) -> sql.Rows<ThreadRow> {
-  """
-    select place_of(id, excerpt_of) as id, id as message_id, ticket_id, kind, author_id, readers,
-      sent_at, body, excerpt_of, divided_by, answered_by
-    from {messages} where ticket_id = {ticket}
-    """
-}
-
-data ShownMessage is Json {
-  message: Flat<StoredMessage>,
-  attachments: List<Attachment>,
-  is_waiting: Bool?,  // It's left out for a customer.
-  excerpts: List<Excerpt>?,
-}
-
-fn list_messages(
-  user: MaybeStaff<Login>,
-  edit tx: Tx,
-  id: Int,
-  paging: owned.Wanted<100>,
-) -> Page<ShownMessage> {
-  // A customer is only shown messages that they can read, and each with its own files.
-  claim if succeeds and access.customer_id(user) is some(customer) {
-    last Tx.page<ThreadRow> returned stored
-      and result.items.size == stored.items.size
-      and every i, found in stored.items {
-        found.message.readers.has(customer)
-          and result.items[i].message.value == StoredMessage {
-            ..found.message,
-            readers: threads.readers_shown_to(customer, found.message.kind, found.message.readers),
-            divided_by: none,
-          }
-          and every file in result.items[i].attachments { file.message_id == found.message.id }
-      }
-  }
-
-  // A message only lists its own excerpts to a customer, and only those that they can read.
-  claim if succeeds and access.customer_id(user) is some(customer) {
-    last excerpts.find returned stored and every shown in result.items {
-      if shown.excerpts is some(listed) {
-        every excerpt in listed {
-          any found in stored {
-            found.excerpt == excerpt
-              and found.excerpt_of == shown.message.value.id
-              and found.readers.has(customer)
-          }
-        }
-      }
-    }
-  }
-
-  // Staff are told which messages are unanswered questions, and customers aren't.
-  claim if succeeds {
-    last Tx.page<ThreadRow> returned stored
-      and result.items.size == stored.items.size
-      and every i, found in stored.items {
-        if access.customer_id(user) is none {
-          result.items[i].message.value == found.message
-            and result.items[i].is_waiting
-              == some(found.message.kind == :question and found.answered_by is none)
-        } else {
-          result.items[i].is_waiting is none
-        }
-      }
-  }
-
-  visible = access.visible_messages(user)
-  ticket_id = storage.follow_ticket(edit tx, visible, id)
-  page = tx.page<ThreadRow>(thread_rows(visible, ticket_id), "id", paging.page())
-  for found in page.items { access.check_reader(user, found.message.readers) }
-
-  ids = page.items.map(found => found.message.id)
-  quoted = excerpts.find(edit tx, visible, ids)
-  for found in quoted { access.check_reader(user, found.readers) }
-
-  files = attachments.list(edit tx, visible, ids)
-  is_staff = access.customer_id(user) is none
-  items = page.items.map(found => ShownMessage {
-    message: Flat(found.message.shown_to(user)),
-    attachments: files.filter(file => file.message_id == found.message.id),
-    is_waiting: if is_staff {
-      threads.awaits_reply(found.message.kind, found.answered_by)
-    } else {
-      none
-    },
-    excerpts: excerpts.of_original(quoted, found.message.id),
-  })
-
-  Page { items, next: page.next }
 }
