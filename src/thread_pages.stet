@@ -20,7 +20,9 @@ pub fn add_routes(edit router: http.Router<Login>) {
   )
 }
 
-data StoredMessage is Json {
+// The stored fields of a message that go into the answer. Staff get them as they are, and a
+// customer gets what `shown_to` leaves.
+data ShowableFields is Json {
   id: Int,
   ticket_id: Int,
   kind: Kind,
@@ -32,25 +34,26 @@ data StoredMessage is Json {
   divided_by: Int?,
 }
 
-StoredMessage is Row { id as "message_id" }
+ShowableFields is Row { id as "message_id" }
 
-fn StoredMessage.shown_to(self, user: MaybeStaff<Login>) -> StoredMessage {
+fn ShowableFields.shown_to(self, user: MaybeStaff<Login>) -> ShowableFields {
   customer = access.customer_id(user) else return self
-  StoredMessage {
+  ShowableFields {
     ..self,
     readers: threads.readers_shown_to(customer, @kind, @readers),
     divided_by: none,
   }
 }
 
-// `answered_by` is never shown, since it may be a reply that the caller can't read.
-data ThreadRow { message: StoredMessage, answered_by: Int?, place: Text }
+// What's read from the database. The other two fields are never shown: `place` orders the thread,
+// and `answered_by` may be a reply that the caller can't read.
+data LoadedRow { message: ShowableFields, answered_by: Int?, place: Text }
 
 // A page's `next` is tied to its column's name. Calling the place `id` keeps one that was handed
 // out before there were excerpts working.
-ThreadRow is Row { place as "id" }
+LoadedRow is Row { place as "id" }
 
-fn thread_rows(messages: sql.Rows<Messages>, ticket: Int) -> sql.Rows<ThreadRow> {
+fn thread_rows(messages: sql.Rows<Messages>, ticket: Int) -> sql.Rows<LoadedRow> {
   """
     select place_of(id, excerpt_of) as id, id as message_id, ticket_id, kind, author_id, readers,
       sent_at, body, excerpt_of, divided_by, answered_by
@@ -58,8 +61,9 @@ fn thread_rows(messages: sql.Rows<Messages>, ticket: Int) -> sql.Rows<ThreadRow>
     """
 }
 
-data ShownMessage is Json {
-  message: Flat<StoredMessage>,
+// What's sent for each message, with what has been looked up or worked out for it.
+data PageItem is Json {
+  message: Flat<ShowableFields>,
   attachments: List<Attachment>,
   is_waiting: Bool?,  // It's left out for a customer.
   excerpts: List<Excerpt>?,
@@ -70,14 +74,14 @@ fn list_messages(
   edit tx: Tx,
   id: Int,
   paging: owned.Wanted<100>,
-) -> Page<ShownMessage> {
+) -> Page<PageItem> {
   // A customer is only shown messages that they can read, and each with its own files.
   claim if succeeds and access.customer_id(user) is some(customer) {
-    last Tx.page<ThreadRow> returned stored
+    last Tx.page<LoadedRow> returned stored
       and result.items.size == stored.items.size
       and every i, found in stored.items {
         found.message.readers.has(customer)
-          and result.items[i].message.value == StoredMessage {
+          and result.items[i].message.value == ShowableFields {
             ..found.message,
             readers: threads.readers_shown_to(customer, found.message.kind, found.message.readers),
             divided_by: none,
@@ -103,7 +107,7 @@ fn list_messages(
 
   // Staff are told which messages are unanswered questions, and customers aren't.
   claim if succeeds {
-    last Tx.page<ThreadRow> returned stored
+    last Tx.page<LoadedRow> returned stored
       and result.items.size == stored.items.size
       and every i, found in stored.items {
         if access.customer_id(user) is none {
@@ -118,7 +122,7 @@ fn list_messages(
 
   visible = access.visible_messages(user)
   ticket_id = storage.follow_ticket(edit tx, visible, id)
-  page = tx.page<ThreadRow>(thread_rows(visible, ticket_id), "id", paging.page())
+  page = tx.page<LoadedRow>(thread_rows(visible, ticket_id), "id", paging.page())
   for found in page.items { access.check_reader(user, found.message.readers) }
 
   ids = page.items.map(found => found.message.id)
@@ -127,7 +131,7 @@ fn list_messages(
 
   files = attachments.list(edit tx, visible, ids)
   is_staff = access.customer_id(user) is none
-  items = page.items.map(found => ShownMessage {
+  items = page.items.map(found => PageItem {
     message: Flat(found.message.shown_to(user)),
     attachments: files.filter(file => file.message_id == found.message.id),
     is_waiting: if is_staff {
