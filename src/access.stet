@@ -11,6 +11,7 @@ import server/http { MaybeStaff, SignedIn, Staff }
 import server/row
 import server/tables
 import server/verbs
+import ./threads
 import ./words
 
 // ## Callers
@@ -181,8 +182,8 @@ pub fn check_reader(user: MaybeStaff<Login>, readers: [Int]) {
 
 pub fn all_messages(_: Agent) -> sql.Writable<Messages, sql.Everyone> { Messages.rows() }
 
-pub fn unanswered_questions(_: Supervisor) -> sql.Rows<Messages> {
-  Messages.rows().where("kind = 'question' and answered_by is null").read_only()
+pub fn waiting_questions(_: Supervisor) -> sql.Rows<Messages> {
+  Messages.rows().where("{threads.is_waiting_sql}").read_only()
 }
 
 pub fn messages_of(customer: Customer) -> sql.Rows<Messages> { readable_by(customer.id) }

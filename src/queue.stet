@@ -27,7 +27,7 @@ fn show_queue(supervisor: Supervisor, paging: owned.Wanted<100>) -> Page<Entry> 
   waits: sql.Rows<Wait> = """
     select author_id as customer_id, name as customer_name, ticket_id,
       min(sent_at) as waiting_since, count(*) as unanswered
-    from {access.unanswered_questions(supervisor)}
+    from {access.waiting_questions(supervisor)}
       join {access.accounts_to_manage(supervisor)} on account.id = author_id
     group by ticket_id, author_id, name
     """

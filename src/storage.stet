@@ -30,8 +30,7 @@ fn rows_of(part: Part, thread: sql.Rows<Messages>) -> sql.Rows<Messages> {
       id in (
         (select message.id from {thread} order by place_of(message.id, message.excerpt_of) limit 1),
         (select min(message.id) from {thread} where not message.is_solved),
-        (select message.id from {thread}
-          where message.kind = 'question' and message.answered_by is null
+        (select message.id from {thread} where {threads.is_waiting_sql}
           order by message.sent_at limit 1))
       """)
     // The chosen messages, and one that stays, if any does.

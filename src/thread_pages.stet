@@ -135,7 +135,7 @@ fn list_messages(
     message: Flat(found.message.shown_to(user)),
     attachments: files.filter(file => file.message_id == found.message.id),
     is_waiting: if is_staff {
-      threads.awaits_reply(found.message.kind, found.answered_by)
+      threads.is_waiting(found.message.kind, found.answered_by)
     } else {
       none
     },

@@ -91,19 +91,27 @@ pub fn participants_shown_to(customer: Int, thread: [Message]) -> Set<Int> {
   found
 }
 
-// ## Deadlines
+// ## Waiting
 
-const time_to_reply = 24h
-
+// The claims use this one, so that a slip in the code below doesn't change what they say.
 pub spec fn is_unanswered(message: Message) -> Bool {
   message.kind == :question and message.answered_by is none
 }
 
-pub fn awaits_reply(kind: Kind, answered_by: Int?) -> Bool {
+// A question waits until a reply has answered it.
+pub fn is_waiting(kind: Kind, answered_by: Int?) -> Bool {
   kind == :question and answered_by is none
 }
 
-fn Message.is_waiting(self) -> Bool { awaits_reply(@kind, @answered_by) }
+fn Message.is_waiting(self) -> Bool { is_waiting(@kind, @answered_by) }
+
+// The same, for a row of the table `message`. It has to match the condition of the index
+// message_waiting, or Postgres won't use that.
+pub const is_waiting_sql: Sql = "(message.kind = 'question' and message.answered_by is null)"
+
+// ## Deadlines
+
+const time_to_reply = 24h
 
 pub fn reply_due(sent_at: Moment) -> Moment { sent_at + time_to_reply }
 
@@ -170,7 +178,8 @@ fn Message.is_asked_by_one_of(self, customers: [Int]) -> Bool {
   @kind == :question and customers.has(@author_id)
 }
 
-fn Message.waits_for(self, readers: [Int], questions: [Int]) -> Bool {
+// Whether a reply to `readers` that names `questions` would end this message's wait.
+fn Message.would_be_answered(self, readers: [Int], questions: [Int]) -> Bool {
   @is_waiting() and questions.has(@id) and @is_asked_by_one_of(readers)
 }
 
@@ -180,7 +189,7 @@ pub fn ends_a_wait(thread: [Message], readers: [Int], questions: [Int]) -> Bool 
     is_unanswered(message) and questions.has(message.id) and readers.has(message.author_id)
   }
 
-  thread.any(message => message.waits_for(readers, questions))
+  thread.any(message => message.would_be_answered(readers, questions))
 }
 
 // Returns the thread once the reply with this id and these readers has answered `questions`.
@@ -197,7 +206,7 @@ pub fn answer(thread: [Message], reply: Int, readers: [Int], questions: [Int]) -
   }
 
   thread.map(message => {
-    if message.waits_for(readers, questions) {
+    if message.would_be_answered(readers, questions) {
       Message { ..message, answered_by: reply }
     } else {
       message

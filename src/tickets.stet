@@ -148,12 +148,10 @@ fn threads_with(participant: Int?, user: MaybeStaff<Login>) -> sql.Rows<Messages
 fn tickets_with(status: Status?, messages: sql.Rows<Messages>) -> sql.Rows<TicketId> {
   match status {
     none => "select distinct ticket_id as id from {messages}"
-    some(:open) => """
-      select distinct ticket_id as id from {messages} where kind = 'question' and answered_by is null
-      """
+    some(:open) => "select distinct ticket_id as id from {messages} where {threads.is_waiting_sql}"
     some(:pending) => """
       select ticket_id as id from {messages} where not is_solved
-      group by ticket_id having not bool_or(kind = 'question' and answered_by is null)
+      group by ticket_id having not bool_or({threads.is_waiting_sql})
       """
     some(:solved) =>
       "select ticket_id as id from {messages} group by ticket_id having bool_and(is_solved)"

@@ -129,7 +129,7 @@ test "a reply that names no questions doesn't clear one that was merged in unsee
 // ## Which questions are waiting
 
 // The queue's entry for someone who has just this question waiting in a ticket.
-fn Person.waits_for(self, question: Sent, ticket: Int) -> helpers.Wait {
+fn Person.queue_entry(self, question: Sent, ticket: Int) -> helpers.Wait {
   helpers.Wait {
     customer_id: @id,
     ticket_id: ticket,
@@ -151,7 +151,7 @@ test "staff see a question as waiting until a reply names it" {
     _ = gil.answer(ticket, [login], to: [ann])
     expect gil.sees_waiting(ticket) == [invoice.id]
     expect gil.status(ticket) == "open" and gil.deadline(ticket) == day_after(invoice)
-    expect helpers.queue() == [ann.waits_for(invoice, ticket)]
+    expect helpers.queue() == [ann.queue_entry(invoice, ticket)]
     expect refused(gil.post("/tickets/{ticket}/solve", "")) == "409 still_waiting"
 
     _ = gil.note(ticket, "Asking accounts")
@@ -183,7 +183,7 @@ test "a follow-up that's sent after the agent read the thread is still waiting" 
     again = bo.ask(ticket, "And cold")
     _ = gil.answer(ticket, [anns, bos], to: [ann, bo])
     expect gil.sees_waiting(ticket) == [again.id]
-    expect helpers.queue() == [bo.waits_for(again, ticket)]
+    expect helpers.queue() == [bo.queue_entry(again, ticket)]
     expect ann.status(ticket) == "pending"
     for person in [bo, gil] { expect person.status(ticket) == "open" }
   })
