@@ -10,12 +10,13 @@ import server/row
 import server/verbs { Verbs }
 import ./access { Agent, Login, Messages }
 import ./attachments
+import ./requests
 import ./storage
 import ./threads { Kind }
 import ./words
 
 pub fn add_routes(edit router: http.Router<Login>) {
-  router.with(storage.writing_limits, group => group.change("POST /tickets/:id/divide", divide))
+  router.with(requests.writing_limits, group => group.change("POST /tickets/:id/divide", divide))
 }
 
 // ## The rules
@@ -23,6 +24,8 @@ pub fn add_routes(edit router: http.Router<Login>) {
 const max_excerpts = 10
 
 type Quote = Text where not words.is_blank(it), "can't be blank"
+
+// What an agent chooses for one excerpt. A request lists them as its `parts`.
 data Part is Json { quote: Quote, attachments: List<Int> = [] }
 
 // The message that an agent wants to divide.

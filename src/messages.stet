@@ -10,13 +10,14 @@ import server/verbs { Verbs }
 import ./access { Agent, Customer, Login, Messages }
 import ./attachments { Files }
 import ./quota
+import ./requests { MessageIds }
 import ./room
-import ./storage { MessageIds }
+import ./storage
 import ./threads { Kind, Message }
 import ./words
 
 pub fn add_routes(edit router: http.Router<Login>) {
-  router.with(storage.writing_limits, group => {
+  router.with(requests.writing_limits, group => {
     group.change("POST /tickets", open_ticket)
     group.change("POST /tickets/:id/messages", follow_up)
     group.change("POST /tickets/:id/replies", reply)

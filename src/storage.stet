@@ -4,26 +4,15 @@ import sql { Row }
 import server/db { Tx }
 import server/http { MaybeStaff }
 import ./access { Login, Messages }
+import ./requests { MessageIds }
 import ./threads { Message }
 
-const max_ids_in_request = 1000
-
-// The messages that a split moves, or that a reply answers. Their ticket may hold more.
-pub type MessageIds = List<Int> where it.size <= max_ids_in_request
-
-// For routes that load long threads. With a time limit, `cpu` only limits each stretch between two
-// waits, so a request isn't stopped because others are loading long threads too.
-pub const thread_limits = http.Options { cpu: 2s, time_limit: 30s }
-
-// For routes that add messages, whose requests hold their words and their files.
-pub const writing_limits = http.Options { ..thread_limits, max_body: 16 << 20 }
-
 // Questions can make a thread too large for a request's memory. It still has to be listed and
-// split, so those load only the part that they need.
-pub type Part = whole | for_heading | for_split(MessageIds)
+// split, so those load only the messages that they need.
+pub type Selection = whole | for_heading | for_split(MessageIds)
 
-fn rows_of(part: Part, thread: sql.Rows<Messages>) -> sql.Rows<Messages> {
-  match part {
+fn rows_of(selection: Selection, thread: sql.Rows<Messages>) -> sql.Rows<Messages> {
+  match selection {
     :whole => thread
     // The messages that decide its subject, its status and its deadline.
     :for_heading => thread.where("""
@@ -41,13 +30,18 @@ fn rows_of(part: Part, thread: sql.Rows<Messages>) -> sql.Rows<Messages> {
   }
 }
 
-// Returns those of `messages` that are in this part of a ticket, in the thread's order.
-fn load(edit tx: Tx, messages: sql.Rows<Messages>, ticket: Int, part: Part) -> List<Message> {
+// Returns those of `messages` that are in this selection from a ticket, in the thread's order.
+fn load(
+  edit tx: Tx,
+  messages: sql.Rows<Messages>,
+  ticket: Int,
+  selection: Selection,
+) -> List<Message> {
   claim if succeeds {
     every message in result { message.ticket_id == ticket }
   }
 
-  wanted = rows_of(part, messages.where("ticket_id = {ticket}"))
+  wanted = rows_of(selection, messages.where("ticket_id = {ticket}"))
   thread = tx.all<Message>("""
     select id, ticket_id, kind, author_id, readers, sent_at, subject, answered_by, is_solved
     from {wanted} order by place_of(id, excerpt_of)
@@ -60,18 +54,18 @@ fn load(edit tx: Tx, messages: sql.Rows<Messages>, ticket: Int, part: Part) -> L
   thread
 }
 
-// Returns the messages in this part of a ticket that the user may read.
+// Returns the messages in this selection from a ticket that the user may read.
 pub fn load_to_show(
   edit tx: Tx,
   user: MaybeStaff<Login>,
   ticket: Int,
-  part: Part = :whole,
+  selection: Selection = :whole,
 ) -> List<Message> {
   claim if succeeds and access.customer_id(user) is some(customer) {
     every message in result { message.readers.has(customer) }
   }
 
-  thread = load(edit tx, access.visible_messages(user), ticket, part)
+  thread = load(edit tx, access.visible_messages(user), ticket, selection)
   for message in thread { access.check_reader(user, message.readers) }
   thread
 }
@@ -139,22 +133,22 @@ pub fn load_to_change(
   edit tx: Tx,
   messages: sql.Writable<Messages, sql.Everyone>,
   id: Int,
-  part: Part = :whole,
+  selection: Selection = :whole,
 ) -> List<Message> {
   claim if succeeds {
     every message in result { message.ticket_id == id }
   }
 
   check_not_merged(edit tx, messages.read_only(), id)
-  load(edit tx, messages.read_only(), id, part)
+  load(edit tx, messages.read_only(), id, selection)
 }
 
 // ## Terms for a handler's claims
 
-// Whether it has loaded `thread` as this part of a ticket.
-pub spec fn was_loaded(ticket: Int, part: Part, thread: [Message]) -> Bool {
+// Whether it has loaded `thread` as this selection from a ticket.
+pub spec fn was_loaded(ticket: Int, selection: Selection, thread: [Message]) -> Bool {
   any load_to_change(_, _, id, asked) returned found {
-    id == ticket and asked == part and found == thread
+    id == ticket and asked == selection and found == thread
   }
 }
 

@@ -9,13 +9,14 @@ import server/verbs { Verbs }
 import ./access { Login, Messages }
 import ./attachments { Attachment }
 import ./excerpts { Excerpt }
+import ./requests
 import ./storage
 import ./threads { Kind }
 
 pub fn add_routes(edit router: http.Router<Login>) {
   // The largest page is 40 MB of JSON, which can take longer to write than the usual limit allows.
   router.with(
-    storage.thread_limits,
+    requests.thread_limits,
     group => group.query("GET /tickets/:id/messages", list_messages),
   )
 }

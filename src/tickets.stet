@@ -10,12 +10,13 @@ import server/owned
 import server/verbs { Verbs }
 import ./access { Agent, Login, Messages }
 import ./attachments { Attachment }
+import ./requests { MessageIds }
 import ./room
-import ./storage { MessageIds }
+import ./storage
 import ./threads { BadSplit, Message, Status }
 
 pub fn add_routes(edit router: http.Router<Login>) {
-  router.with(storage.thread_limits, group => {
+  router.with(requests.thread_limits, group => {
     group.query("GET /tickets", list_tickets)
     group.query("GET /tickets/:id", show_ticket)
     group.change("POST /tickets/:id/solve", solve)
@@ -61,9 +62,9 @@ data Ticket is Json {
 fn show_ticket(user: MaybeStaff<Login>, edit tx: Tx, id: Int) -> Ticket {
   // It's all built from the messages that the caller may read.
   claim if succeeds {
-    any storage.load_to_show(_, reader, _, part) returned thread {
+    any storage.load_to_show(_, reader, _, selection) returned thread {
       identical(reader, user)
-        and part == :whole
+        and selection == :whole
         and is_heading_of(result.heading.value, thread)
         and if access.customer_id(user) is some(customer) {
           (every file in result.attachments { threads.can_read(customer, file.message_id, thread) })
@@ -124,8 +125,8 @@ fn list_tickets(
 ) -> Page<Heading> {
   claim if succeeds {
     every shown in result.items {
-      any storage.load_to_show(_, reader, _, part) returned thread {
-        identical(reader, user) and part == :for_heading and is_heading_of(shown, thread)
+      any storage.load_to_show(_, reader, _, selection) returned thread {
+        identical(reader, user) and selection == :for_heading and is_heading_of(shown, thread)
       }
     }
   }
@@ -184,11 +185,11 @@ fn merge(agent: Agent, edit tx: Tx, id: Int, wanted: Merge) -> TicketId {
 
   // It saves all that it found in the two tickets, and changes nothing but where they are.
   claim before storage.save(_, _, both, _) {
-    any storage.load_to_change(_, _, from, from_part) returned source {
+    any storage.load_to_change(_, _, from, from_selection) returned source {
       from == id
-        and from_part == :whole
-        and any storage.load_to_change(_, _, into, into_part) returned target {
-          into == wanted.into and into_part == :whole and both == source + target
+        and from_selection == :whole
+        and any storage.load_to_change(_, _, into, into_selection) returned target {
+          into == wanted.into and into_selection == :whole and both == source + target
         }
     }
   }
