@@ -5,7 +5,7 @@ import sql { Row }
 import server/db { Tx }
 import server/http { MaybeStaff }
 import server/verbs { Verbs }
-import ./access { Login, Messages }
+import ./access { Attachments, Login, Messages }
 
 pub fn add_routes(edit router: http.Router<Login>) { router.read("GET /attachments/:id", download) }
 
@@ -50,43 +50,32 @@ pub data Attachment { id: Int, message_id: Int, name: Text, size: Int }
 pub Attachment is Json
 Attachment is Row
 
-pub fn list(edit tx: Tx, messages: sql.Rows<Messages>, message_ids: [Int]) -> List<Attachment> {
+// Lists `files` by id, without their contents. Each has to belong to one of these messages.
+pub fn list(edit tx: Tx, files: sql.Rows<Attachments>, message_ids: [Int]) -> List<Attachment> {
   claim if succeeds {
     every file in result { message_ids.has(file.message_id) }
   }
 
-  files = tx.all<Attachment>("""
-    select id, message_id, name, octet_length(content) as size
-    from {access.attachments_of(messages)} where message_id = any({message_ids}) order by id
-    """)
+  found = tx.all<Attachment>(
+    "select id, message_id, name, octet_length(content) as size from {files} order by id"
+  )
 
-  check_belong(files, message_ids)
-  files
+  check_belong(found, message_ids)
+  found
 }
 
-// Returns the `count` files of lowest id in `thread`, whose messages have these ids.
-pub fn list_first(
-  edit tx: Tx,
-  thread: sql.Rows<Messages>,
-  message_ids: [Int],
-  count: Int,
-) -> List<Attachment> {
-  claim if succeeds {
-    every file in result { message_ids.has(file.message_id) }
-  }
+// The files of those of `messages` that have these ids.
+pub fn of_messages(messages: sql.Rows<Messages>, ids: [Int]) -> sql.Rows<Attachments> {
+  access.attachments_of(messages).read_only().where("message_id = any({ids})")
+}
 
+// The `count` files of lowest id in `thread`.
+pub fn first_in(thread: sql.Rows<Messages>, count: Int) -> sql.Rows<Attachments> {
   // A thread may have a million files, so the limit picks from bare ids, and no other names are
   // sorted. Without the `+ 0`, Postgres may go through the whole desk's files in order to find
   // them.
-  all = access.attachments_of(thread)
-  files = tx.all<Attachment>("""
-    select id, message_id, name, octet_length(content) as size from {all}
-    where id in (select attachment.id from {all} order by attachment.id + 0 limit {count})
-    order by id
-    """)
-
-  check_belong(files, message_ids)
-  files
+  all = access.attachments_of(thread).read_only()
+  all.where("id in (select attachment.id from {all} order by attachment.id + 0 limit {count})")
 }
 
 fn check_belong(files: [Attachment], message_ids: [Int]) {

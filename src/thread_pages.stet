@@ -130,7 +130,7 @@ fn list_messages(
   quoted = excerpts.find(edit tx, visible, ids)
   for found in quoted { access.check_reader(user, found.readers) }
 
-  files = attachments.list(edit tx, visible, ids)
+  files = attachments.list(edit tx, attachments.of_messages(visible, ids), ids)
   is_staff = access.customer_id(user) is none
   items = page.items.map(found => PageItem {
     message: Flat(found.message.shown_to(user)),

@@ -85,7 +85,7 @@ fn show_ticket(user: MaybeStaff<Login>, edit tx: Tx, id: Int) -> Ticket {
 
   // It shows the first of the files that it found, and says so exactly when it leaves some out.
   claim if succeeds {
-    last attachments.list_first returned found
+    last attachments.list returned found
       and result.attachments.size == min(found.size, 10_000)
       and (every i, file in result.attachments { file == found[i] })
       and result.has_more_attachments
@@ -103,9 +103,8 @@ fn show_ticket(user: MaybeStaff<Login>, edit tx: Tx, id: Int) -> Ticket {
   shown = heading(thread)
 
   // One more than fits shows whether any are left out.
-  ids = thread.map(message => message.id)
-  in_ticket = visible.where("ticket_id = {shown.id}")
-  files = attachments.list_first(edit tx, in_ticket, ids, max_attachments + 1)
+  first = attachments.first_in(visible.where("ticket_id = {shown.id}"), max_attachments + 1)
+  files = attachments.list(edit tx, first, thread.map(message => message.id))
   Ticket {
     heading: Flat(shown),
     participants: participants.keys().sorted(),
