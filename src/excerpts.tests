@@ -355,7 +355,7 @@ test "a question has at most ten excerpts" {
   })
 }
 
-test "a question from before the upgrade is divided, though its ticket and its quota are full" {
+test "a question from before there were excerpts is divided, though its ticket and quota are full" {
   set_time_limit(120s)
   full: Sql = """
     update account set stored_bytes = 1 << 30 where id = 2;

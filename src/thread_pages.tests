@@ -16,12 +16,14 @@ test "a thread is read a page at a time" {
   })
 }
 
-test "a page's next from before the upgrade still works" {
+test "a page's next that was handed out before there were excerpts still works" {
   with_server(() => {
     (ann, gil) = (customer("ann"), agent("gil"))
     first = ann.open("One Two")
     _ = ann.ask(1, "Three")
-    old_next = "g3x4h6u87GHB2PNBMRuT9rvsAA"  // What the last build gave after message 1.
+
+    // This is the `next` after message 1, from when threads were paged by id.
+    old_next = "g3x4h6u87GHB2PNBMRuT9rvsAA"
     expect ann.get("/tickets/1/messages?limit=1").text_at("next") == old_next
     expect gil.merge(gil.quote(first, "Two").ticket_id, into: 1) == 200
     expect ann.get("/tickets/1/messages?after={old_next}").text_at("items.0.body") == "Two"

@@ -16,7 +16,7 @@ pub data Message {
   author_id: Int,
   readers: List<Int>,  // The customers who may read it. Staff read everything.
   sent_at: Moment,
-  subject: Text,  // The start of its first line.
+  subject: Text,  // The start of its first line that has text.
   // The reply that answered a question. It's recorded and not worked out from the order of the
   // thread, where a merge could put an unrelated reply after the question.
   answered_by: Int? = none,

@@ -99,7 +99,8 @@ fn show_ticket(user: MaybeStaff<Login>, edit tx: Tx, id: Int) -> Ticket {
     none => threads.participants(thread)
   }
 
-  // This takes the most memory, so it's done before any file is loaded.
+  // Finding the deadline copies every waiting question, which may be the whole thread. It's done
+  // before any file is loaded, so that the files and that copy are never in memory together.
   shown = heading(thread)
 
   // One more than fits shows whether any are left out.
