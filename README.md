@@ -1,95 +1,112 @@
 # Ticket Merge and Split
 
-A help desk service on Postgres. Agents merge tickets, split them, and divide a question that's about several problems. Each message keeps the readers that it was sent with. A ticket's subject, participants, attachments, status and deadline aren't stored: they're rebuilt for each caller from the messages there that they may read.
+This is a help desk service with an HTTP API, which keeps its data in Postgres. Customers often write twice about one problem, or once about three. So agents can merge tickets, split messages off into a new ticket, and divide one question into several. None of that lets a customer read a message that wasn't for them, or buys the desk more time to answer.
+
+A ticket holds messages of three kinds. A *question* is anything that a customer writes, a *reply* goes from staff to the customers that it names, and a *note* is only for staff. Each message keeps the readers that it was sent with. A ticket's subject, participants, attachments, status and deadline are worked out for each caller, from the messages there that they may read.
 
 ## Running it
-Build it with `stet release`, and give it a database on Postgres 14 or later. It makes its own tables, and listens on 127.0.0.1:8080 unless you set HOST or PORT. Several copies can share a database.
+You need an empty database on Postgres 14 or later, in which the server makes its own tables. It listens on 127.0.0.1:8080 unless you set HOST or PORT, and several copies can share a database.
 
+    stet release
     export DATABASE_URL=postgres://app:password@localhost/desk
-    export ADMIN_TOKEN=$(openssl rand -hex 16)    # signs in as the first supervisor
+    export ADMIN_TOKEN=$(openssl rand -hex 16)
     out/main &
+    curl -s --retry 10 --retry-connrefused 127.0.0.1:8080/healthz; echo
 
-On a new database, this merges two customers' tickets, parts them again, and divides a question:
+ADMIN_TOKEN signs in as the first supervisor, who is account 1. In the same shell, add two customers and an agent. The comments show the answers, with `…` for what's left out.
 
     call() { t=$1 p=$2; shift 2; curl -s "127.0.0.1:8080$p" -H "Authorization: Bearer $t" "$@"; echo; }
     token() { call $ADMIN_TOKEN /accounts/$1/token -X POST | cut -d'"' -f4; }
     call $ADMIN_TOKEN /accounts --json '{"name": "Ann", "role": "customer"}'
+    # {"id":2}
     call $ADMIN_TOKEN /accounts --json '{"name": "Bo", "role": "customer"}'
+    # {"id":3}
     call $ADMIN_TOKEN /accounts --json '{"name": "Gil", "role": "agent"}'
+    # {"id":4}
     ANN=$(token 2) BO=$(token 3) GIL=$(token 4)
 
-    call $ANN /tickets --json '{"body": "No power. No water."}'
-    call $BO /tickets --json '{"body": "The lights are out"}'
-    call $GIL '/tickets?participant=2'  # only Ann's ticket
-    call $GIL /tickets/1/merge --json '{"into": 2}'
-    call $GIL /tickets/2                # both customers, with Ann's deadline
-    call $BO /tickets/2/messages        # only his own message
-    call $GIL /tickets/2/messages       # questions 1 and 2 are waiting
-    call $GIL /tickets/2/replies --json '{"body": "Try the fuse box", "to": [3], "answers": [2]}'
-    call $GIL /tickets/2/split --json '{"messages": [1]}'
-    call $ADMIN_TOKEN /queue            # Ann is still waiting, now in ticket 3
+Ann and Bo each open a ticket, and Gil merges the two. He then sees both customers in one ticket, while Bo sees no sign of Ann.
 
+    call $ANN /tickets --json '{"body": "No power. No water."}'
+    # {"id":1,"ticket_id":1}
+    call $BO /tickets --json '{"body": "The lights are out"}'
+    # {"id":2,"ticket_id":2}
+    call $GIL /tickets/1/merge --json '{"into": 2}'
+    # {"id":2}
+    call $GIL /tickets/2
+    # {"id":2,"subject":"No power. No water.","status":"open",…,"participants":[2,3],…}
+    call $BO /tickets/2
+    # {"id":2,"subject":"The lights are out","status":"open",…,"participants":[3],…}
+
+Gil answers Bo's question, splits Ann's off again, and gives her second problem a ticket of its own. The supervisor's queue has her waiting in both tickets, and each `waiting_since` is the time at which she first wrote.
+
+    call $GIL /tickets/2/replies --json '{"body": "Try the fuse box", "to": [3], "answers": [2]}'
+    # {"id":3,"ticket_id":2}
+    call $GIL /tickets/2/split --json '{"messages": [1]}'
+    # {"id":3}
     call $GIL /tickets/3/divide --json '{"question": 1, "parts": [{"quote": "No water."}]}'
-    call $ANN /tickets/4/messages       # an excerpt of her question
-    call $ADMIN_TOKEN /queue            # she waits in tickets 3 and 4, both since she wrote
+    # {"excerpts":[{"id":4,"ticket_id":4}]}
+    call $ADMIN_TOKEN /queue
+    # {"items":[{"customer_id":2,"customer_name":"Ann","ticket_id":3,"waiting_since":…},
+    #           {"customer_id":2,"customer_name":"Ann","ticket_id":4,"waiting_since":…}]}
 
 ## Routes
-A role is `customer`, `agent` or `supervisor`, and the last two are staff. A message's `kind` is `question` (anything that a customer writes), `reply` or `note`. A `?` marks an optional field.
+An account's role is `customer`, `agent` or `supervisor`, and the last two are staff. A `?` marks an optional field. NOTES.md has the finer rules and the limits.
 
-| Route | Who | What it does |
-|-|-|-|
-| `POST /accounts` `{name, role, company?}` | Supervisor | Adds an account |
-| `POST /accounts/:id/token` | Supervisor | Gives it a token, and ends its last one |
-| `GET /accounts` | Staff | Lists accounts |
-| `POST /tickets` `{body, cc?}` | Customer | Opens a ticket. `cc` has the ids of colleagues who may read this message |
-| `POST /tickets/:id/messages` `{body, cc?}` | Customer | Follows up |
-| `POST /tickets/:id/replies` `{body, to, answers}` | Staff | Replies to the participants in `to`. It answers just those of their questions whose ids are in `answers` |
-| `POST /tickets/:id/notes` `{body}` | Staff | Adds an internal note |
-| `POST /tickets/:id/merge` `{into}` | Staff | Moves all of its messages to another ticket |
-| `POST /tickets/:id/split` `{messages}` | Staff | Moves some of them to a new ticket |
-| `POST /tickets/:id/divide` `{question, parts}` | Staff | Quotes a question into new tickets, one for each of 1 to 10 parts. A part is `{quote, attachments?}`, with ids of that question's files, and becomes a new question: an *excerpt*. The answer has `excerpts`, a list of `{id, ticket_id}` |
-| `POST /tickets/:id/solve` | Staff | Marks it solved, unless someone is waiting |
-| `GET /tickets?status=&participant=` | Signed in | Lists tickets, newest first: all, or those that are `open`, `pending` or `solved`. With a customer's id as `participant`, it keeps those that hold a question or an excerpt that they wrote or were copied in on, or a reply to them. A customer only finds another by a question or an excerpt that they share |
-| `GET /tickets/:id` | Signed in | Shows its subject, status, deadline, participants and first 10,000 attachments. It has `has_more_attachments` if the caller's thread has more |
-| `GET /tickets/:id/messages` | Signed in | Shows its thread, oldest first, with each excerpt just after its original's place. An original has `excerpts`, and an excerpt has `excerpt_of`. For staff, an excerpt also has `divided_by`, and each message has `is_waiting`, which is true for an unanswered question |
-| `GET /attachments/:id` | Signed in | Downloads a file |
-| `GET /queue` | Supervisor | Lists each waiting customer in each ticket, longest wait first |
-| `GET /healthz` | Anyone | Says that the server is up |
+| Route | Body | Who | What it does |
+|-|-|-|-|
+| `POST /accounts` | `{name, role, company?}` | Supervisor | Adds an account |
+| `POST /accounts/:id/token` | | Supervisor | Replaces its token |
+| `GET /accounts` | | Staff | Lists accounts |
+| `POST /tickets` | `{body, cc?}` | Customer | Opens a ticket |
+| `POST /tickets/:id/messages` | `{body, cc?}` | Customer | Follows up |
+| `POST /tickets/:id/replies` | `{body, to, answers}` | Staff | Replies |
+| `POST /tickets/:id/notes` | `{body}` | Staff | Adds a note |
+| `POST /tickets/:id/merge` | `{into}` | Staff | Moves all of its messages to another ticket |
+| `POST /tickets/:id/split` | `{messages}` | Staff | Moves some of them to a new ticket |
+| `POST /tickets/:id/divide` | `{question, parts}` | Staff | Quotes a question into new tickets |
+| `POST /tickets/:id/solve` | | Staff | Marks it solved, unless someone is waiting |
+| `GET /tickets?status=&participant=` | | Signed in | Lists tickets, newest first |
+| `GET /tickets/:id` | | Signed in | Shows a ticket |
+| `GET /tickets/:id/messages` | | Signed in | Shows its messages, which are its *thread* |
+| `GET /attachments/:id` | | Signed in | Downloads a file |
+| `GET /queue` | | Supervisor | Lists each waiting customer in each ticket |
+| `GET /healthz` | | Anyone | Says that the server is up |
 
-Any message may have `attachments`, a list of `{name, content}` with the content in base64. A list takes `limit`, and `after` for the last page's `next`. A write that's sent again with the same `Idempotency-Key` header isn't done twice, apart from asking for a token. A key lasts 24 hours, and a later repeat is a new write. NOTES.md has the finer rules and the limits.
+A question's `cc` has the ids of colleagues who may read it too. A reply goes to the ticket's participants whose ids are in `to`, and answers just those of their questions whose ids are in `answers`. Staff find those ids in the thread, where an unanswered question has `"is_waiting": true`. Any message may have `attachments`, a list of `{name, content}` with the content in base64.
 
-## What's proved, checked and tested
-**Proved,** of the functions in src/threads.stet, for any list of messages:
-- A merge or a split keeps every message, and changes only the ticket of those that it should move. Every customer is a reader of exactly the messages that they were before.
-- A deadline is 24 hours after the oldest unanswered question, and there's none without one. A merged ticket is due no later than either of the two was, and a split leaves no question with more time.
-- A reply ends the wait for exactly those of its chosen questions whose authors can read it.
-- A ticket is open exactly when it has an unanswered question, and can be solved exactly when it hasn't.
-- A ticket's participants are its messages' readers. A customer is told of exactly those others who share a question with them.
+Each of a division's `parts` is `{quote, attachments?}`, with ids of that question's files. It becomes a new question in a ticket of its own, called an *excerpt*, and the original stays as it was. In a thread, the original has `excerpts`, and an excerpt has `excerpt_of`. Staff also see who made it, in `divided_by`.
 
-**Proved,** of the routes, whatever rows the database returns:
-- A merge puts all the messages that it loaded from the two tickets into one. A split moves those that were chosen to a new ticket. A solve marks all that it loaded as solved, and only if none is waiting. None of the three changes anything else in a message. That the route refuses a split which names another ticket's message, or leaves none behind, is only tested.
-- A question is sent to its author and its `cc`, a reply to its `to`, and a note to no customer, whoever else is in the ticket. A reply answers exactly those of its recipients' waiting questions in that ticket that are in `answers`. A waiting question that it doesn't name keeps the ticket open, and due within 24 hours of that question.
-- The route only checks a ticket's size for a reply that ends no wait, and sends no such reply if it loaded 1,000 messages or more. That the database then lets in one that does end a wait is only tested.
-- A division only quotes a question, and never an excerpt. Each quote is a stretch of the question and not all of it, each file is the question's own, no quote is repeated, and it ends up with at most 10 excerpts. The check on the parts refuses nothing else.
-- A division only opens tickets and adds excerpts to them, and its answer lists the excerpts in the order of the parts. That each gets a ticket to itself, and that the original and the quota are left alone, is only tested.
-- A customer's thread never has `divided_by`. A message's `excerpts` only lists excerpts of that message which they can read.
-- A thread marks exactly its unanswered questions as waiting for staff, and has no such mark for a customer. That the queue counts the same ones is only tested.
-- No route, even one that's added later, saves a change to who can read a message. None saves a question as answered, unless the same transaction sent a reply that its author can read. Both are proved of `storage.save`, the function that changes stored messages. The six other functions that may write are listed in src/main.stet, and their SQL is only tested.
-- No route, even one that's added later, writes anything until the same transaction has checked a caller's token again. That this check refuses a replaced token is only tested.
-- A ticket's subject, status and deadline, alone or in a list, and its participants, come from the messages that were loaded for that caller. A list loads just the few that decide those, and choosing them is only tested.
-- A ticket shows at most 10,000 files, and has `has_more_attachments` exactly when it leaves out one that it loaded. That it loads the caller's files of lowest id, and no more than it needs, is only tested.
+A list takes `limit`, and `after` for the last page's `next`. A write that's sent again with the same `Idempotency-Key` header isn't done twice, apart from asking for a token. A key lasts 24 hours, and a later repeat is a new write.
 
-The proofs stop at the SQL. They know which values a statement was given, and not which rows it finds or changes. They trust sign-in to say who is calling, and don't say that a valid request succeeds.
+## What's proved, and what's only tested
+`stet prove` checks the proofs, and `stet test --scripts` runs the tests.
 
-**Checked on every call,** with a 500 if it's false:
-- A customer is a reader of each message and file that they're shown, and of the messages behind each subject, status and deadline. It's proved that showing a ticket, a list, a thread or a download can't skip this check. Until a new route for customers is listed in src/main.stet, it can read no message but the caller's own questions.
-- Each message that's loaded to change a ticket, or to work out its status and deadline, is in that ticket. Dividing has no such check.
+### Proved
+These hold of the messages that a route loads, whichever those are. The proofs stop at the SQL: they know what a statement was given, but not which rows it finds or changes. They trust sign-in to say who is calling, and don't say that a valid request succeeds.
 
-Neither check covers which tickets a list picks. So it's only tested that a customer can't use `participant` to find a stranger who was merged into their ticket.
+- A question is sent to its author and its `cc`, a reply to its `to`, and a note to no customer. No route saves a change to who can read a message.
+- A merge puts both tickets' messages into one, and a split moves the chosen ones to a new ticket. Neither loses a message, changes anything else in it, or gives a question more time.
+- A reply answers exactly those of its recipients' waiting questions in that ticket that it names. No route saves a question as answered without sending a reply that its author can read.
+- A ticket is open exactly when a question is waiting, and is then due 24 hours after the oldest of those. A solve marks its messages as solved only if none is waiting, and changes nothing else.
+- The route for replies lets one into a full ticket only if it ends a wait, and never checks the size for one that does.
+- A division only opens tickets and adds excerpts. It quotes a stretch of a question but never all of it, and never quotes an excerpt. It takes only that question's files, repeats no quote, and keeps to the limit on excerpts.
+- A ticket's subject, status, deadline and participants come from the messages that were loaded for the caller. The other participants that a customer is shown are exactly those who share a question with them. The list of files keeps to its limit, and says when it leaves out one that was loaded.
+- A thread marks exactly the waiting questions for staff. A customer's has no such mark, no `divided_by`, and only `excerpts` that they can read.
+- No route writes until its transaction has checked the caller's token again.
 
-**Checked by the database,** whichever program writes: a message has one ticket and is never deleted, and its readers, author, words and time never change. A file is never changed or deleted. A question is added unanswered. It can only be marked as answered once, by a reply that was added after it and that its author can read, and can't be solved before that. An excerpt is a question with its original's author, readers and time, a stretch of its body, and only copies of its files, however the writes are ordered or grouped. An upgrade doesn't check or change the files that are already stored. Whose excerpt it is, and who made it, never change. The database also keeps the limits on a ticket's size.
+### Checked as it runs
+The server checks that a customer is a reader of each message and file that it shows them, and of the messages behind each subject, status and deadline. It's proved that showing a ticket, a list, a thread or a download can't skip this. The server also checks that the messages it loads for a ticket's status, or for any change but a division, are in that ticket. A check that fails gives a 500.
 
-**Only tested:** that the SQL finds all of the messages that it should, pairs a file with its own message, and stores what it's given. The same goes for roles, refusing blank text or a reply without `answers`, who counts as a colleague, the queue and its order, a thread's order, the words of a subject, which tickets a list has with or without `participant`, which ticket a link leads to, quotas, retries and races. It's also only tested that a count, an order or a refusal gives no hidden message away, apart from the gaps in ids and the answered questions that NOTES.md describes. Nothing checks how long a request takes.
-- Generated histories are compared with a plain model after every step: each person's lists by status and by participant, their tickets, threads and old links, and the queue.
-- A customer is sent the same bytes whether or not their ticket has had a hidden merge, split, division, note, question, reply or solve, or been filled by a stranger. Every route is also searched for leaks between customers.
-- Scripts run the built server with its largest requests, with many calls at once on a ticket that 101 customers have filled, with a ticket that's too large to load, with one of 140,000 files, as two racing copies, and beside two racing imports.
+The database keeps its own rules, whichever program writes to it, and the top of src/database.stet lists them. A message is in one ticket, and is never deleted, reworded or given other readers. A question is answered once, by a later reply that its author can read. An excerpt has its original's author, readers and time, and only its words and files. A ticket keeps to its limit on messages.
+
+There's one accepted gap: another program can add a file to a stored question, and then copy it to an excerpt. An upgrade also doesn't check the files that are already stored.
+
+### Only tested
+- Only tests show that the SQL finds every message and file that it should, chooses the right few for a list, and stores what it's given. What's proved of saving is about `storage.save`, and the six other functions that write are listed in src/main.stet.
+- The queue, which tickets a list has, a thread's order, the words of a subject, and where an old link leads are only tested.
+- Roles, replaced tokens, who counts as a colleague, quotas, retries and races are only tested. So is the refusal of bad input, such as blank text or a split of another ticket's message.
+- It's only tested that each excerpt gets a ticket to itself and leaves its original alone, and that the database lets a reply that ends a wait into a full ticket.
+- It's only tested that `participant`, a count, an order or a refusal gives no hidden message away. NOTES.md describes two things that do show: gaps in ids, and that a question has been answered.
+
+The tests compare generated histories with a plain model, and check that a customer is sent the same bytes whether or not something hidden has happened. Scripts try the built server with the largest requests and tickets, and with racing callers and imports. Nothing checks how long a request takes.
