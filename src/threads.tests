@@ -1,3 +1,4 @@
+// Who takes part in a thread, and its deadline, on plain values with no server.
 const ann = 1
 const bo = 2
 const gil = 9
